@@ -1,0 +1,14 @@
+# Notes
+
+## Open questions
+- **Is "the end" the end of a spectrum, or of the run?** SPEC.md doesn't say that the spectra in a run have the same length. So a run is one sequence of channels, numbered from 0 across all of its spectra, and only a channel beyond the whole run is an error.
+
+## Rules that must always hold
+1. Every channel returns exactly the count that I stored, from zero to the largest 64-bit value.
+2. A channel beyond the end is an error, never a count or a crash, and no channel that I stored is refused.
+3. Rank always agrees with counting the bits one by one.
+4. A read never scans: it costs at most one rank query per level.
+5. Once my counts are packed, nothing changes them.
+6. Tens of millions of mostly tiny counts take little memory, and seconds to pack and to read at random.
+
+## Other rules

@@ -12,3 +12,4 @@
 6. Tens of millions of mostly tiny counts take little memory, and seconds to pack and to read at random.
 
 ## Other rules
+- A negative channel is the same error as one beyond the end. An empty run can be packed, and has no channels.

@@ -1,0 +1,76 @@
+import random
+
+// Packs with widths of the test's choosing, to reach layouts that pack wouldn't pick.
+fn pack_with(counts: [u64], widths: [Width]) -> Counts {
+  var levels = empty_levels(Tally.of(counts), widths)
+  write(edit levels, counts)
+  Counts { size: counts.size, levels }
+}
+
+// The plain version of a run is the list that it was packed from.
+fn expect_same(packed: Counts, plain: [u64]) {
+  expect packed.size == plain.size
+  for channel, count in plain { expect packed.get(channel) == count }
+  expect packed.get(plain.size) fails NoSuchChannel { .. }
+}
+
+// Every power of two and its neighbors, which are where a count takes one more chunk.
+fn edge_counts() -> List<u64> {
+  var counts: List<u64> = [u64.max_value()]
+  for bits in 0..64 {
+    power = u64(1) << bits
+    counts.extend([power - 1, power, power + 1])
+  }
+
+  counts
+}
+
+// Counts of every length, of which one in `rarity` is long.
+fn mixed_counts(size: Size, rarity: Int, seed: Int) -> List<u64> {
+  var rng = random.new(seed)
+  List.filled_by(size, _ => rng.next() >> if rng.below(rarity) == 0 { rng.below(64) } else { 62 })
+}
+
+fn Level.chunk_list(self) -> List<u64> { List.filled_by(@chunks.size, i => @chunks.get(i)) }
+
+fn Level.bit_list(self) -> List<Int> {
+  bits = @continues else return []
+  List.filled_by(bits.size, i => Int(bits.is_set(i)))
+}
+
+test "the layout, worked by hand" {
+  packed = pack_with([1, 22, 3, 9], [2, 2, 2])
+  expect packed.levels.map(level => level.chunk_list()) == [[1, 2, 3, 1], [1, 2], [1]]
+  expect packed.levels.map(level => level.bit_list()) == [[0, 1, 0, 1], [1, 0], []]
+}
+
+test "every channel returns its count" (counts: List<u64>) { expect_same(pack(counts), counts) }
+
+test "every channel returns its count with any widths" (counts: List<u64>, widths: List<Width>) {
+  expect_same(pack_with(counts, widths + [32, 32]), counts)
+}
+
+test "counts at the edges of chunks of every width" {
+  counts = edge_counts()
+  expect_same(pack(counts), counts)
+  for width in 1..=56 {
+    expect_same(pack_with(counts, List<Width>.filled(64, width)), counts)
+  }
+}
+
+test "a run of one count" {
+  for count in edge_counts() { expect_same(pack([count]), [count]) }
+}
+
+test "runs that end at the edge of a word, a batch or a block" {
+  size = each(0, 63, 64, 65, batch_size - 1, batch_size, batch_size + 1, 65_536, 70_000)
+  counts = mixed_counts(size, each(1, 50), size)
+  expect_same(pack(counts), counts)
+}
+
+test "a channel outside the run is an error that names it" {
+  channel = each(3, 4, 64, -1, Int.max_value(), Int.min_value())
+  expect pack([5, 0, 7]).get(channel) fails NoSuchChannel { channel, size: 3 }
+}
+
+expect "{NoSuchChannel { channel: 9, size: 3 }}" == "there's no channel 9 in a run of 3 channels"

@@ -14,6 +14,7 @@ pub module
 import ./codes/chunks { Chunks, Width }
 import ./codes/ranked_bits { RankedBits }
 import ./codes/tally { Tally }
+import ./codes/widths { best_widths }
 
 // Counts are packed this many at a time, so that the scratch space stays in the fastest cache.
 const batch_size = 256
@@ -38,8 +39,10 @@ NoSuchChannel is Shown {
   }
 }
 
+// Packs counts, with chunk widths that are chosen to suit them.
 pub fn pack(counts: [u64]) -> Counts {
-  var levels = empty_levels(Tally.of(counts), [8; 8])
+  tally = Tally.of(counts)
+  var levels = empty_levels(tally, best_widths(tally))
   write(edit levels, counts)
   Counts { size: counts.size, levels }
 }
@@ -58,6 +61,9 @@ pub fn Counts.get(self, channel: Int) -> u64 fails NoSuchChannel {
 
   count
 }
+
+// Returns the width in bits of each level's chunks, lowest first.
+pub fn Counts.chunk_widths(self) -> List<Int> { @levels.map(level => Int(level.chunks.width)) }
 
 // Returns the memory taken by the chunks, the continuation bits and their rank directories.
 pub fn Counts.size_in_bytes(self) -> Int {

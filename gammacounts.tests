@@ -74,3 +74,17 @@ test "a channel outside the run is an error that names it" {
 }
 
 expect "{NoSuchChannel { channel: 9, size: 3 }}" == "there's no channel 9 in a run of 3 channels"
+
+test "tiny counts take a few bits each, however large the peaks are" {
+  packed =
+    pack(List.filled_by(20_000, i => if i % 1000 == 0 { u64.max_value() } else { u64(i % 8) }))
+  expect packed.chunk_widths()[0] == 3
+
+  // Three bits of chunk and one to continue are 10,000 bytes, and the rank directory adds 625.
+  expect 10_625 <= packed.size_in_bytes() <= 10_900
+}
+
+test "counts that can't be compressed grow by only a continuation bit and its directory" {
+  packed = pack(List.filled(6400, u64.max_value()))
+  expect packed.size_in_bytes() <= 6400 * 8 + 1000 + 50
+}

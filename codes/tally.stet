@@ -1,10 +1,12 @@
 // Counts how many values need each number of bits, which is all that the levels' sizes depend on.
 
 // Zero needs no bits, so there are 65 possible lengths.
-pub type Tally { pub readonly size: Size = 0, by_length: [Size; 65] = [0; 65] }
+pub type Tally { pub readonly size: Size, by_length: [Size; 65] }
+
+pub fn Tally.new() -> Tally { Tally { size: 0, by_length: [0; 65] } }
 
 pub fn Tally.of(values: [u64]) -> Tally {
-  var tally = Tally {}
+  var tally = Tally.new()
   tally.add(values)
   tally
 }

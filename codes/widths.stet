@@ -1,0 +1,52 @@
+// Chooses each level's chunk width to suit the counts, by dynamic programming over their lengths.
+
+import ./chunks { Width, max_width }
+import ./tally { Tally }
+
+// Costs are in quarters of a bit, since a continuation bit and its share of the rank directory take
+// a bit and a quarter.
+const bit_cost = 4
+const continuation_cost = 5
+
+// A count that goes on to another level costs its reader a rank query and a mispredicted branch.
+// That's charged as if it were a byte, so that reads aren't made much slower to save a little.
+const rank_cost = 8 * bit_cost
+
+// A level's own record, padding and allocations take about 200 bytes.
+const level_cost = 200 * 8 * bit_cost
+
+// The cheapest way to store what's left of some counts, and the width of its first level.
+type Choice { cost: Int, width: Width }
+
+// Returns the widths that cost the least, lowest level first. They add up to the longest count's.
+// The first may be 0, which leaves just a continuation bit for each channel that's empty.
+pub fn best_widths(tally: Tally) -> List<Width> {
+  var longest = 0
+  while tally.longer_than(longest) > 0 { longest += 1 }
+
+  // The choice at each index is for the counts that continue after that many bits.
+  var later = List.filled(longest, Choice { cost: 0, width: 0 })
+  for shift in reverse 0..longest {
+    later[shift] = cheapest(tally, later, shift, tally.longer_than(shift), 1)
+  }
+
+  var widths: List<Width> = [cheapest(tally, later, 0, tally.size, 0).width]
+  while widths.sum() < longest { widths.push(later[widths.sum()].width) }
+  widths
+}
+
+// Tries each width for a level of `size` chunks that starts `shift` bits into its counts.
+fn cheapest(tally: Tally, later: [Choice], shift: Size, size: Size, narrowest: Width) -> Choice {
+  var best: Choice? = none
+  for width in narrowest..=min(max_width, later.size - shift) {
+    var cost = level_cost + size * width * bit_cost
+    if later.get(shift + width) is some(rest) {
+      cost += size * continuation_cost + tally.longer_than(shift + width) * rank_cost + rest.cost
+    }
+
+    if best is some(so_far) and so_far.cost < cost { continue }
+    best = Choice { cost, width }
+  }
+
+  best else panic("a level starts below the longest count's top bit")
+}

@@ -1,0 +1,24 @@
+// Packs a run of made-up spectra, and reads some channels of the last one.
+
+import gammacounts
+import ./spectra
+
+const spectra_in_run = 100
+
+fn main() {
+  var detector = spectra.Detector.new(1), counts = List<u64>()
+  for _ in 0..spectra_in_run { counts.extend(detector.measure()) }
+  run = gammacounts.pack(counts)
+
+  Console.print("{run.size.with_commas()} counts in {run.size_in_bytes().with_commas()} bytes")
+  Console.print("chunk widths: {run.chunk_widths()}")
+
+  // Channels are numbered across the whole run.
+  last_spectrum = (spectra_in_run - 1) * spectra.channels
+  Console.print("background at 300 keV: {run.get(last_spectrum + 300)}")
+  for peak in spectra.peaks {
+    Console.print("{peak.source} at {peak.channel} keV: {run.get(last_spectrum + peak.channel)}")
+  }
+
+  _ = run.get(run.size) catch e { Console.print("{e}") }
+}

@@ -1,0 +1,76 @@
+// Packs 50 million counts and makes as many random reads, checking each against the plain list.
+
+import gammacounts { Counts }
+import random
+import /demo/spectra
+
+const spectra_in_run = 12_208
+const reads_per_round = 1 << 16
+
+// Each job takes a few seconds at most. This leaves room for a slow machine, but not for a scan.
+const time_limit = 30s
+
+data Failed { reason: Text }
+
+Failed is Shown {
+  fn text(self) -> Text { @reason }
+}
+
+fn main() {
+  var detector = spectra.Detector.new(1), plain = List<u64>()
+  plain.reserve_exact(spectra_in_run * spectra.channels)
+  for _ in 0..spectra_in_run { plain.extend(detector.measure()) }
+  plain[0] = u64.max_value()
+  plain[plain.size - 1] = u64.max_value()
+
+  start = Clock.monotonic()
+  run = gammacounts.pack(plain)
+  report("pack", Clock.monotonic() - start, run.size)
+  check_every_channel(run, plain)
+
+  bits_each = F64(run.size_in_bytes()) * 8.0 / F64(run.size)
+  Console.print(
+    "{run.size} counts in {run.size_in_bytes()} bytes, {bits_each.to_fixed(2)} bits each, with widths {run.chunk_widths()}"
+  )
+  if bits_each > 6.0 {
+    fail Failed { reason: "the run takes over 6 bits for each count" }
+  }
+
+  time_random_reads("plain list", plain, channels => channels.map(channel => plain[channel]))
+  time_random_reads("get", plain, channels => channels.map(channel => run.get(channel)))
+}
+
+fn check_every_channel(run: Counts, plain: [u64]) {
+  if run.size != plain.size { fail Failed { reason: "the run has {run.size} channels" } }
+  for channel, count in plain {
+    if run.get(channel) != count { fail Failed { reason: "channel {channel} is wrong" } }
+  }
+}
+
+// Only the reading is timed, and not choosing the channels or checking the answers.
+fn time_random_reads(
+  job: Str,
+  plain: [u64],
+  read_all: fn([Int]) -> List<u64> fails gammacounts.NoSuchChannel,
+) {
+  var rng = random.new(2), reads = 0, elapsed = 0s
+  while reads < plain.size {
+    channels = List.filled_by(reads_per_round, _ => rng.below(plain.size))
+    start = Clock.monotonic()
+    counts = read_all(channels)
+    elapsed += Clock.monotonic() - start
+    if counts != channels.map(channel => plain[channel]) {
+      fail Failed { reason: "{job} gave a wrong count" }
+    }
+
+    reads += channels.size
+  }
+
+  report(job, elapsed, reads)
+}
+
+fn report(job: Str, elapsed: Duration, counts: Int) {
+  nanoseconds_each = elapsed.float_seconds() * 1.0e9 / F64(counts)
+  Console.print("{job}: {elapsed.ms()} ms, {nanoseconds_each.to_fixed(1)} ns a count")
+  if elapsed > time_limit { fail Failed { reason: "{job} took over {time_limit}" } }
+}

@@ -16,7 +16,8 @@ import ./codes/ranked_bits { RankedBits }
 import ./codes/tally { Tally }
 import ./codes/widths { best_widths }
 
-// Counts are packed this many at a time, so that the scratch space stays in the fastest cache.
+// Counts are packed and read this many at a time, so that the scratch space stays in the fastest
+// cache.
 const batch_size = 256
 
 type Shift = Int where 0 <= it < 64
@@ -49,9 +50,7 @@ pub fn pack(counts: [u64]) -> Counts {
 
 // Returns the count that was stored in a channel.
 pub fn Counts.get(self, channel: Int) -> u64 fails NoSuchChannel {
-  if channel < 0 or channel >= @size { fail NoSuchChannel { channel, size: @size } }
-
-  var count = u64(0), place: Size = channel
+  var count = u64(0), place = @first_place(channel)
   for level in @levels {
     count |= level.chunks.get(place) << level.shift
     continues = level.continues else break
@@ -62,12 +61,63 @@ pub fn Counts.get(self, channel: Int) -> u64 fails NoSuchChannel {
   count
 }
 
+// Returns the counts of some channels, in the order given, or fails with the first that's missing.
+// On a large run it's faster than calling get for each, since the reads wait for memory together.
+pub fn Counts.get_many(self, channels: [Int]) -> List<u64> fails NoSuchChannel {
+  var counts = List.filled(channels.size, u64(0))
+  var reads = [Read { place: 0, slot: 0 }; batch_size]
+  for start in 0..channels.size by batch_size {
+    var unfinished = min(batch_size, channels.size - start)
+    for i in 0..unfinished {
+      reads[i] = Read { place: @first_place(channels[start + i]), slot: start + i }
+    }
+
+    for level in @levels {
+      unfinished = level.advance(edit reads[..unfinished], edit counts)
+      if unfinished == 0 { break }
+    }
+  }
+
+  counts
+}
+
 // Returns the width in bits of each level's chunks, lowest first.
 pub fn Counts.chunk_widths(self) -> List<Int> { @levels.map(level => Int(level.chunks.width)) }
 
 // Returns the memory taken by the chunks, the continuation bits and their rank directories.
 pub fn Counts.size_in_bytes(self) -> Int {
   @levels.sum(level => level.chunks.size_in_bytes() + (level.continues?.size_in_bytes() else 0))
+}
+
+// Every channel has a chunk in the first level, so its number is its place there.
+fn Counts.first_place(self, channel: Int) -> Size {
+  if channel < 0 or channel >= @size { fail NoSuchChannel { channel, size: @size } }
+  channel
+}
+
+// A read in progress: where its next chunk is, and which of the results it's filling in.
+type Read { place: Size, slot: Size }
+
+// Adds this level's chunk to each read's count. Moves the reads that continue to the front, with
+// their places in the next level, and returns how many they are.
+fn Level.advance(self, edit reads: [Read], edit counts: [u64]) -> Size {
+  for pending in reads {
+    @chunks.prefetch(pending.place)
+    if @continues is some(continues) { continues.prefetch(pending.place) }
+  }
+
+  for pending in reads { counts[pending.slot] |= @chunks.get(pending.place) << @shift }
+
+  continues = @continues else return 0
+  var kept: Size = 0
+  for i in 0..reads.size {
+    pending = reads[i]
+    reads[kept] = pending
+    kept += Int(continues.is_set(pending.place))
+  }
+
+  for edit pending in reads[..kept] { pending.place = continues.rank(pending.place) }
+  kept
 }
 
 // Returns levels that have exactly enough room for the tallied counts. The widths have to add up to

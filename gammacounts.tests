@@ -12,6 +12,7 @@ fn expect_same(packed: Counts, plain: [u64]) {
   expect packed.size == plain.size
   for channel, count in plain { expect packed.get(channel) == count }
   expect packed.get(plain.size) fails NoSuchChannel { .. }
+  expect packed.get_many(List.filled_by(plain.size, channel => channel)) == plain
 }
 
 // Every power of two and its neighbors, which are where a count takes one more chunk.
@@ -87,4 +88,17 @@ test "tiny counts take a few bits each, however large the peaks are" {
 test "counts that can't be compressed grow by only a continuation bit and its directory" {
   packed = pack(List.filled(6400, u64.max_value()))
   expect packed.size_in_bytes() <= 6400 * 8 + 1000 + 50
+}
+
+test "get_many takes channels in any order, and more than once" (seed: u8, reads: u16) {
+  counts = mixed_counts(300, 3, seed)
+  var rng = random.new(seed)
+  channels = List.filled_by(Int(reads) % 1000, _ => rng.below(counts.size))
+  expect pack(counts).get_many(channels) == channels.map(channel => counts[channel])
+}
+
+test "get_many fails with the first channel that's outside the run" {
+  channel = each(3, -1, Int.max_value(), Int.min_value())
+  good = List.filled(each(0, 1, batch_size), 2)
+  expect pack([5, 0, 7]).get_many(good + [channel, 99]) fails NoSuchChannel { channel, size: 3 }
 }

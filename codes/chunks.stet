@@ -27,7 +27,7 @@ pub fn Chunks.extend(edit self, values: [u64]) {
   var offset = @size * @width / 8, pending_bits = @size * @width % 8
   var pending = u64(@bytes[offset])
   for value in values {
-    pending |= (value & @largest) <<% pending_bits
+    pending |= (value & @largest) << pending_bits
     @bytes.store_le64(offset, pending)
     filled = pending_bits + @width
     offset += filled >> 3
@@ -42,7 +42,10 @@ pub fn Chunks.get(self, position: Size) -> u64 {
   require position < @size
 
   first_bit = position * @width
-  (@bytes.load_le64(first_bit / 8) >> (first_bit % 8)) & @largest
+  (@bytes.load_le64(first_bit >> 3) >> (first_bit & 7)) & @largest
 }
+
+// Starts loading a chunk into the cache.
+pub fn Chunks.prefetch(self, position: Size) { @bytes.prefetch((position * @width) >> 3) }
 
 pub fn Chunks.size_in_bytes(self) -> Int { @bytes.size }

@@ -58,6 +58,9 @@ pub fn RankedBits.rank(self, position: Size) -> Size {
   @rank_of_word(word) + (@words[word] & earlier_bits).count_ones()
 }
 
+// Starts loading a bit into the cache.
+pub fn RankedBits.prefetch(self, position: Size) { @words.prefetch(position / word_bits) }
+
 pub fn RankedBits.size_in_bytes(self) -> Int {
   8 * @words.size + 2 * @word_ranks.size + 8 * @block_ranks.size
 }

@@ -38,6 +38,7 @@ fn main() {
 
   time_random_reads("plain list", plain, channels => channels.map(channel => plain[channel]))
   time_random_reads("get", plain, channels => channels.map(channel => run.get(channel)))
+  time_random_reads("get_many", plain, channels => run.get_many(channels))
 }
 
 fn check_every_channel(run: Counts, plain: [u64]) {

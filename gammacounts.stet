@@ -13,6 +13,7 @@ pub module
 
 import ./codes/chunks { Chunks, Width }
 import ./codes/ranked_bits { RankedBits }
+import ./codes/staging { Staging }
 import ./codes/tally { Tally }
 import ./codes/widths { best_widths }
 
@@ -46,6 +47,24 @@ pub fn pack(counts: [u64]) -> Counts {
   var levels = empty_levels(tally, best_widths(tally))
   write(edit levels, counts)
   Counts { size: counts.size, levels }
+}
+
+// Collects a run one spectrum at a time, for when it's too long to hold at eight bytes a count.
+pub type Builder { tally: Tally, staging: Staging }
+
+pub fn Builder.new() -> Builder { Builder { tally: Tally.new(), staging: Staging.new() } }
+
+// Adds a spectrum, whose channels are numbered on from those that were added before it.
+pub fn Builder.add(edit self, spectrum: [u64]) {
+  @tally.add(spectrum)
+  @staging.extend(spectrum)
+}
+
+// Returns what pack would for all the counts that have been added.
+pub fn Builder.finish(take self) -> Counts {
+  var levels = empty_levels(@tally, best_widths(@tally))
+  @staging.each_batch(batch_size, batch => write(edit levels, batch))
+  Counts { size: @tally.size, levels }
 }
 
 // Returns the count that was stored in a channel.

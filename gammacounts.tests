@@ -102,3 +102,20 @@ test "get_many fails with the first channel that's outside the run" {
   good = List.filled(each(0, 1, batch_size), 2)
   expect pack([5, 0, 7]).get_many(good + [channel, 99]) fails NoSuchChannel { channel, size: 3 }
 }
+
+fn build(spectra: [List<u64>]) -> Counts {
+  var builder = Builder.new()
+  for spectrum in spectra { builder.add(spectrum) }
+  builder.finish()
+}
+
+test "a Builder gives what pack does for its spectra joined" (spectra: List<List<u64>>) {
+  joined = spectra.flat_map(spectrum => spectrum)
+  expect_same(build(spectra), joined)
+  expect build(spectra) == pack(joined)
+}
+
+test "a Builder keeps counts of every size, in spectra of uneven lengths" {
+  spectra = [[254, 255, 256, 255], List<u64>(), edge_counts(), mixed_counts(3001, 5, 1), [0]]
+  expect_same(build(spectra), spectra.flat_map(spectrum => spectrum))
+}

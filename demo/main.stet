@@ -6,9 +6,9 @@ import ./spectra
 const spectra_in_run = 100
 
 fn main() {
-  var detector = spectra.Detector.new(1), counts = List<u64>()
-  for _ in 0..spectra_in_run { counts.extend(detector.measure()) }
-  run = gammacounts.pack(counts)
+  var detector = spectra.Detector.new(1), builder = gammacounts.Builder.new()
+  for _ in 0..spectra_in_run { builder.add(detector.measure()) }
+  run = builder.finish()
 
   Console.print("{run.size.with_commas()} counts in {run.size_in_bytes().with_commas()} bytes")
   Console.print("chunk widths: {run.chunk_widths()}")

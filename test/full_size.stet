@@ -27,6 +27,7 @@ fn main() {
   run = gammacounts.pack(plain)
   report("pack", Clock.monotonic() - start, run.size)
   check_every_channel(run, plain)
+  check_every_channel(build_by_spectrum(plain), plain)
 
   bits_each = F64(run.size_in_bytes()) * 8.0 / F64(run.size)
   Console.print(
@@ -39,6 +40,15 @@ fn main() {
   time_random_reads("plain list", plain, channels => channels.map(channel => plain[channel]))
   time_random_reads("get", plain, channels => channels.map(channel => run.get(channel)))
   time_random_reads("get_many", plain, channels => run.get_many(channels))
+}
+
+fn build_by_spectrum(plain: [u64]) -> Counts {
+  start = Clock.monotonic()
+  var builder = gammacounts.Builder.new()
+  for spectrum in plain.chunks(spectra.channels) { builder.add(spectrum) }
+  run = builder.finish()
+  report("Builder", Clock.monotonic() - start, run.size)
+  run
 }
 
 fn check_every_channel(run: Counts, plain: [u64]) {

@@ -11,6 +11,7 @@
 
 pub module
 
+import cost
 import ./codes/chunks { Chunks, Width }
 import ./codes/ranked_bits { RankedBits }
 import ./codes/staging { Staging }
@@ -43,6 +44,9 @@ NoSuchChannel is Shown {
 
 // Packs counts, with chunk widths that are chosen to suit them.
 pub fn pack(counts: [u64]) -> Counts {
+  claim result.size == counts.size
+  tested claim every channel, count in counts { result.get(channel) == count }
+
   tally = Tally.of(counts)
   var levels = empty_levels(tally, best_widths(tally))
   write(edit levels, counts)
@@ -69,6 +73,11 @@ pub fn Builder.finish(take self) -> Counts {
 
 // Returns the count that was stored in a channel.
 pub fn Counts.get(self, channel: Int) -> u64 fails NoSuchChannel {
+  claim fails == not (0 <= channel < @size)
+  claim RankedBits.rank.calls.size <= @levels.size
+  claim cost.steps() <= @levels.size
+  claim never allocates
+
   var count = u64(0), place = @first_place(channel)
   for level in @levels {
     count |= level.chunks.get(place) << level.shift
@@ -83,6 +92,9 @@ pub fn Counts.get(self, channel: Int) -> u64 fails NoSuchChannel {
 // Returns the counts of some channels, in the order given, or fails with the first that's missing.
 // On a large run it's faster than calling get for each, since the reads wait for memory together.
 pub fn Counts.get_many(self, channels: [Int]) -> List<u64> fails NoSuchChannel {
+  claim fails == channels.any(channel => not (0 <= channel < @size))
+  claim if succeeds { result.size == channels.size }
+
   var counts = List.filled(channels.size, u64(0))
   var reads = [Read { place: 0, slot: 0 }; batch_size]
   for start in 0..channels.size by batch_size {

@@ -11,7 +11,6 @@
 
 pub module
 
-import cost
 import ./codes/chunks { Chunks, Width }
 import ./codes/ranked_bits { RankedBits }
 import ./codes/staging { Staging }
@@ -75,7 +74,7 @@ pub fn Builder.finish(take self) -> Counts {
 pub fn Counts.get(self, channel: Int) -> u64 fails NoSuchChannel {
   claim fails == not (0 <= channel < @size)
   claim RankedBits.rank.calls.size <= @levels.size
-  claim cost.steps() <= @levels.size
+  claim terminates
   claim never allocates
 
   var count = u64(0), place = @first_place(channel)

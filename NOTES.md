@@ -14,3 +14,4 @@
 ## Other rules
 - A negative channel is the same error as one beyond the end. An empty run can be packed, and has no channels.
 - Chunk widths are chosen for each run, from 0 to 56 bits. They minimize its size plus a byte for each rank query that reading every channel would take, so a run may be a little larger than it could be, to be faster.
+- If `get_many` is given several channels that are outside the run, its error names the first, and it returns no counts.

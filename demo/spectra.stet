@@ -20,7 +20,13 @@ pub type Detector { rng: random.Rng, rates: List<Rate> }
 
 // The same seed always gives the same spectra.
 pub fn Detector.new(seed: Int) -> Detector {
-  Detector { rng: random.new(seed), rates: List.filled_by(channels, rate_at) }
+  Detector.with_means(seed, List.filled_by(channels, mean_at))
+}
+
+// Returns a detector whose channels count these amounts on average.
+pub fn Detector.with_means(seed: Int, means: [F64]) -> Detector {
+  rates = means.map(mean => Rate { mean, chance_of_zero: (-mean).exp() })
+  Detector { rng: random.new(seed), rates }
 }
 
 // Returns the next spectrum.
@@ -30,13 +36,13 @@ pub fn Detector.measure(edit self) -> List<u64> {
   spectrum
 }
 
-fn rate_at(channel: Int) -> Rate {
+fn mean_at(channel: Int) -> F64 {
   var mean = 0.3 + 5.0 * (-F64(channel) / 900.0).exp()
   for peak in peaks {
     mean += peak.height * (-F64(channel - peak.channel).powi(2) / 2.0).exp()
   }
 
-  Rate { mean, chance_of_zero: (-mean).exp() }
+  mean
 }
 
 // Draws a count. With a large mean, the normal distribution is close enough, and much faster.

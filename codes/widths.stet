@@ -21,27 +21,30 @@ type Choice { cost: Int, width: Width }
 // Returns the widths that cost the least, lowest level first. They add up to the longest count's.
 // The first may be 0, which leaves just a continuation bit for each channel that's empty.
 pub fn best_widths(tally: Tally) -> List<Width> {
-  var longest = 0
-  while tally.longer_than(longest) > 0 { longest += 1 }
+  longest = tally.longest()
+
+  // A short run takes less room in one level than a second level's own record would.
+  if longest <= max_width and tally.size * longest * bit_cost <= level_cost { return [longest] }
+  longer = List.filled_by(longest, bits => tally.longer_than(bits))
 
   // The choice at each index is for the counts that continue after that many bits.
   var later = List.filled(longest, Choice { cost: 0, width: 0 })
   for shift in reverse 0..longest {
-    later[shift] = cheapest(tally, later, shift, tally.longer_than(shift), 1)
+    later[shift] = cheapest(longer, later, shift, longer[shift], 1)
   }
 
-  var widths: List<Width> = [cheapest(tally, later, 0, tally.size, 0).width]
+  var widths: List<Width> = [cheapest(longer, later, 0, tally.size, 0).width]
   while widths.sum() < longest { widths.push(later[widths.sum()].width) }
   widths
 }
 
 // Tries each width for a level of `size` chunks that starts `shift` bits into its counts.
-fn cheapest(tally: Tally, later: [Choice], shift: Size, size: Size, narrowest: Width) -> Choice {
+fn cheapest(longer: [Size], later: [Choice], shift: Size, size: Size, narrowest: Width) -> Choice {
   var best: Choice? = none
   for width in narrowest..=min(max_width, later.size - shift) {
     var cost = level_cost + size * width * bit_cost
     if later.get(shift + width) is some(rest) {
-      cost += size * continuation_cost + tally.longer_than(shift + width) * rank_cost + rest.cost
+      cost += size * continuation_cost + longer[shift + width] * rank_cost + rest.cost
     }
 
     if best is some(so_far) and so_far.cost < cost { continue }

@@ -11,8 +11,8 @@
 
 pub module
 
-import ./codes/chunks { Chunks, Width }
-import ./codes/ranked_bits { RankedBits }
+import ./codes/layout { Layout, Width }
+import ./codes/level { Level }
 import ./codes/staging { Staging }
 import ./codes/tally { Tally }
 import ./codes/widths { best_widths }
@@ -21,16 +21,9 @@ import ./codes/widths { best_widths }
 // cache.
 const batch_size = 256
 
-type Shift = Int where 0 <= it < 64
-
-type Level {
-  shift: Shift,  // How many of a count's bits are in the levels before this one.
-  chunks: Chunks,
-  continues: RankedBits?,  // The last level has none, since every count ends there.
-}
-
 // A run of counts, whose channels are numbered from 0. It can't be changed once it's packed.
-pub type Counts { pub readonly size: Size, levels: List<Level> }
+// The first level is kept apart from the others, since most reads need nothing else.
+pub type Counts { pub readonly size: Size, first: Level, later: List<Level> }
 
 // The channel that was asked for, and how many there are.
 pub data NoSuchChannel { channel: Int, size: Size }
@@ -45,11 +38,14 @@ NoSuchChannel is Shown {
 pub fn pack(counts: [u64]) -> Counts {
   claim result.size == counts.size
   tested claim every channel, count in counts { result.get(channel) == count }
+  tested claim result.first.ranks_are_counts()
+    and result.later.all(level => level.ranks_are_counts())
 
   tally = Tally.of(counts)
-  var levels = empty_levels(tally, best_widths(tally))
-  write(edit levels, counts)
-  Counts { size: counts.size, levels }
+  layouts = layouts_for(tally, best_widths(tally))
+  var first = Level.new(layouts[0], counts.size), rest = List<u64>()
+  first.extend(counts, edit rest)
+  Counts { size: counts.size, first, later: later_levels(layouts[1..], rest) }
 }
 
 // Collects a run one spectrum at a time, for when it's too long to hold at eight bytes a count.
@@ -65,27 +61,23 @@ pub fn Builder.add(edit self, spectrum: [u64]) {
 
 // Returns what pack would for all the counts that have been added.
 pub fn Builder.finish(take self) -> Counts {
-  var levels = empty_levels(@tally, best_widths(@tally))
-  @staging.each_batch(batch_size, batch => write(edit levels, batch))
-  Counts { size: @tally.size, levels }
+  layouts = layouts_for(@tally, best_widths(@tally))
+  var first = Level.new(layouts[0], @tally.size), rest = List<u64>()
+  @staging.each_batch(batch_size, batch => first.extend(batch, edit rest))
+  Counts { size: @tally.size, first, later: later_levels(layouts[1..], rest) }
 }
 
 // Returns the count that was stored in a channel.
-pub fn Counts.get(self, channel: Int) -> u64 fails NoSuchChannel {
+pub inline fn Counts.get(self, channel: Int) -> u64 fails NoSuchChannel {
   claim fails == not (0 <= channel < @size)
-  claim RankedBits.rank.calls.size <= @levels.size
+  claim Level.rank.calls.size <= 1 + @later.size
   claim terminates
   claim never allocates
 
-  var count = u64(0), place = @first_place(channel)
-  for level in @levels {
-    count |= level.chunks.get(place) << level.shift
-    continues = level.continues else break
-    if not continues.is_set(place) { break }
-    place = continues.rank(place)
-  }
-
-  count
+  place = @first_place(channel)
+  cell = @first.cell(place)
+  if cell <= @first.layout.largest { return cell }
+  (cell & @first.layout.largest) | @later_chunks(place)
 }
 
 // Returns the counts of some channels, in the order given, or fails with the first that's missing.
@@ -95,102 +87,117 @@ pub fn Counts.get_many(self, channels: [Int]) -> List<u64> fails NoSuchChannel {
   claim if succeeds { result.size == channels.size }
 
   var counts = List.filled(channels.size, u64(0))
-  var reads = [Read { place: 0, slot: 0 }; batch_size]
   for start in 0..channels.size by batch_size {
-    var unfinished = min(batch_size, channels.size - start)
-    for i in 0..unfinished {
-      reads[i] = Read { place: @first_place(channels[start + i]), slot: start + i }
-    }
-
-    for level in @levels {
-      unfinished = level.advance(edit reads[..unfinished], edit counts)
-      if unfinished == 0 { break }
-    }
+    end = min(start + batch_size, channels.size)
+    @read_batch(channels[start..end], edit counts[start..end])
   }
 
   counts
 }
 
 // Returns the width in bits of each level's chunks, lowest first.
-pub fn Counts.chunk_widths(self) -> List<Int> { @levels.map(level => Int(level.chunks.width)) }
+pub fn Counts.chunk_widths(self) -> List<Int> {
+  [Int(@first.layout.width)] + @later.map(level => Int(level.layout.width))
+}
 
 // Returns the memory taken by the chunks, the continuation bits and their rank directories.
 pub fn Counts.size_in_bytes(self) -> Int {
-  @levels.sum(level => level.chunks.size_in_bytes() + (level.continues?.size_in_bytes() else 0))
+  @first.size_in_bytes() + @later.sum(level => level.size_in_bytes())
 }
 
 // Every channel has a chunk in the first level, so its number is its place there.
-fn Counts.first_place(self, channel: Int) -> Size {
+inline fn Counts.first_place(self, channel: Int) -> Size {
   if channel < 0 or channel >= @size { fail NoSuchChannel { channel, size: @size } }
   channel
 }
 
-// A read in progress: where its next chunk is, and which of the results it's filling in.
-type Read { place: Size, slot: Size }
-
-// Adds this level's chunk to each read's count. Moves the reads that continue to the front, with
-// their places in the next level, and returns how many they are.
-fn Level.advance(self, edit reads: [Read], edit counts: [u64]) -> Size {
-  for pending in reads {
-    @chunks.prefetch(pending.place)
-    if @continues is some(continues) { continues.prefetch(pending.place) }
+// Returns all but the lowest chunk of a count that continues from the first level.
+fn Counts.later_chunks(self, channel: Size) -> u64 {
+  var chunks = u64(0), place = @first.rank(channel), shift = Int(@first.layout.width)
+  for level in @later {
+    cell = level.cell(place)
+    chunks |= (cell & level.layout.largest) << shift
+    if cell <= level.layout.largest { break }
+    place = level.rank(place)
+    shift += level.layout.width
   }
 
-  for pending in reads { counts[pending.slot] |= @chunks.get(pending.place) << @shift }
+  chunks
+}
 
-  continues = @continues else return 0
+// A read in progress: where its latest chunk was, and which of the results it's filling in.
+type Read { place: Size, slot: Size }
+
+// Takes all the reads through each level together. Nothing branches on a cell, so a read that
+// misses the cache doesn't hold up the next.
+simd fn Counts.read_batch(self, channels: [Int], edit counts: [u64]) {
+  require channels.size <= batch_size, counts.size == channels.size
+
+  var reads = [Read { place: 0, slot: 0 }; batch_size], unfinished: Size = 0
+  for slot, channel in channels {
+    place = @first_place(channel)
+    cell = @first.cell(place)
+    counts[slot] = cell & @first.layout.largest
+    reads[unfinished] = Read { place, slot }
+    unfinished += Int(cell > @first.layout.largest)
+  }
+
+  var shift = 0
+  for depth, level in @later {
+    above = if depth == 0 { @first } else { @later[depth - 1] }
+    shift += above.layout.width
+    unfinished = advance(above, level, shift, edit reads[..unfinished], edit counts)
+  }
+}
+
+// Moves reads down to the next level, and adds its chunk to each one's count. Moves the reads that
+// continue again to the front, and returns how many they are.
+inline fn advance(
+  above: Level,
+  level: Level,
+  shift: Size,
+  edit reads: [Read],
+  edit counts: [u64],
+) -> Size {
+  for pending in reads { above.prefetch_rank(pending.place) }
+  for edit pending in reads {
+    pending.place = above.rank(pending.place)
+    level.prefetch(pending.place)
+  }
+
   var kept: Size = 0
   for i in 0..reads.size {
     pending = reads[i]
+    cell = level.cell(pending.place)
+    counts[pending.slot] |= (cell & level.layout.largest) << shift
     reads[kept] = pending
-    kept += Int(continues.is_set(pending.place))
+    kept += Int(cell > level.layout.largest)
   }
 
-  for edit pending in reads[..kept] { pending.place = continues.rank(pending.place) }
   kept
 }
 
-// Returns levels that have exactly enough room for the tallied counts. The widths have to add up to
-// the longest count's, and any that are left over aren't used.
-fn empty_levels(tally: Tally, widths: [Width]) -> List<Level> {
-  var levels = List<Level>(), shift = 0, size = tally.size
+// The widths have to cover the longest count, and any that are left over aren't used.
+fn layouts_for(tally: Tally, widths: [Width]) -> List<Layout> {
+  var layouts = List<Layout>(), left = Int(tally.longest())
   for width in widths {
-    next_size = tally.longer_than(shift + width)
-    continues = if next_size > 0 { RankedBits.new(size) } else { none }
-    levels.push(Level { shift, chunks: Chunks.new(width, size), continues })
-    if next_size == 0 { return levels }
-    shift += width
-    size = next_size
+    layouts.push(Layout.new(width, continues: width < left))
+    if width >= left { return layouts }
+    left -= width
   }
 
   panic("the widths don't cover the longest count")
 }
 
-// Appends counts to levels that have room for them.
-fn write(edit levels: [Level], counts: [u64]) {
-  var scratch = [u64(0); batch_size]
-  for batch in counts.chunks(batch_size) {
-    var size = batch.size
-    scratch[..size].copy_from(batch)
-    for edit level in levels {
-      level.chunks.extend(scratch[..size])
-      edit continues = level.continues else break
-      continues.mark_above(scratch[..size], level.chunks.largest)
-      size = keep_high_bits(edit scratch[..size], level.chunks.width)
-      if size == 0 { break }
-    }
-  }
-}
-
-// Drops the lowest chunk of each value, moves those that still have something left to the front,
-// and returns how many they are. It doesn't branch on the values, since they're unpredictable.
-fn keep_high_bits(edit values: [u64], width: Width) -> Size {
-  var kept: Size = 0
-  for i in 0..values.size {
-    rest = values[i] >> width
-    values[kept] = rest
-    kept += Int(rest != 0)
+// Packs what's left of the counts that continue from the first level.
+fn later_levels(layouts: [Layout], take rest: List<u64>) -> List<Level> {
+  var levels = List<Level>()
+  for layout in layouts {
+    values = rest.take()
+    var level = Level.new(layout, values.size)
+    level.extend(values, edit rest)
+    levels.push(level)
   }
 
-  kept
+  levels
 }

@@ -2,9 +2,10 @@ import random
 
 // Packs with widths of the test's choosing, to reach layouts that pack wouldn't pick.
 fn pack_with(counts: [u64], widths: [Width]) -> Counts {
-  var levels = empty_levels(Tally.of(counts), widths)
-  write(edit levels, counts)
-  Counts { size: counts.size, levels }
+  layouts = layouts_for(Tally.of(counts), widths)
+  var first = Level.new(layouts[0], counts.size), rest = List<u64>()
+  first.extend(counts, edit rest)
+  Counts { size: counts.size, first, later: later_levels(layouts[1..], rest) }
 }
 
 // The plain version of a run is the list that it was packed from.
@@ -32,17 +33,18 @@ fn mixed_counts(size: Size, rarity: Int, seed: Int) -> List<u64> {
   List.filled_by(size, _ => rng.next() >> if rng.below(rarity) == 0 { rng.below(64) } else { 62 })
 }
 
-fn Level.chunk_list(self) -> List<u64> { List.filled_by(@chunks.size, i => @chunks.get(i)) }
+fn Level.chunk_list(self) -> List<u64> { List.filled_by(@size, i => @cell(i) & @layout.largest) }
 
-fn Level.bit_list(self) -> List<Int> {
-  bits = @continues else return []
-  List.filled_by(bits.size, i => Int(bits.is_set(i)))
+fn Level.bit_list(self) -> List<u64> {
+  if not @layout.continues() { return [] }
+  List.filled_by(@size, i => @cell(i) >> @layout.width)
 }
 
 test "the layout, worked by hand" {
   packed = pack_with([1, 22, 3, 9], [2, 2, 2])
-  expect packed.levels.map(level => level.chunk_list()) == [[1, 2, 3, 1], [1, 2], [1]]
-  expect packed.levels.map(level => level.bit_list()) == [[0, 1, 0, 1], [1, 0], []]
+  levels = [packed.first] + packed.later
+  expect levels.map(level => level.chunk_list()) == [[1, 2, 3, 1], [1, 2], [1]]
+  expect levels.map(level => level.bit_list()) == [[0, 1, 0, 1], [1, 0], []]
 }
 
 test "every channel returns its count" (counts: List<u64>) { expect_same(pack(counts), counts) }

@@ -1,6 +1,6 @@
 // Chooses each level's chunk width to suit the counts, by dynamic programming over their lengths.
 
-import ./chunks { Width, max_width }
+import ./layout { Width, max_width }
 import ./tally { Tally }
 
 // Costs are in quarters of a bit, since a continuation bit and its share of the rank directory take
@@ -18,13 +18,16 @@ const level_cost = 200 * 8 * bit_cost
 // The cheapest way to store what's left of some counts, and the width of its first level.
 type Choice { cost: Int, width: Width }
 
-// Returns the widths that cost the least, lowest level first. They add up to the longest count's.
-// The first may be 0, which leaves just a continuation bit for each channel that's empty.
+// Returns the widths that cost the least, lowest level first. They add up to the longest count's,
+// unless the last is a whole word. The first may be 0, which leaves just a continuation bit for
+// each channel that's empty.
 pub fn best_widths(tally: Tally) -> List<Width> {
   longest = tally.longest()
 
   // A short run takes less room in one level than a second level's own record would.
-  if longest <= max_width and tally.size * longest * bit_cost <= level_cost { return [longest] }
+  only = last_width(longest)
+  if tally.size * only * bit_cost <= level_cost { return [only] }
+
   longer = List.filled_by(longest, bits => tally.longer_than(bits))
 
   // The choice at each index is for the counts that continue after that many bits.
@@ -40,16 +43,20 @@ pub fn best_widths(tally: Tally) -> List<Width> {
 
 // Tries each width for a level of `size` chunks that starts `shift` bits into its counts.
 fn cheapest(longer: [Size], later: [Choice], shift: Size, size: Size, narrowest: Width) -> Choice {
-  var best: Choice? = none
-  for width in narrowest..=min(max_width, later.size - shift) {
-    var cost = level_cost + size * width * bit_cost
-    if later.get(shift + width) is some(rest) {
-      cost += size * continuation_cost + longer[shift + width] * rank_cost + rest.cost
-    }
-
-    if best is some(so_far) and so_far.cost < cost { continue }
-    best = Choice { cost, width }
+  last = last_width(later.size - shift)
+  var best = Choice { cost: level_cost + size * last * bit_cost, width: last }
+  for width in reverse narrowest..min(max_width + 1, later.size - shift) {
+    cost = level_cost
+      + size * (width * bit_cost + continuation_cost)
+      + longer[shift + width] * rank_cost
+      + later[shift + width].cost
+    if cost < best.cost { best = Choice { cost, width } }
   }
 
-  best else panic("a level starts below the longest count's top bit")
+  best
+}
+
+// Returns the narrowest last level that holds this many bits.
+fn last_width(bits: Size) -> Width {
+  if bits <= max_width { bits } else { 64 }
 }

@@ -19,8 +19,15 @@ test "a run that's nearly empty has just continuation bits in its first level" {
   expect best_widths(tally_of([(0, 5000), (200, 50)])) == [0, 8]
 }
 
-test "the widths add up to the longest count's" (counts: List<u64>) {
-  expect best_widths(Tally.of(counts)).sum() == (counts.max() else 0).bit_width()
+test "counts of over 56 bits take whole words, if most need them" {
+  expect best_widths(tally_of([(1 << 56, 5000)])) == [64]
+  expect best_widths(tally_of([(7, 5000), (u64.max_value(), 5)])) == [3, 64]
+}
+
+test "the widths add up to the longest count's, or end with a word" (counts: List<u64>) {
+  widths = best_widths(Tally.of(counts))
+  left = (counts.max() else 0).bit_width() - widths[..widths.size - 1].sum()
+  expect widths.last() == if left > 56 { 64 } else { left }
 }
 
 // Prices a choice of widths from the counts themselves, in quarters of a bit.

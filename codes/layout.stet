@@ -1,0 +1,71 @@
+// How a level stores its chunks. Each is in a cell, with its continuation bit just above it, so
+// that one load gives a reader both. Cells are packed lowest bit first, with no gaps.
+
+// A cell can start 7 bits into a byte, which leaves this many bits of a 64-bit load.
+const load_bits = 57
+
+// The widest chunk that has room for a continuation bit.
+pub const max_width = load_bits - 1
+
+// A last level may also hold whole words, since those always start at a byte.
+pub type Width = Int where 0 <= it <= 64 and (it <= max_width or it == 64)
+
+pub type Layout {
+  pub readonly width: Width,
+  pub readonly cell_bits: Int where 0 <= it <= 64,
+  pub readonly largest: u64,  // The largest chunk, which is also the mask for one.
+  pub readonly cell_mask: u64,
+  pub readonly span: Int where 0 <= it <= load_bits,  // The bits of the whole cells in one load.
+  pub readonly marks: u64,                            // The continuation bits among those.
+}
+
+// A level that isn't the last has continuation bits.
+pub fn Layout.new(width: Width, continues: Bool) -> Layout {
+  require width <= max_width or not continues
+
+  cell_bits = width + Int(continues)
+  var span = 0, marks = u64(0)
+  while continues and span + cell_bits <= load_bits {
+    marks |= u64(1) << (span + width)
+    span += cell_bits
+  }
+
+  Layout { width, cell_bits, largest: low_bits(width), cell_mask: low_bits(cell_bits), span, marks }
+}
+
+pub fn Layout.continues(self) -> Bool { @cell_bits > @width }
+
+// Returns the number of bytes for some cells. With eight to spare, even the last can be read and
+// written as a whole word.
+pub fn Layout.bytes_for(self, cells: Size) -> Size { cells * @cell_bits / 8 + 8 }
+
+// Writes the cells of up to 64 values, from a position that no cell has been written at or after.
+// Returns a bit for each value, which is set if it continues.
+pub inline fn Layout.write(self, values: [u64], edit bytes: [u8], position: Size) -> u64 {
+  require values.size <= 64
+
+  if @cell_bits == 0 { return 0 }
+  var offset = position * @cell_bits / 64 * 8, filled = position * @cell_bits % 64
+  var word = bytes.load_le64(offset), continuing = u64(0)
+  mark = @cell_mask ^ @largest
+  for k, value in values {
+    is_long = u64(Int(value > @largest))
+    continuing |= is_long << k
+    cell = (value & @largest) | (is_long * mark)
+    word |= cell <<% filled
+    if filled + @cell_bits >= 64 {
+      bytes.store_le64(offset, word)
+      offset += 8
+      word = (cell >> 1) >> (63 - filled)
+    }
+
+    filled = (filled + @cell_bits) & 63
+  }
+
+  if filled > 0 { bytes.store_le64(offset, word) }
+  if @continues() { continuing } else { 0 }
+}
+
+fn low_bits(count: Int) -> u64 {
+  if count == 64 { u64.max_value() } else { (u64(1) << count) - 1 }
+}

@@ -1,0 +1,152 @@
+// A sequence of cells that can say, in constant time, how many of them continue before a position.
+//
+// The rank directory has two tiers. Each block of 65,536 cells has the rank of its first cell, and
+// each group of 64 has the rank of its first cell within its block, which fits in 16 bits. So a
+// rank is two lookups and a population count over one group, and the directory adds a quarter of a
+// bit to each cell. A last level has no directory.
+
+import masks
+import ./layout { Layout }
+
+const group_size = 64
+const block_groups = 1024
+const block_size = block_groups * group_size
+
+// There's always an entry for the next cell, so rank works at the very end too.
+pub type Level {
+  pub readonly layout: Layout,
+  pub readonly size: Size,
+  bytes: List<u8>,
+  group_ranks: List<u16>,
+  block_ranks: List<Size>,
+}
+
+// Returns an empty level that can grow to `capacity` cells with no memory to spare.
+pub fn Level.new(layout: Layout, capacity: Size) -> Level {
+  var level = Level { layout, size: 0, bytes: [], group_ranks: [], block_ranks: [] }
+  level.bytes.reserve_exact(layout.bytes_for(capacity))
+  if layout.continues() {
+    level.group_ranks.reserve_exact(capacity / group_size + 1)
+    level.block_ranks.reserve_exact(capacity / block_size + 1)
+    level.block_ranks.push(0)
+  }
+
+  level.make_room(0)
+  level
+}
+
+// Appends the lowest chunk of each value, and pushes what's left of those that continue onto rest.
+pub fn Level.extend(edit self, values: [u64], edit rest: List<u64>) {
+  var done: Size = 0
+  while done < values.size {
+    start = @size % block_size
+    count = min(block_size - start, values.size - done)
+    @make_room(@size + count)
+    block = @size / block_size
+    rank = if @layout.continues() { @rank(@size) - @block_ranks[block] } else { 0 }
+    edit bytes = @bytes[block * block_size / 8 * @layout.cell_bits..]
+    edit ranks = @group_ranks[min(block * block_groups, @group_ranks.size)..]
+    end_rank = write_in_block(
+      @layout,
+      values[done..done + count],
+      start,
+      rank,
+      edit bytes,
+      edit ranks,
+      edit rest,
+    )
+    if @layout.continues() and start + count == block_size {
+      @block_ranks.push(@block_ranks[block] + end_rank)
+    }
+
+    @size += count
+    done += count
+  }
+}
+
+fn Level.make_room(edit self, cells: Size) {
+  @bytes.grow_to(@layout.bytes_for(cells), 0)
+  if @layout.continues() { @group_ranks.grow_to(cells / group_size + 1, 0) }
+}
+
+// Writes cells from a position in a block, given their rank within it, and returns the rank after
+// them. The bytes and the ranks begin at the block's start.
+simd fn write_in_block(
+  layout: Layout,
+  values: [u64],
+  start: Size,
+  start_rank: Size,
+  edit bytes: [u8],
+  edit group_ranks: [u16],
+  edit rest: List<u64>,
+) -> Size {
+  require start + values.size <= block_size
+
+  var position = start, rank = start_rank, end = start + values.size
+  while position < end {
+    next = min(position / group_size * group_size + group_size, end)
+    group = values[position - start..next - start]
+    var continuing = layout.write(group, edit bytes, position)
+    rank += continuing.count_ones()
+    while continuing != 0 {
+      rest.push(group[masks.first_set_bit(continuing)] >> layout.width)
+      continuing = masks.clear_first_set_bit(continuing)
+    }
+
+    if layout.continues() and next % group_size == 0 and next < block_size {
+      group_ranks[next / group_size] = u16(rank)
+    }
+
+    position = next
+  }
+
+  rank
+}
+
+// Returns a chunk and its continuation bit. So it continues if it's above the largest chunk.
+pub inline fn Level.cell(self, position: Size) -> u64 {
+  @load(position * @layout.cell_bits) & @layout.cell_mask
+}
+
+// Returns how many cells continue before a position, which may be the end.
+pub fn Level.rank(self, position: Size) -> Size {
+  require position <= @size, @layout.continues()
+
+  group = position / group_size
+  var rank = @block_ranks[group / block_groups] + @group_ranks[group]
+  var bit = group * group_size * @layout.cell_bits
+  end = position * @layout.cell_bits
+  while bit + @layout.span < end {
+    rank += (@load(bit) & @layout.marks).count_ones()
+    bit += @layout.span
+  }
+
+  rank + (@load(bit) & @layout.marks & ((u64(1) << (end - bit)) - 1)).count_ones()
+}
+
+// Starts loading a cell into the cache.
+pub fn Level.prefetch(self, position: Size) { @bytes.prefetch((position * @layout.cell_bits) >> 3) }
+
+// Starts loading what else a rank query needs.
+pub fn Level.prefetch_rank(self, position: Size) {
+  group = position / group_size
+  @group_ranks.prefetch(group)
+  @prefetch(group * group_size)
+}
+
+pub fn Level.size_in_bytes(self) -> Int {
+  @bytes.size + 2 * @group_ranks.size + 8 * @block_ranks.size
+}
+
+// Returns at least 57 bits, from any bit on.
+inline fn Level.load(self, bit: Int) -> u64 { @bytes.load_le64(bit >> 3) >> (bit & 7) }
+
+// Says that rank agrees with counting the continuation bits one by one, each read from its own
+// byte.
+pub spec fn Level.ranks_are_counts(self) -> Bool {
+  not @layout.continues()
+    or (@rank(0) == 0 and every position in 0..@size {
+      bit = position * @layout.cell_bits + @layout.width
+      @rank(position + 1) == @rank(position) + Int((@bytes[bit / 8] >> (bit % 8)) & 1)
+    })
+}

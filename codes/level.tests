@@ -1,0 +1,77 @@
+import random
+import ./layout { Width, max_width }
+
+fn level_of(values: [u64], layout: Layout, piece_size: Int) -> (Level, List<u64>) {
+  var level = Level.new(layout, values.size), rest = List<u64>()
+  for piece in values.chunks(piece_size) { level.extend(piece, edit rest) }
+  (level, rest)
+}
+
+// Appends the values in pieces of the given size, and compares every cell with plain division, and
+// every rank with a running count.
+fn expect_plain_level(values: [u64], width: Width, piece_size: Int) {
+  (last, nothing) = level_of(values, Layout.new(width, false), piece_size)
+  expect last.size == values.size and nothing.is_empty()
+  if width == 64 {
+    for position, value in values { expect last.cell(position) == value }
+    return
+  }
+
+  base = u64(2).pow(width)
+  (level, rest) = level_of(values, Layout.new(width, true), piece_size)
+  expect level.size == values.size
+  expect rest == values.filter(value => value >= base).map(value => value / base)
+
+  var ones = 0
+  for position, value in values {
+    expect last.cell(position) == value % base
+    expect level.cell(position) == value % base + if value >= base { base } else { 0 }
+    expect level.rank(position) == ones
+    ones += Int(value >= base)
+  }
+
+  expect level.rank(values.size) == ones
+}
+
+test "the layout, worked by hand" {
+  (last, _) = level_of([0b110, 0b1_001, 0b100], Layout.new(3, false), 3)
+  expect last.bytes[..2] == [0b00_001_110, 0b1]
+  (level, rest) = level_of([0b110, 0b10_001, 0b100], Layout.new(3, true), 3)
+  expect level.bytes[..2] == [0b1001_0110, 0b0100] and rest == [0b10]
+}
+
+test "rank counts the cells that continue before a position, and not the one at it" {
+  (level, _) = level_of([8, 7, 0, u64.max_value()], Layout.new(3, true), 4)
+  expect [0, 1, 2, 3, 4].map(position => level.rank(position)) == [0, 1, 1, 1, 2]
+}
+
+test "cells and ranks agree with plain ones" (values: List<u64>, width: Width, piece_size: u8) {
+  expect_plain_level(values, width, Int(piece_size) + 1)
+}
+
+test "rank agrees with counting one by one" (plain: List<Bool>, piece_size: u8) {
+  expect_plain_level(plain.map(bit => u64(Int(bit))), 0, Int(piece_size) + 1)
+}
+
+test "every width, starting at every bit of a word" {
+  var rng = random.new(1)
+  for width in 0..=64 {
+    if max_width < width < 64 { continue }
+    values = List.filled_by(200, _ => rng.next() >> rng.below(64))
+    expect_plain_level(values, width, 3)
+    expect_plain_level(values, width, 200)
+    expect_plain_level(
+      List.filled_by(70, i => if i % 3 == 0 { 0 } else { u64.max_value() }),
+      width,
+      1,
+    )
+  }
+}
+
+// A block that all continues gives the largest rank that the 16-bit tier has to hold.
+test "rank agrees with counting at the edges of groups and blocks" {
+  size = each(0, 1, 63, 64, 65, 128, 65_535, 65_536, 65_537, 2 * 65_536 + 100)
+  density = each(0.0, 0.5, 1.0)
+  var rng = random.new(size)
+  expect_plain_level(List.filled_by(size, _ => u64(Int(rng.chance(density)))), 0, 1000)
+}

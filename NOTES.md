@@ -13,5 +13,5 @@
 
 ## Other rules
 - A negative channel is the same error as one beyond the end. An empty run can be packed, and has no channels.
-- Chunk widths are chosen for each run, from 0 to 56 bits. They minimize its size plus a byte for each rank query that reading every channel would take, so a run may be a little larger than it could be, to be faster.
+- Chunk widths are chosen for each run, from 0 to 56 bits, or 64 for a last level. They minimize its size plus 32 bytes for each rank query that reading every channel would take, so a run may be larger than it could be, to be faster. That charge is halved until the run is at most 1.5 times as large as a charge of one byte would make it.
 - If `get_many` is given several channels that are outside the run, its error names the first, and it returns no counts.

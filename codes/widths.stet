@@ -7,49 +7,77 @@ import ./tally { Tally }
 // a bit and a quarter.
 const bit_cost = 4
 const continuation_cost = 5
-
-// A count that goes on to another level costs its reader a rank query and a mispredicted branch.
-// That's charged as if it were a byte, so that reads aren't made much slower to save a little.
-const rank_cost = 8 * bit_cost
+const byte_cost = 8 * bit_cost
 
 // A level's own record, padding and allocations take about 200 bytes.
-const level_cost = 200 * 8 * bit_cost
+const level_cost = 200 * byte_cost
+
+// A count that goes on to another level costs its reader a rank query, a mispredicted branch and
+// two more cache misses, which take some twenty times as long as a read that doesn't. So each is
+// charged as if it were some bytes. These are the most and the least that it's charged.
+const quick_charge = 32
+const compact_charge = 1
 
 // The cheapest way to store what's left of some counts, and the width of its first level.
 type Choice { cost: Int, width: Width }
 
-// Returns the widths that cost the least, lowest level first. They add up to the longest count's,
-// unless the last is a whole word. The first may be 0, which leaves just a continuation bit for
-// each channel that's empty.
+// Returns the widths that are quickest to read, of those that take at most half as much memory
+// again as the compact ones, lowest level first. They add up to the longest count's, unless the
+// last is a whole word. The first may be 0, which leaves just a continuation bit for each empty
+// channel.
 pub fn best_widths(tally: Tally) -> List<Width> {
-  longest = tally.longest()
-
   // A short run takes less room in one level than a second level's own record would.
-  only = last_width(longest)
+  only = last_width(tally.longest())
   if tally.size * only * bit_cost <= level_cost { return [only] }
 
-  longer = List.filled_by(longest, bits => tally.longer_than(bits))
-
-  // The choice at each index is for the counts that continue after that many bits.
-  var later = List.filled(longest, Choice { cost: 0, width: 0 })
-  for shift in reverse 0..longest {
-    later[shift] = cheapest(longer, later, shift, longer[shift], 1)
+  longer = List.filled_by(tally.longest(), bits => tally.longer_than(bits))
+  compact = cheapest_widths(tally.size, longer, compact_charge)
+  budget = memory_cost(tally, compact) * 3 / 2
+  var charge = quick_charge
+  while charge > compact_charge {
+    quick = cheapest_widths(tally.size, longer, charge)
+    if memory_cost(tally, quick) <= budget { return quick }
+    charge /= 2
   }
 
-  var widths: List<Width> = [cheapest(longer, later, 0, tally.size, 0).width]
-  while widths.sum() < longest { widths.push(later[widths.sum()].width) }
+  compact
+}
+
+fn memory_cost(tally: Tally, widths: [Width]) -> Int {
+  var cost = 0, size = tally.size, shift = 0
+  for width in widths {
+    shift += width
+    continuing = tally.longer_than(shift)
+    cost += level_cost
+      + size * (width * bit_cost + if continuing > 0 { continuation_cost } else { 0 })
+    size = continuing
+  }
+
+  cost
+}
+
+// Returns the widths that cost the least if a rank query is charged as this many bytes. Each entry
+// of `longer` is how many counts don't fit in that many bits, up to the longest count's.
+fn cheapest_widths(size: Size, longer: [Size], charge: Int) -> List<Width> {
+  // The choice at each index is for the counts that continue after that many bits, and its cost
+  // includes their rank queries.
+  var later = List.filled(longer.size, Choice { cost: 0, width: 0 })
+  for shift in reverse 0..longer.size {
+    choice = cheapest(later, shift, longer[shift], 1)
+    later[shift] = Choice { ..choice, cost: choice.cost + longer[shift] * charge * byte_cost }
+  }
+
+  var widths: List<Width> = [cheapest(later, 0, size, 0).width]
+  while widths.sum() < longer.size { widths.push(later[widths.sum()].width) }
   widths
 }
 
 // Tries each width for a level of `size` chunks that starts `shift` bits into its counts.
-fn cheapest(longer: [Size], later: [Choice], shift: Size, size: Size, narrowest: Width) -> Choice {
+fn cheapest(later: [Choice], shift: Size, size: Size, narrowest: Width) -> Choice {
   last = last_width(later.size - shift)
   var best = Choice { cost: level_cost + size * last * bit_cost, width: last }
   for width in reverse narrowest..min(max_width + 1, later.size - shift) {
-    cost = level_cost
-      + size * (width * bit_cost + continuation_cost)
-      + longer[shift + width] * rank_cost
-      + later[shift + width].cost
+    cost = level_cost + size * (width * bit_cost + continuation_cost) + later[shift + width].cost
     if cost < best.cost { best = Choice { cost, width } }
   }
 

@@ -15,6 +15,15 @@ test "a few peaks don't widen the other channels" {
   expect best_widths(tally_of([(7, 5000), (4_000_000_000, 5)])) == [3, 29]
 }
 
+test "a wider first level is worth its bit if it spares one read in a hundred a rank query" {
+  expect best_widths(tally_of([(7, 99_000), (10, 1000), (1 << 30, 50)])) == [4, 27]
+  expect best_widths(tally_of([(7, 99_900), (10, 100), (1 << 30, 50)])) == [3, 28]
+}
+
+test "tiny counts aren't made as wide as the peaks, even if that would be quicker" {
+  expect best_widths(tally_of([(7, 8000), (1 << 30, 2000)])) == [3, 28]
+}
+
 test "a run that's nearly empty has just continuation bits in its first level" {
   expect best_widths(tally_of([(0, 5000), (200, 50)])) == [0, 8]
 }
@@ -31,7 +40,7 @@ test "the widths add up to the longest count's, or end with a word" (counts: Lis
 }
 
 // Prices a choice of widths from the counts themselves, in quarters of a bit.
-fn plain_cost(groups: [(u64, Int)], widths: [Int]) -> Int {
+fn plain_cost(groups: [(u64, Int)], widths: [Int], charge: Int) -> Int {
   var cost = 200 * 32 * widths.size
   for (count, channels) in groups {
     var left = count
@@ -39,7 +48,7 @@ fn plain_cost(groups: [(u64, Int)], widths: [Int]) -> Int {
       cost += channels * (4 * width + if level < widths.size - 1 { 5 } else { 0 })
       left >>= width
       if left == 0 { break }
-      cost += channels * 32
+      cost += channels * 32 * charge
     }
   }
 
@@ -58,10 +67,32 @@ fn all_splits(bits: Int) -> List<List<Int>> {
 }
 
 // The numbers of channels vary over orders of magnitude, or one level would nearly always win.
-test "no other widths cost less" (scales: [u8; 9]) {
-  groups = List.filled_by(9, bits => ((u64(1) << bits) - 1, 1 << (Int(scales[bits]) % (15 - bits))))
-  chosen = plain_cost(groups, best_widths(tally_of(groups)).map(width => Int(width)))
+fn groups_of(scales: [u8; 9]) -> List<(u64, Int)> {
+  List.filled_by(9, bits => ((u64(1) << bits) - 1, 1 << (Int(scales[bits]) % (15 - bits))))
+}
+
+fn cheapest_for(groups: [(u64, Int)], charge: Int) -> List<Int> {
+  tally = tally_of(groups)
+  longer = List.filled_by(8, bits => tally.longer_than(bits))
+  cheapest_widths(tally.size, longer, charge).map(width => Int(width))
+}
+
+test "no other widths cost less" (scales: [u8; 9], doublings: u8) {
+  groups = groups_of(scales)
+  charge = 1 << (doublings % 6)
+  chosen = plain_cost(groups, cheapest_for(groups, charge), charge)
   for widths in all_splits(8) {
-    expect chosen <= plain_cost(groups, widths) and chosen <= plain_cost(groups, [0] + widths)
+    expect chosen <= plain_cost(groups, widths, charge)
+    expect chosen <= plain_cost(groups, [0] + widths, charge)
   }
+}
+
+test "the best widths have the highest charge that adds at most half to the memory" (
+  scales: [u8; 9],
+) {
+  groups = groups_of(scales)
+  budget = plain_cost(groups, cheapest_for(groups, 1), 0) * 3 / 2
+  choices = [32, 16, 8, 4, 2, 1].map(charge => cheapest_for(groups, charge))
+  expect choices.first_where(widths => plain_cost(groups, widths, 0) <= budget)
+    == best_widths(tally_of(groups)).map(width => Int(width))
 }

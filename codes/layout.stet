@@ -1,6 +1,11 @@
 // How a level stores its chunks. Each is in a cell, with its continuation bit just above it, so
 // that one load gives a reader both. Cells are packed lowest bit first, with no gaps.
 
+import masks
+
+// Cells are written this many at a time, which always fills whole words.
+pub const group_size = 64
+
 // A cell can start 7 bits into a byte, which leaves this many bits of a 64-bit load.
 const load_bits = 57
 
@@ -42,9 +47,52 @@ pub fn Layout.bytes_for(self, cells: Size) -> Size { cells * @cell_bits / 8 + 8 
 // Writes the cells of up to 64 values, from a position that no cell has been written at or after.
 // Returns a bit for each value, which is set if it continues.
 pub inline fn Layout.write(self, values: [u64], edit bytes: [u8], position: Size) -> u64 {
-  require values.size <= 64
+  require values.size <= group_size
 
   if @cell_bits == 0 { return 0 }
+  start = position / 8 * @cell_bits
+  if @cell_bits <= 8
+      and values.size == group_size
+      and position % 8 == 0
+      and start + 64 <= bytes.size {
+    return @write_narrow_group(values, edit bytes[start..start + 64])
+  }
+
+  @write_one_by_one(values, edit bytes, position)
+}
+
+// Makes a vector of cells with one in each byte, and then closes the gaps within each word of it.
+// Those words are stored whole, so it may also write zeros after the last cell.
+inline fn Layout.write_narrow_group(self, values: [u64], edit bytes: [u8]) -> u64 {
+  require values.size == group_size, bytes.size == 64, @cell_bits <= 8
+
+  mark = @cell_mask ^ @largest
+  var cells = [u8(0); group_size]
+  for k in 0..group_size {
+    cells[k] = u8.wrap(if values[k] > @largest { (values[k] & @largest) | mark } else { values[k] })
+  }
+
+  var words = [u64(0); 8]
+  for k in 0..8 { words[k] = cells.load_le64(8 * k) }
+  for k in 0..8 {
+    pairs = join_halves(words[k], 0x00ff_00ff_00ff_00ff, 8 - @cell_bits)
+    fours = join_halves(pairs, 0x0000_ffff_0000_ffff, 2 * (8 - @cell_bits))
+    words[k] = join_halves(fours, 0x0000_0000_ffff_ffff, 4 * (8 - @cell_bits))
+  }
+
+  for k in 0..8 { bytes.store_le64(k * @cell_bits, words[k]) }
+  largest = u8.wrap(@largest)
+  masks.bitmask_x64(k => cells[k] > largest)
+}
+
+// Moves each field that's outside the mask down, across the gap to the field below it.
+inline fn join_halves(word: u64, lower: u64, gap: Int) -> u64 {
+  (word & lower) | ((word & ~lower) >> gap)
+}
+
+inline fn Layout.write_one_by_one(self, values: [u64], edit bytes: [u8], position: Size) -> u64 {
+  require values.size <= group_size
+
   var offset = position * @cell_bits / 64 * 8, filled = position * @cell_bits % 64
   var word = bytes.load_le64(offset), continuing = u64(0)
   mark = @cell_mask ^ @largest

@@ -6,9 +6,8 @@
 // bit to each cell. A last level has no directory.
 
 import masks
-import ./layout { Layout }
+import ./layout { Layout, group_size }
 
-const group_size = 64
 const block_groups = 1024
 const block_size = block_groups * group_size
 

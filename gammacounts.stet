@@ -11,6 +11,7 @@
 
 pub module
 
+import ./codes/draft { Draft }
 import ./codes/layout { Layout, Width }
 import ./codes/level { Level }
 import ./codes/staging { Staging }
@@ -41,11 +42,11 @@ pub fn pack(counts: [u64]) -> Counts {
   tested claim result.first.ranks_are_counts()
     and result.later.all(level => level.ranks_are_counts())
 
-  tally = Tally.of(counts)
-  layouts = layouts_for(tally, best_widths(tally))
-  var first = Level.new(layouts[0], counts.size), rest = List<u64>()
-  first.extend(counts, edit rest)
-  Counts { size: counts.size, first, later: later_levels(layouts[1..], rest) }
+  var draft = Draft.of(counts, best_layouts(Tally.of_sample(counts))[0])
+  layouts = best_layouts(draft.tally)
+  if draft.first.layout != layouts[0] { draft = Draft.of(counts, layouts[0]) }
+  (first, later) = draft.into_levels(layouts)
+  Counts { size: counts.size, first, later }
 }
 
 // Collects a run one spectrum at a time, for when it's too long to hold at eight bytes a count.
@@ -61,7 +62,7 @@ pub fn Builder.add(edit self, spectrum: [u64]) {
 
 // Returns what pack would for all the counts that have been added.
 pub fn Builder.finish(take self) -> Counts {
-  layouts = layouts_for(@tally, best_widths(@tally))
+  layouts = best_layouts(@tally)
   var first = Level.new(layouts[0], @tally.size), rest = List<u64>()
   @staging.each_batch(batch_size, batch => first.extend(batch, edit rest))
   Counts { size: @tally.size, first, later: later_levels(layouts[1..], rest) }
@@ -176,6 +177,8 @@ inline fn advance(
 
   kept
 }
+
+fn best_layouts(tally: Tally) -> List<Layout> { layouts_for(tally, best_widths(tally)) }
 
 // The widths have to cover the longest count, and any that are left over aren't used.
 fn layouts_for(tally: Tally, widths: [Width]) -> List<Layout> {

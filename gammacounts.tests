@@ -3,9 +3,8 @@ import random
 // Packs with widths of the test's choosing, to reach layouts that pack wouldn't pick.
 fn pack_with(counts: [u64], widths: [Width]) -> Counts {
   layouts = layouts_for(Tally.of(counts), widths)
-  var first = Level.new(layouts[0], counts.size), rest = List<u64>()
-  first.extend(counts, edit rest)
-  Counts { size: counts.size, first, later: later_levels(layouts[1..], rest) }
+  (first, later) = Draft.of(counts, layouts[0]).into_levels(layouts)
+  Counts { size: counts.size, first, later }
 }
 
 // The plain version of a run is the list that it was packed from.
@@ -69,6 +68,14 @@ test "runs that end at the edge of a word, a batch or a block" {
   size = each(0, 63, 64, 65, batch_size - 1, batch_size, batch_size + 1, 65_536, 70_000)
   counts = mixed_counts(size, each(1, 50), size)
   expect_same(pack(counts), counts)
+}
+
+test "counts that the sample misses are kept, and still decide the widths" {
+  var counts = List.filled(8192, u64(each(0, 5)))
+  counts[64] = u64.max_value()
+  expect Tally.of_sample(counts).longest() < 64
+  expect_same(pack(counts), counts)
+  expect pack(counts) == pack_with(counts, best_widths(Tally.of(counts)))
 }
 
 test "a channel outside the run is an error that names it" {

@@ -6,7 +6,9 @@
 // bit to each cell. A last level has no directory.
 
 import masks
+import parallel
 import ./layout { Layout, group_size }
+import ./tally { Tally }
 
 const block_groups = 1024
 const block_size = block_groups * group_size
@@ -20,17 +22,56 @@ pub type Level {
   block_ranks: List<Size>,
 }
 
-// Returns an empty level that can grow to `capacity` cells with no memory to spare.
+// Returns an empty level that has room for `capacity` cells.
 pub fn Level.new(layout: Layout, capacity: Size) -> Level {
-  var level = Level { layout, size: 0, bytes: [], group_ranks: [], block_ranks: [] }
-  level.bytes.reserve_exact(layout.bytes_for(capacity))
+  bytes = List.filled(layout.bytes_for(capacity), u8(0))
+  var level = Level { layout, size: 0, bytes, group_ranks: [], block_ranks: [] }
   if layout.continues() {
-    level.group_ranks.reserve_exact(capacity / group_size + 1)
+    level.group_ranks = List.filled(capacity / group_size + 1, u16(0))
     level.block_ranks.reserve_exact(capacity / block_size + 1)
     level.block_ranks.push(0)
   }
 
-  level.make_room(0)
+  level
+}
+
+// What one block adds to the rest and to the tally.
+type Block { rest: List<u64>, tally: Tally }
+
+// Returns what extending an empty level would, but writes its whole blocks on all cores. It also
+// tallies the values, while they're in the cache.
+pub fn Level.of(layout: Layout, values: [u64], edit rest: List<u64>, edit tally: Tally) -> Level {
+  var level = Level.new(layout, values.size)
+  var blocks = List.filled(values.size / block_size, Block { rest: [], tally: Tally.new() })
+  edit bytes = level.bytes[..]
+  edit ranks = level.group_ranks[..]
+  block_bytes = block_size / 8 * layout.cell_bits
+  block_entries = if layout.continues() { block_groups } else { 0 }
+  parallel.each_index(blocks.size, k => {
+    part = values.chunk(k, block_size)
+    edit block = blocks[k]
+    block.tally.add(part)
+    _ = write_in_block(
+      layout,
+      part,
+      0,
+      0,
+      edit bytes.chunk(k, block_bytes),
+      edit ranks.chunk(k, block_entries),
+      edit block.rest,
+    )
+  })
+
+  rest.reserve(blocks.sum(block => block.rest.size))
+  for block in take blocks {
+    level.size += block_size
+    level.end_block(block.rest.size)
+    rest.extend(block.rest)
+    tally.merge(block.tally)
+  }
+
+  tally.add(values[level.size..])
+  level.extend(values[level.size..], edit rest)
   level
 }
 
@@ -54,13 +95,14 @@ pub fn Level.extend(edit self, values: [u64], edit rest: List<u64>) {
       edit ranks,
       edit rest,
     )
-    if @layout.continues() and start + count == block_size {
-      @block_ranks.push(@block_ranks[block] + end_rank)
-    }
-
+    if start + count == block_size { @end_block(end_rank) }
     @size += count
     done += count
   }
+}
+
+fn Level.end_block(edit self, continuing: Size) {
+  if @block_ranks.last() is some(rank) { @block_ranks.push(rank + continuing) }
 }
 
 fn Level.make_room(edit self, cells: Size) {

@@ -75,3 +75,14 @@ test "rank agrees with counting at the edges of groups and blocks" {
   var rng = random.new(size)
   expect_plain_level(List.filled_by(size, _ => u64(Int(rng.chance(density)))), 0, 1000)
 }
+
+test "writing the blocks on all cores gives the same level" {
+  layout =
+    each(Layout.new(4, true), Layout.new(4, false), Layout.new(0, false), Layout.new(20, true))
+  size = each(100, block_size, 2 * block_size + 100)
+  var rng = random.new(size), rest = List<u64>(), tally = Tally.new()
+  values = List.filled_by(size, _ => rng.next() >> if rng.chance(0.1) { 30 } else { 60 })
+  level = Level.of(layout, values, edit rest, edit tally)
+  expect (level, rest) == level_of(values, layout, 1000)
+  expect tally == Tally.of(values)
+}

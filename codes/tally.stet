@@ -13,6 +13,16 @@ pub fn Tally.of(values: [u64]) -> Tally {
   tally
 }
 
+// Tallies up to 4,096 stretches of 64 values, which are spread evenly over the list.
+pub fn Tally.of_sample(values: [u64]) -> Tally {
+  var tally = Tally.new()
+  for start in 0..values.size by 64 + values.size / 4096 {
+    tally.add(values[start..].first_items(64))
+  }
+
+  tally
+}
+
 // Takes 64 values at a time. Vectors count those below 255, and the others are visited one by one.
 pub simd fn Tally.add(edit self, values: [u64]) {
   var within = [0; 9], at: Size = 0  // How many values below 255 fit in each number of bits.
@@ -38,6 +48,11 @@ pub simd fn Tally.add(edit self, values: [u64]) {
   for bits in 1..9 { @by_length[bits] += within[bits] - within[bits - 1] }
   for value in values[at..] { @by_length[value.bit_width()] += 1 }
   @size += values.size
+}
+
+pub fn Tally.merge(edit self, other: Tally) {
+  for length, count in other.by_length { @by_length[length] += count }
+  @size += other.size
 }
 
 // Returns the number of bits that the largest value needs.

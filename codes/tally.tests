@@ -3,6 +3,10 @@ import random
 fn expect_plain_tally(first: [u64], second: [u64]) {
   var tally = Tally.of(first)
   tally.add(second)
+  var merged = Tally.of(first)
+  merged.merge(Tally.of(second))
+  expect merged == tally
+
   values = first.list() + second
   expect tally.size == values.size and tally.longer_than(64) == 0
   expect tally.longest() == (values.max() else 0).bit_width()

@@ -12,13 +12,12 @@
 pub module
 
 import ./codes/draft { Draft }
-import ./codes/layout { Layout, Width }
+import ./codes/layout { Layout, Width, max_width }
 import ./codes/level { Level }
-import ./codes/staging { Staging }
 import ./codes/tally { Tally }
 import ./codes/widths { best_widths }
 
-// Counts are packed and read this many at a time, so that the scratch space stays in the fastest
+// Counts are read this many at a time, so that the scratch space stays in the fastest
 // cache.
 const batch_size = 256
 
@@ -45,27 +44,35 @@ pub fn pack(counts: [u64]) -> Counts {
   var draft = Draft.of(counts, best_layouts(Tally.of_sample(counts))[0])
   layouts = best_layouts(draft.tally)
   if draft.first.layout != layouts[0] { draft = Draft.of(counts, layouts[0]) }
-  (first, later) = draft.into_levels(layouts)
-  Counts { size: counts.size, first, later }
+  Counts.of(draft, layouts)
 }
 
-// Collects a run one spectrum at a time, for when it's too long to hold at eight bytes a count.
-pub type Builder { tally: Tally, staging: Staging }
+// A Builder first chooses a width when its draft is this large, and then whenever that has doubled.
+const first_review_bytes = 128 * 1024
 
-pub fn Builder.new() -> Builder { Builder { tally: Tally.new(), staging: Staging.new() } }
+// Collects a run one spectrum at a time, for when it's too long to hold at eight bytes a count.
+pub type Builder { draft: Draft, review_bytes: Int }
+
+pub fn Builder.new() -> Builder {
+  Builder { draft: Draft.of([], lossless(64)), review_bytes: first_review_bytes }
+}
 
 // Adds a spectrum, whose channels are numbered on from those that were added before it.
 pub fn Builder.add(edit self, spectrum: [u64]) {
-  @tally.add(spectrum)
-  @staging.extend(spectrum)
+  for part in spectrum.chunks(first_review_bytes / 8) {
+    @draft.add(part)
+    if @draft.size_in_bytes() >= @review_bytes {
+      @draft.change_layout(lossless(best_widths(@draft.tally)[0]))
+      @review_bytes = max(first_review_bytes, 2 * @draft.size_in_bytes())
+    }
+  }
 }
 
 // Returns what pack would for all the counts that have been added.
 pub fn Builder.finish(take self) -> Counts {
-  layouts = best_layouts(@tally)
-  var first = Level.new(layouts[0], @tally.size), rest = List<u64>()
-  @staging.each_batch(batch_size, batch => first.extend(batch, edit rest))
-  Counts { size: @tally.size, first, later: later_levels(layouts[1..], rest) }
+  layouts = best_layouts(@draft.tally)
+  @draft.change_layout(layouts[0])
+  Counts.of(take @draft, layouts)
 }
 
 // Returns the count that was stored in a channel.
@@ -192,15 +199,11 @@ fn layouts_for(tally: Tally, widths: [Width]) -> List<Layout> {
   panic("the widths don't cover the longest count")
 }
 
-// Packs what's left of the counts that continue from the first level.
-fn later_levels(layouts: [Layout], take rest: List<u64>) -> List<Level> {
-  var levels = List<Level>()
-  for layout in layouts {
-    values = rest.take()
-    var level = Level.new(layout, values.size)
-    level.extend(values, edit rest)
-    levels.push(level)
-  }
+// Returns a layout that loses nothing, however long the counts that are still to come.
+fn lossless(width: Width) -> Layout { Layout.new(width, continues: width <= max_width) }
 
-  levels
+fn Counts.of(take draft: Draft, layouts: [Layout]) -> Counts {
+  size = draft.tally.size
+  (first, later) = draft.into_levels(layouts)
+  Counts { size, first, later }
 }

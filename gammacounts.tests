@@ -3,8 +3,7 @@ import random
 // Packs with widths of the test's choosing, to reach layouts that pack wouldn't pick.
 fn pack_with(counts: [u64], widths: [Width]) -> Counts {
   layouts = layouts_for(Tally.of(counts), widths)
-  (first, later) = Draft.of(counts, layouts[0]).into_levels(layouts)
-  Counts { size: counts.size, first, later }
+  Counts.of(Draft.of(counts, layouts[0]), layouts)
 }
 
 // The plain version of a run is the list that it was packed from.
@@ -127,4 +126,21 @@ test "a Builder gives what pack does for its spectra joined" (spectra: List<List
 test "a Builder keeps counts of every size, in spectra of uneven lengths" {
   spectra = [[254, 255, 256, 255], List<u64>(), edge_counts(), mixed_counts(3001, 5, 1), [0]]
   expect_same(build(spectra), spectra.flat_map(spectrum => spectrum))
+}
+
+test "a Builder changes its width as a run brightens or dims, and stays small meanwhile" {
+  lengths = each([0, 7, 20], [64, 3, 3], [3, 3, 64], [4, 4, 4])
+  var rng = random.new(1), builder = Builder.new(), plain = List<u64>()
+  for length in lengths {
+    spectrum =
+      List.filled_by(20_011, _ => (rng.next() >> (64 - max(length, 1))) * u64(Int(length > 0)))
+    builder.add(spectrum)
+    plain.extend(spectrum)
+  }
+
+  with_hindsight = Draft.of(plain, lossless(best_widths(Tally.of(plain))[0]))
+  expect builder.draft.size_in_bytes() <= 2 * with_hindsight.size_in_bytes()
+  run = builder.finish()
+  expect_same(run, plain)
+  expect run == pack(plain)
 }

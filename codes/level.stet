@@ -101,6 +101,14 @@ pub fn Level.extend(edit self, values: [u64], edit rest: List<u64>) {
   }
 }
 
+// Frees the room that's left over from growing. A large list keeps its own, since pages that were
+// never written take no memory, and shrinking it would hold two copies for a while.
+pub fn Level.trim(edit self) {
+  if @bytes.size < 4 << 20 { @bytes.shrink_to_fit() }
+  @group_ranks.shrink_to_fit()
+  @block_ranks.shrink_to_fit()
+}
+
 fn Level.end_block(edit self, continuing: Size) {
   if @block_ranks.last() is some(rank) { @block_ranks.push(rank + continuing) }
 }

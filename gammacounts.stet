@@ -17,9 +17,10 @@ import ./codes/level { Level }
 import ./codes/tally { Tally }
 import ./codes/widths { best_widths }
 
-// Counts are read this many at a time, so that the scratch space stays in the fastest
-// cache.
+// get_many gives a core this many channels at a time, and starts to load each this many reads
+// early.
 const batch_size = 256
+const lookahead = 32
 
 // A run of counts, whose channels are numbered from 0. It can't be changed once it's packed.
 // The first level is kept apart from the others, since most reads need nothing else.
@@ -85,7 +86,7 @@ pub inline fn Counts.get(self, channel: Int) -> u64 fails NoSuchChannel {
   place = @first_place(channel)
   cell = @first.cell(place)
   if cell <= @first.layout.largest { return cell }
-  (cell & @first.layout.largest) | @later_chunks(place)
+  (cell & @first.layout.largest) | @later_chunks(@first.rank(place))
 }
 
 // Returns the counts of some channels, in the order given, or fails with the first that's missing.
@@ -95,10 +96,9 @@ pub fn Counts.get_many(self, channels: [Int]) -> List<u64> fails NoSuchChannel {
   claim if succeeds { result.size == channels.size }
 
   var counts = List.filled(channels.size, u64(0))
-  for start in 0..channels.size by batch_size {
-    end = min(start + batch_size, channels.size)
-    @read_batch(channels[start..end], edit counts[start..end])
-  }
+  counts.parallel_chunks(batch_size, (start, edit batch) => {
+    @read_batch(channels[start..start + batch.size], edit batch)
+  })
 
   counts
 }
@@ -119,9 +119,9 @@ inline fn Counts.first_place(self, channel: Int) -> Size {
   channel
 }
 
-// Returns all but the lowest chunk of a count that continues from the first level.
-fn Counts.later_chunks(self, channel: Size) -> u64 {
-  var chunks = u64(0), place = @first.rank(channel), shift = Int(@first.layout.width)
+// Returns all but the lowest chunk of a count, given its place in the second level.
+fn Counts.later_chunks(self, second_place: Size) -> u64 {
+  var chunks = u64(0), place = second_place, shift = Int(@first.layout.width)
   for level in @later {
     cell = level.cell(place)
     chunks |= (cell & level.layout.largest) << shift
@@ -133,56 +133,32 @@ fn Counts.later_chunks(self, channel: Size) -> u64 {
   chunks
 }
 
-// A read in progress: where its latest chunk was, and which of the results it's filling in.
+// A read that continues: where its latest chunk is, and which of the results it's filling in.
 type Read { place: Size, slot: Size }
 
-// Takes all the reads through each level together. Nothing branches on a cell, so a read that
-// misses the cache doesn't hold up the next.
+// Each step starts loading what a later step needs, so that the reads wait for memory together.
 simd fn Counts.read_batch(self, channels: [Int], edit counts: [u64]) {
-  require channels.size <= batch_size, counts.size == channels.size
+  require counts.size == channels.size
 
-  var reads = [Read { place: 0, slot: 0 }; batch_size], unfinished: Size = 0
+  for channel in channels.first_items(lookahead) { @first.prefetch(channel) }
+  var reads = List<Read>()
   for slot, channel in channels {
+    if channels.get(slot + lookahead) is some(coming) { @first.prefetch(coming) }
     place = @first_place(channel)
     cell = @first.cell(place)
     counts[slot] = cell & @first.layout.largest
-    reads[unfinished] = Read { place, slot }
-    unfinished += Int(cell > @first.layout.largest)
+    if cell > @first.layout.largest {
+      @first.prefetch_rank(place)
+      reads.push(Read { place, slot })
+    }
   }
 
-  var shift = 0
-  for depth, level in @later {
-    above = if depth == 0 { @first } else { @later[depth - 1] }
-    shift += above.layout.width
-    unfinished = advance(above, level, shift, edit reads[..unfinished], edit counts)
-  }
-}
-
-// Moves reads down to the next level, and adds its chunk to each one's count. Moves the reads that
-// continue again to the front, and returns how many they are.
-inline fn advance(
-  above: Level,
-  level: Level,
-  shift: Size,
-  edit reads: [Read],
-  edit counts: [u64],
-) -> Size {
-  for pending in reads { above.prefetch_rank(pending.place) }
   for edit pending in reads {
-    pending.place = above.rank(pending.place)
-    level.prefetch(pending.place)
+    pending.place = @first.rank(pending.place)
+    @later[0].prefetch(pending.place)
   }
 
-  var kept: Size = 0
-  for i in 0..reads.size {
-    pending = reads[i]
-    cell = level.cell(pending.place)
-    counts[pending.slot] |= (cell & level.layout.largest) << shift
-    reads[kept] = pending
-    kept += Int(cell > level.layout.largest)
-  }
-
-  kept
+  for pending in reads { counts[pending.slot] |= @later_chunks(pending.place) }
 }
 
 fn best_layouts(tally: Tally) -> List<Layout> { layouts_for(tally, best_widths(tally)) }

@@ -111,6 +111,11 @@ test "get_many fails with the first channel that's outside the run" {
   expect pack([5, 0, 7]).get_many(good + [channel, 99]) fails NoSuchChannel { channel, size: 3 }
 }
 
+test "get_many names the first bad channel, even if a later batch has another" {
+  channels = List.filled(2 * batch_size - 1, 2) + [7] + List.filled(2 * batch_size, -1)
+  expect pack([5, 0, 7]).get_many(channels) fails NoSuchChannel { channel: 7, size: 3 }
+}
+
 fn build(spectra: [List<u64>]) -> Counts {
   var builder = Builder.new()
   for spectrum in spectra { builder.add(spectrum) }

@@ -173,8 +173,11 @@ pub fn Level.rank(self, position: Size) -> Size {
   rank + (@load(bit) & @layout.marks & ((u64(1) << (end - bit)) - 1)).count_ones()
 }
 
-// Starts loading a cell into the cache.
-pub fn Level.prefetch(self, position: Size) { @bytes.prefetch((position * @layout.cell_bits) >> 3) }
+// Starts loading a cell into the cache. It's only a hint, so the position needn't have been
+// checked.
+pub fn Level.prefetch(self, position: Int) {
+  @bytes.prefetch((position *% Int(@layout.cell_bits)) >> 3)
+}
 
 // Starts loading what else a rank query needs.
 pub fn Level.prefetch_rank(self, position: Size) {

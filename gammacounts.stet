@@ -24,7 +24,12 @@ const lookahead = 32
 
 // A run of counts, whose channels are numbered from 0. It can't be changed once it's packed.
 // The first level is kept apart from the others, since most reads need nothing else.
-pub type Counts { pub readonly size: Size, first: Level, later: List<Level> }
+pub type Counts {
+  pub readonly size: Size,
+  narrow_size: Size,  // The first level's, so that a read needn't work it out.
+  first: Level,
+  later: List<Level>,
+} where size == first.size and narrow_size <= size
 
 // The channel that was asked for, and how many there are.
 pub data NoSuchChannel { channel: Int, size: Size }
@@ -83,10 +88,9 @@ pub inline fn Counts.get(self, channel: Int) -> u64 fails NoSuchChannel {
   claim terminates
   claim never allocates
 
-  place = @first_place(channel)
-  cell = @first.cell(place)
+  cell = @first_cell(channel)
   if cell <= @first.layout.largest { return cell }
-  (cell & @first.layout.largest) | @later_chunks(@first.rank(place))
+  (cell & @first.layout.largest) | @later_chunks(@first.rank(channel))
 }
 
 // Returns the counts of some channels, in the order given, or fails with the first that's missing.
@@ -113,14 +117,18 @@ pub fn Counts.size_in_bytes(self) -> Int {
   @first.size_in_bytes() + @later.sum(level => level.size_in_bytes())
 }
 
-// Every channel has a chunk in the first level, so its number is its place there.
-inline fn Counts.first_place(self, channel: Int) -> Size {
+// Every channel has a cell in the first level, so its number is its place there. Each instruction
+// here leaves the processor less room to overlap reads, so one comparison tests that the cells are
+// narrow and that the channel is in the run. A negative channel wraps to a place beyond any run.
+inline fn Counts.first_cell(self, channel: Int) -> u64 {
+  place = u64.wrap(channel)
+  if place < u64(@narrow_size) { return @first.narrow_cell(Int(place)) }
   if channel < 0 or channel >= @size { fail NoSuchChannel { channel, size: @size } }
-  channel
+  @first.cell(channel)
 }
 
 // Returns all but the lowest chunk of a count, given its place in the second level.
-fn Counts.later_chunks(self, second_place: Size) -> u64 {
+inline fn Counts.later_chunks(self, second_place: Size) -> u64 {
   var chunks = u64(0), place = second_place, shift = Int(@first.layout.width)
   for level in @later {
     cell = level.cell(place)
@@ -144,12 +152,11 @@ simd fn Counts.read_batch(self, channels: [Int], edit counts: [u64]) {
   var reads = List<Read>()
   for slot, channel in channels {
     if channels.get(slot + lookahead) is some(coming) { @first.prefetch(coming) }
-    place = @first_place(channel)
-    cell = @first.cell(place)
+    cell = @first_cell(channel)
     counts[slot] = cell & @first.layout.largest
     if cell > @first.layout.largest {
-      @first.prefetch_rank(place)
-      reads.push(Read { place, slot })
+      @first.prefetch_rank(channel)
+      reads.push(Read { place: channel, slot })
     }
   }
 
@@ -179,7 +186,6 @@ fn layouts_for(tally: Tally, widths: [Width]) -> List<Layout> {
 fn lossless(width: Width) -> Layout { Layout.new(width, continues: width <= max_width) }
 
 fn Counts.of(take draft: Draft, layouts: [Layout]) -> Counts {
-  size = draft.tally.size
   (first, later) = draft.into_levels(layouts)
-  Counts { size, first, later }
+  Counts { size: first.size, narrow_size: first.narrow_size(), first, later }
 }

@@ -79,7 +79,7 @@ test "counts that the sample misses are kept, and still decide the widths" {
 
 test "a channel outside the run is an error that names it" {
   channel = each(3, 4, 64, -1, Int.max_value(), Int.min_value())
-  expect pack([5, 0, 7]).get(channel) fails NoSuchChannel { channel, size: 3 }
+  expect pack([5, 0, each(u64(7), 7000)]).get(channel) fails NoSuchChannel { channel, size: 3 }
 }
 
 expect "{NoSuchChannel { channel: 9, size: 3 }}" == "there's no channel 9 in a run of 3 channels"

@@ -20,7 +20,7 @@ pub type Level {
   bytes: List<u8>,
   group_ranks: List<u16>,
   block_ranks: List<Size>,
-}
+} where size * layout.cell_bits / 8 + 8 <= bytes.size
 
 // Returns an empty level that has room for `capacity` cells.
 pub fn Level.new(layout: Layout, capacity: Size) -> Level {
@@ -154,11 +154,26 @@ simd fn write_in_block(
 
 // Returns a chunk and its continuation bit. So it continues if it's above the largest chunk.
 pub inline fn Level.cell(self, position: Size) -> u64 {
+  require position < @size
+
   @load(position * @layout.cell_bits) & @layout.cell_mask
 }
 
+// Returns how many positions narrow_cell can read, which is all of them or none.
+pub fn Level.narrow_size(self) -> Size {
+  if @layout.cell_bits <= 9 { @size } else { 0 }
+}
+
+// Returns the same as cell, by a load of two bytes, which seldom has to wait for two cache lines.
+pub inline fn Level.narrow_cell(self, position: Size) -> u64 {
+  require position < @size
+
+  bit = position * @layout.cell_bits
+  (u64(@bytes.load_le16(bit >> 3)) >> (bit & 7)) & @layout.cell_mask
+}
+
 // Returns how many cells continue before a position, which may be the end.
-pub fn Level.rank(self, position: Size) -> Size {
+pub inline fn Level.rank(self, position: Size) -> Size {
   require position <= @size, @layout.continues()
 
   group = position / group_size

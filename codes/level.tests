@@ -27,6 +27,8 @@ fn expect_plain_level(values: [u64], width: Width, piece_size: Int) {
     expect last.cell(position) == value % base
     expect level.cell(position) == value % base + if value >= base { base } else { 0 }
     expect level.rank(position) == ones
+    if position < level.narrow_size() { expect level.narrow_cell(position) == level.cell(position) }
+    if position < last.narrow_size() { expect last.narrow_cell(position) == last.cell(position) }
     ones += Int(value >= base)
   }
 

@@ -45,18 +45,20 @@ pub fn Draft.change_layout(edit self, layout: Layout) {
   @rest = rest
 }
 
-// Fills in the counts from a position on, and returns how many of the rest they used.
+// Fills in the counts from a position on, and returns how many of the rest they used. It doesn't
+// branch on the cells, since many may continue in a layout that has stopped suiting them.
 simd fn read_back(first: Level, start: Size, rest: [u64], edit counts: [u64]) -> Size {
-  var used: Size = 0
-  for i in 0..counts.size {
-    cell = first.cell(start + i)
-    counts[i] = cell & first.layout.largest
-    if cell > first.layout.largest {
-      counts[i] |= rest[used] << first.layout.width
-      used += 1
-    }
+  require counts.size <= batch_size, start + counts.size <= first.size
+
+  var slots = [u16(0); batch_size], used: Size = 0
+  for slot in 0..counts.size {
+    cell = first.cell(start + slot)
+    counts[slot] = cell & first.layout.largest
+    slots[used] = u16(slot)
+    used += Int(cell > first.layout.largest)
   }
 
+  for i, slot in slots[..used] { counts[slot] |= rest[i] << first.layout.width }
   used
 }
 

@@ -66,11 +66,8 @@ pub inline fn Layout.write(self, values: [u64], edit bytes: [u8], position: Size
 inline fn Layout.write_narrow_group(self, values: [u64], edit bytes: [u8]) -> u64 {
   require values.size == group_size, bytes.size == 64, @cell_bits <= 8
 
-  mark = @cell_mask ^ @largest
   var cells = [u8(0); group_size]
-  for k in 0..group_size {
-    cells[k] = u8.wrap(if values[k] > @largest { (values[k] & @largest) | mark } else { values[k] })
-  }
+  for k in 0..group_size { cells[k] = u8.wrap(@cell_for(values[k])) }
 
   var words = [u64(0); 8]
   for k in 0..8 { words[k] = cells.load_le64(8 * k) }
@@ -90,16 +87,16 @@ inline fn join_halves(word: u64, lower: u64, gap: Int) -> u64 {
   (word & lower) | ((word & ~lower) >> gap)
 }
 
+// Vectors make the cells, which are then added to a word one at a time.
 inline fn Layout.write_one_by_one(self, values: [u64], edit bytes: [u8], position: Size) -> u64 {
   require values.size <= group_size
 
+  var cells = [u64(0); group_size]
+  for k, value in values { cells[k] = @cell_for(value) }
+
   var offset = position * @cell_bits / 64 * 8, filled = position * @cell_bits % 64
-  var word = bytes.load_le64(offset), continuing = u64(0)
-  mark = @cell_mask ^ @largest
-  for k, value in values {
-    is_long = u64(Int(value > @largest))
-    continuing |= is_long << k
-    cell = (value & @largest) | (is_long * mark)
+  var word = bytes.load_le64(offset)
+  for cell in cells[..values.size] {
     word |= cell <<% filled
     if filled + @cell_bits >= 64 {
       bytes.store_le64(offset, word)
@@ -111,7 +108,11 @@ inline fn Layout.write_one_by_one(self, values: [u64], edit bytes: [u8], positio
   }
 
   if filled > 0 { bytes.store_le64(offset, word) }
-  if @continues() { continuing } else { 0 }
+  masks.bitmask_x64(k => cells[k] > @largest)
+}
+
+inline fn Layout.cell_for(self, value: u64) -> u64 {
+  if value > @largest { (value & @largest) | (@cell_mask ^ @largest) } else { value }
 }
 
 fn low_bits(count: Int) -> u64 {

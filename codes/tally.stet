@@ -2,6 +2,9 @@
 
 import masks
 
+// A tally is the first to read its values, so it starts to load each this many values early.
+const lookahead = 512
+
 // Zero needs no bits, so there are 65 possible lengths.
 pub type Tally { pub readonly size: Size, by_length: [Size; 65] }
 
@@ -27,6 +30,7 @@ pub fn Tally.of_sample(values: [u64]) -> Tally {
 pub simd fn Tally.add(edit self, values: [u64]) {
   var within = [0; 9], at: Size = 0  // How many values below 255 fit in each number of bits.
   while at + 64 <= values.size {
+    for line in 0..8 { values.prefetch(at + lookahead + 8 * line) }
     group = values[at..at + 64]
     var capped = [u8(0); 64]
     for k in 0..64 { capped[k] = u8(min(group[k], 255)) }

@@ -2,11 +2,15 @@
 // If its width turns out to be right, as it nearly always does, the counts are only read once.
 
 import ./layout { Layout }
-import ./level { Level }
+import ./level { Level, block_size }
 import ./tally { Tally }
 
 // Counts are tallied and then written this many at a time, so that they stay in the fastest cache.
 const batch_size = 1024
+
+// To change a layout, this many counts are read back at a time, which is a few blocks for each
+// core.
+const stretch_size = 8 * block_size
 
 pub type Draft {
   pub readonly first: Level,
@@ -17,9 +21,17 @@ pub type Draft {
 // If the layout has no continuation bits, it loses the top of any count that doesn't fit. The tally
 // is right either way.
 pub fn Draft.of(counts: [u64], layout: Layout) -> Draft {
-  var rest = List<u64>(), tally = Tally.new()
-  first = Level.of(layout, counts, edit rest, edit tally)
-  Draft { first, rest, tally }
+  var draft = Draft.new(layout, counts.size)
+  draft.add_on_cores(counts)
+  draft
+}
+
+fn Draft.new(layout: Layout, capacity: Size) -> Draft {
+  Draft { first: Level.new(layout, capacity), rest: [], tally: Tally.new() }
+}
+
+fn Draft.add_on_cores(edit self, counts: [u64]) {
+  @first.extend_on_cores(counts, edit @rest, edit @tally)
 }
 
 pub fn Draft.add(edit self, counts: [u64]) {
@@ -33,33 +45,36 @@ pub fn Draft.add(edit self, counts: [u64]) {
 pub fn Draft.change_layout(edit self, layout: Layout) {
   if layout == @first.layout { return }
 
-  var first = Level.new(layout, @first.size), rest = List<u64>()
-  var batch = [u64(0); batch_size], used: Size = 0
-  for start in 0..@first.size by batch_size {
-    size = min(batch_size, @first.size - start)
-    used += read_back(@first, start, @rest[used..], edit batch[..size])
-    first.extend(batch[..size], edit rest)
+  var changed = Draft.new(layout, @first.size)
+  var counts = List.filled(min(stretch_size, @first.size), u64(0))
+  for start in 0..@first.size by stretch_size {
+    counts.truncate(@first.size - start)
+    counts.parallel_chunks(
+      batch_size,
+      (offset, edit batch) => @read_back(start + offset, edit batch),
+    )
+    changed.add_on_cores(counts)
   }
 
-  @first = first
-  @rest = rest
+  self = changed
 }
 
-// Fills in the counts from a position on, and returns how many of the rest they used. It doesn't
-// branch on the cells, since many may continue in a layout that has stopped suiting them.
-simd fn read_back(first: Level, start: Size, rest: [u64], edit counts: [u64]) -> Size {
-  require counts.size <= batch_size, start + counts.size <= first.size
+// Fills in the counts from a position on. It doesn't branch on the cells, since many may continue
+// in a layout that has stopped suiting them.
+simd fn Draft.read_back(self, start: Size, edit counts: [u64]) {
+  require counts.size <= batch_size, start + counts.size <= @first.size
 
-  var slots = [u16(0); batch_size], used: Size = 0
+  var slots = [u16(0); batch_size], continuing: Size = 0
   for slot in 0..counts.size {
-    cell = first.cell(start + slot)
-    counts[slot] = cell & first.layout.largest
-    slots[used] = u16(slot)
-    used += Int(cell > first.layout.largest)
+    cell = @first.cell(start + slot)
+    counts[slot] = cell & @first.layout.largest
+    slots[continuing] = u16(slot)
+    continuing += Int(cell > @first.layout.largest)
   }
 
-  for i, slot in slots[..used] { counts[slot] |= rest[i] << first.layout.width }
-  used
+  if continuing == 0 { return }
+  rest = @rest[@first.rank(start)..]
+  for i, slot in slots[..continuing] { counts[slot] |= rest[i] << @first.layout.width }
 }
 
 pub fn Draft.size_in_bytes(self) -> Int { @first.size_in_bytes() + 8 * @rest.size }

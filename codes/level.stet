@@ -11,7 +11,7 @@ import ./layout { Layout, group_size }
 import ./tally { Tally }
 
 const block_groups = 1024
-const block_size = block_groups * group_size
+pub const block_size = block_groups * group_size
 
 // There's always an entry for the next cell, so rank works at the very end too.
 pub type Level {
@@ -38,15 +38,18 @@ pub fn Level.new(layout: Layout, capacity: Size) -> Level {
 // What one block adds to the rest and to the tally.
 type Block { rest: List<u64>, tally: Tally }
 
-// Returns what extending an empty level would, but writes its whole blocks on all cores. It also
-// tallies the values, while they're in the cache.
-pub fn Level.of(layout: Layout, values: [u64], edit rest: List<u64>, edit tally: Tally) -> Level {
-  var level = Level.new(layout, values.size)
-  var blocks = List.filled(values.size / block_size, Block { rest: [], tally: Tally.new() })
-  edit bytes = level.bytes[..]
-  edit ranks = level.group_ranks[..]
+// Does what extend does, but writes whole blocks on all cores. It also tallies the values, while
+// they're in the cache.
+pub fn Level.extend_on_cores(edit self, values: [u64], edit rest: List<u64>, edit tally: Tally) {
+  require @size % block_size == 0
+
+  @make_room(@size + values.size)
+  layout = @layout
   block_bytes = block_size / 8 * layout.cell_bits
   block_entries = if layout.continues() { block_groups } else { 0 }
+  edit bytes = @bytes[@size / block_size * block_bytes..]
+  edit ranks = @group_ranks[@size / block_size * block_entries..]
+  var blocks = List.filled(values.size / block_size, Block { rest: [], tally: Tally.new() })
   parallel.each_index(blocks.size, k => {
     part = values.chunk(k, block_size)
     edit block = blocks[k]
@@ -62,17 +65,17 @@ pub fn Level.of(layout: Layout, values: [u64], edit rest: List<u64>, edit tally:
     )
   })
 
+  tail = values[blocks.size * block_size..]
   rest.reserve(blocks.sum(block => block.rest.size))
   for block in take blocks {
-    level.size += block_size
-    level.end_block(block.rest.size)
+    @size += block_size
+    @end_block(block.rest.size)
     rest.extend(block.rest)
     tally.merge(block.tally)
   }
 
-  tally.add(values[level.size..])
-  level.extend(values[level.size..], edit rest)
-  level
+  tally.add(tail)
+  @extend(tail, edit rest)
 }
 
 // Appends the lowest chunk of each value, and pushes what's left of those that continue onto rest.

@@ -84,7 +84,11 @@ test "writing the blocks on all cores gives the same level" {
   size = each(100, block_size, 2 * block_size + 100)
   var rng = random.new(size), rest = List<u64>(), tally = Tally.new()
   values = List.filled_by(size, _ => rng.next() >> if rng.chance(0.1) { 30 } else { 60 })
-  level = Level.of(layout, values, edit rest, edit tally)
+  var level = Level.new(layout, 0)
+  for part in values.chunks(each(block_size, size)) {
+    level.extend_on_cores(part, edit rest, edit tally)
+  }
+
   expect (level, rest) == level_of(values, layout, 1000)
   expect tally == Tally.of(values)
 }

@@ -56,26 +56,34 @@ pub fn pack(counts: [u64]) -> Counts {
 // A Builder first chooses a width when its draft is this large, and then whenever that has doubled.
 const first_review_bytes = 128 * 1024
 
+// Adding to a draft has a fixed cost, so shorter spectra than this are gathered first.
+const short_spectrum = 256
+
 // Collects a run one spectrum at a time, for when it's too long to hold at eight bytes a count.
-pub type Builder { draft: Draft, review_bytes: Int }
+pub type Builder { draft: Draft, gathered: List<u64>, review_bytes: Int }
 
 pub fn Builder.new() -> Builder {
-  Builder { draft: Draft.of([], lossless(64)), review_bytes: first_review_bytes }
+  Builder { draft: Draft.of([], lossless(64)), gathered: [], review_bytes: first_review_bytes }
 }
 
 // Adds a spectrum, whose channels are numbered on from those that were added before it.
 pub fn Builder.add(edit self, spectrum: [u64]) {
+  if spectrum.size < short_spectrum {
+    @gathered.extend(spectrum)
+    if @gathered.size >= 4 * short_spectrum { @flush() }
+    return
+  }
+
+  @flush()
   for part in spectrum.chunks(first_review_bytes / 8) {
     @draft.add(part)
-    if @draft.size_in_bytes() >= @review_bytes {
-      @draft.change_layout(lossless(best_widths(@draft.tally)[0]))
-      @review_bytes = max(first_review_bytes, 2 * @draft.size_in_bytes())
-    }
+    @review()
   }
 }
 
 // Returns what pack would for all the counts that have been added.
 pub fn Builder.finish(take self) -> Counts {
+  @flush()
   layouts = best_layouts(@draft.tally)
   @draft.change_layout(layouts[0])
   Counts.of(take @draft, layouts)
@@ -166,6 +174,19 @@ simd fn Counts.read_batch(self, channels: [Int], edit counts: [u64]) {
   }
 
   for pending in reads { counts[pending.slot] |= @later_chunks(pending.place) }
+}
+
+fn Builder.flush(edit self) {
+  @draft.add(@gathered)
+  @gathered.clear()
+  @review()
+}
+
+// Gives the draft the width that suits its counts so far, if it has grown enough to look again.
+fn Builder.review(edit self) {
+  if @draft.size_in_bytes() < @review_bytes { return }
+  @draft.change_layout(lossless(best_widths(@draft.tally)[0]))
+  @review_bytes = max(first_review_bytes, 2 * @draft.size_in_bytes())
 }
 
 fn best_layouts(tally: Tally) -> List<Layout> { layouts_for(tally, best_widths(tally)) }

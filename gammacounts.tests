@@ -149,3 +149,18 @@ test "a Builder changes its width as a run brightens or dims, and stays small me
   expect_same(run, plain)
   expect run == pack(plain)
 }
+
+test "a Builder keeps the order of short and long spectra" {
+  counts = mixed_counts(20_000, 40, 1)
+  sizes = each([1, 9, 0], [short_spectrum - 1, short_spectrum], [100, 5000, 3])
+  var builder = Builder.new(), added = 0
+  while added < counts.size {
+    for size in sizes {
+      spectrum = counts[added..].first_items(size)
+      builder.add(spectrum)
+      added += spectrum.size
+    }
+  }
+
+  expect builder.finish() == pack(counts)
+}

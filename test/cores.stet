@@ -1,0 +1,57 @@
+// Checks runs of unusual shapes in a built program, since `stet test` uses no threads or vectors.
+
+import gammacounts
+import random
+
+const size = 1_500_001
+
+data Failed { reason: Text }
+
+Failed is Shown {
+  fn text(self) -> Text { @reason }
+}
+
+fn main() {
+  var rng = random.new(1)
+  check("empty channels", List.filled(size, u64(0)))
+  check("any length", List.filled_by(size, _ => rng.next() >> rng.below(64)))
+  check("brightening", List.filled_by(size, i => rng.next() >> (63 - 64 * i / size)))
+  check("dimming", List.filled_by(size, i => rng.next() >> (64 * i / size)))
+  for bits in 1..=12 {
+    counts = List.filled_by(size, _ => rng.next() >> if rng.chance(0.02) { 0 } else { 64 - bits })
+    check("{bits} bits with outliers", counts)
+  }
+}
+
+fn check(shape: Str, plain: [u64]) {
+  var builder = gammacounts.Builder.new()
+  for spectrum in plain.chunks(10_007) { builder.add(spectrum) }
+  built = builder.finish()
+  packed = gammacounts.pack(plain)
+  if built.chunk_widths() != packed.chunk_widths() {
+    fail Failed { reason: "{shape}: a Builder and pack chose different widths" }
+  }
+
+  check_reads("{shape}, packed", packed, plain)
+  check_reads("{shape}, built", built, plain)
+}
+
+fn check_reads(name: Str, run: gammacounts.Counts, plain: [u64]) {
+  for channel, count in plain {
+    if run.get(channel) != count { fail Failed { reason: "{name}: channel {channel} is wrong" } }
+  }
+
+  var rng = random.new(2), channels = List.filled_by(100_000, _ => rng.below(plain.size))
+  if run.get_many(channels) != channels.map(channel => plain[channel]) {
+    fail Failed { reason: "{name}: get_many gave a wrong count" }
+  }
+
+  // Other cores come to a bad channel sooner, but the error has to name the first in the list.
+  channels[50_000] = plain.size
+  channels[50_001..].fill(-1)
+  _ = run.get_many(channels) catch e {
+    if e.channel == plain.size { return }
+  }
+
+  fail Failed { reason: "{name}: get_many didn't name the first bad channel" }
+}

@@ -104,7 +104,7 @@ pub inline fn Counts.get(self, channel: Int) -> u64 fails NoSuchChannel {
 // Returns the counts of some channels, in the order given, or fails with the first that's missing.
 // On a large run it's faster than calling get for each, since the reads wait for memory together.
 pub fn Counts.get_many(self, channels: [Int]) -> List<u64> fails NoSuchChannel {
-  claim fails == channels.any(channel => not (0 <= channel < @size))
+  tested claim fails == channels.any(channel => not (0 <= channel < @size))
   claim if succeeds { result.size == channels.size }
 
   var counts = List.filled(channels.size, u64(0))
@@ -155,6 +155,7 @@ type Read { place: Size, slot: Size }
 // Each step starts loading what a later step needs, so that the reads wait for memory together.
 simd fn Counts.read_batch(self, channels: [Int], edit counts: [u64]) {
   require counts.size == channels.size
+  claim fails == channels.any(channel => not (0 <= channel < @size))
 
   for channel in channels.first_items(lookahead) { @first.prefetch(channel) }
   var reads = List<Read>()
@@ -207,6 +208,8 @@ fn layouts_for(tally: Tally, widths: [Width]) -> List<Layout> {
 fn lossless(width: Width) -> Layout { Layout.new(width, continues: width <= max_width) }
 
 fn Counts.of(take draft: Draft, layouts: [Layout]) -> Counts {
+  claim result.size == old draft.first.size
+
   (first, later) = draft.into_levels(layouts)
   Counts { size: first.size, narrow_size: first.narrow_size(), first, later }
 }

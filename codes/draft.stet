@@ -21,6 +21,8 @@ pub type Draft {
 // If the layout has no continuation bits, it loses the top of any count that doesn't fit. The tally
 // is right either way.
 pub fn Draft.of(counts: [u64], layout: Layout) -> Draft {
+  claim result.first.size == counts.size
+
   var draft = Draft.new(layout, counts.size)
   draft.add_on_cores(counts)
   draft
@@ -82,6 +84,7 @@ pub fn Draft.size_in_bytes(self) -> Int { @first.size_in_bytes() + 8 * @rest.siz
 // Returns the first level and the later ones, given the layouts that the counts need.
 pub fn Draft.into_levels(take self, layouts: [Layout]) -> (Level, List<Level>) {
   require layouts.first() == @first.layout
+  claim result.0.size == old @first.size
 
   @first.trim()
   var later = List<Level>(), rest = take @rest

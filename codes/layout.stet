@@ -20,8 +20,8 @@ pub type Layout {
   pub readonly cell_bits: Int where 0 <= it <= 64,
   pub readonly largest: u64,  // The largest chunk, which is also the mask for one.
   pub readonly cell_mask: u64,
-  pub readonly span: Int where 0 <= it <= load_bits,  // The bits of the whole cells in one load.
-  pub readonly marks: u64,                            // The continuation bits among those.
+  pub readonly span: Int where 0 < it <= load_bits,  // The bits of the whole cells in one load.
+  pub readonly marks: u64,                           // The continuation bits among those.
 }
 
 // A level that isn't the last has continuation bits.
@@ -29,10 +29,10 @@ pub fn Layout.new(width: Width, continues: Bool) -> Layout {
   require width <= max_width or not continues
 
   cell_bits = width + Int(continues)
-  var span = 0, marks = u64(0)
-  while continues and span + cell_bits <= load_bits {
-    marks |= u64(1) << (span + width)
-    span += cell_bits
+  var span = load_bits, marks = u64(0)
+  if continues {
+    span -= load_bits % cell_bits
+    for bit in width..span by cell_bits { marks |= u64(1) << bit }
   }
 
   Layout { width, cell_bits, largest: low_bits(width), cell_mask: low_bits(cell_bits), span, marks }

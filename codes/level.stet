@@ -24,6 +24,8 @@ pub type Level {
 
 // Returns an empty level that has room for `capacity` cells.
 pub fn Level.new(layout: Layout, capacity: Size) -> Level {
+  claim result.size == 0
+
   bytes = List.filled(layout.bytes_for(capacity), u8(0))
   var level = Level { layout, size: 0, bytes, group_ranks: [], block_ranks: [] }
   if layout.continues() {
@@ -42,6 +44,7 @@ type Block { rest: List<u64>, tally: Tally }
 // they're in the cache.
 pub fn Level.extend_on_cores(edit self, values: [u64], edit rest: List<u64>, edit tally: Tally) {
   require @size % block_size == 0
+  claim @size == old @size + values.size
 
   @make_room(@size + values.size)
   layout = @layout
@@ -80,6 +83,8 @@ pub fn Level.extend_on_cores(edit self, values: [u64], edit rest: List<u64>, edi
 
 // Appends the lowest chunk of each value, and pushes what's left of those that continue onto rest.
 pub fn Level.extend(edit self, values: [u64], edit rest: List<u64>) {
+  claim @size == old @size + values.size
+
   var done: Size = 0
   while done < values.size {
     start = @size % block_size

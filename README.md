@@ -1,5 +1,5 @@
 # gammacounts
-Stores a spectrometer's mostly tiny, occasionally enormous counts in little memory, and reads any channel without scanning. A count can be anything from 0 to 2^64 - 1. The demo's spectra take 4.6 bits a count, where a plain list takes 64.
+Stores a spectrometer's mostly tiny, occasionally enormous counts in little memory, and reads any channel without scanning. A count can be anything from 0 to 2^64 - 1. The demo's spectra take 5.6 bits a count, where a plain list takes 64.
 
 Add it to a Stet program with `stet add PATH/TO/THIS/FOLDER lab/gammacounts`, and then:
 
@@ -23,35 +23,45 @@ fn main() {
 | Call | What it does |
 |-|-|
 | `pack(counts)` | Returns a `Counts`, which can only be read. |
-| `Builder.new()`, `add(spectrum)`, `finish()` | The same, without holding the whole run in a list. Until `finish`, a count below 255 takes one byte, and any other takes nine. |
+| `Builder.new()`, `add(spectrum)`, `finish()` | The same, without holding the whole run in a list. Until `finish`, a count that doesn't fit in the first level takes eight more bytes. |
 | `get(channel)` | Returns a channel's count, or fails with `NoSuchChannel`. |
-| `get_many(channels)` | Returns many counts, nearly twice as fast if they're scattered over a large run. |
+| `get_many(channels)` | Returns many counts, several times as fast if they're scattered over a large run. |
 | `size`, `size_in_bytes()`, `chunk_widths()` | The number of channels, the memory that they take, and each level's width in bits. |
+
+`pack` and `get_many` share large jobs among the cores, and so does a Builder if it has to change its width. Set `STET_CORES=1` to keep a program to one.
 
 demo/main.stet packs made-up spectra and reads their peaks. Build it with `stet build demo/main.stet -o tmp/demo`, and run `tmp/demo`.
 
 ## How it works
-The counts are stored as directly addressable codes. Each is split into chunks, lowest first, with one chunk in each level that it reaches. A continuation bit says whether another follows, and the rank of that bit is its place in the next level. The top of gammacounts.stet has a worked example. The widths are chosen for each run (codes/widths.stet), and the rank directory adds a quarter of a bit to each continuation bit (codes/ranked_bits.stet).
+The counts are stored as directly addressable codes. Each is split into chunks, lowest first, with one chunk in each level that it reaches. A continuation bit says whether another follows, and the rank of that bit is its place in the next level. The top of gammacounts.stet has a worked example. A chunk and its bit are stored side by side (codes/layout.stet), so a small count takes one load. The rank directory adds a quarter of a bit to each continuation bit (codes/level.stet).
 
-These times are from test/full_size.stet, on one core of a virtual Xeon server. Its 50 million counts take 29 MB in place of 400 MB.
+The widths are chosen for each run, to be quick to read first and small second (codes/widths.stet). The first level is written in a width that's guessed from a sample, or from the spectra so far, and is written again if the guess was wrong (codes/draft.stet).
 
-| Job | Time | For each count |
+## Speed and memory
+These are median times from bench/main.stet, on a busy virtual Xeon server where they vary by a factor of two or more. It has 3,000 spectra of 16,384 channels, with twenty peaks in each. Those 49 million counts take 36.6 MB in place of 393 MB.
+
+| Job | Four cores | One core |
 |-|-:|-:|
-| `pack`, or a Builder | 0.4 s | 8 ns |
-| 50 million random reads by `get` | 3.5 s | 70 ns |
-| The same by `get_many` | 2 s | 40 ns |
-| The same from a plain list | 1 s | 20 ns |
+| `pack` | 0.04 s | 0.1 s |
+| A Builder | 0.09 s | 0.1 s |
+| 49 million random reads by `get` | 0.8 s | 0.8 s |
+| The same by `get_many`, 4,096 at a time | 0.23 s | 0.56 s |
+| Every channel in order, by `get` | 0.1 s | 0.1 s |
 
-Counts that are all large gain nothing: 50 million random 64-bit values take 408 MB, and about 200 ns a read.
+While it works, `pack` needs 16 more bytes for each count that continues from the first level, which is about 20 MB here. A program that only uses a Builder peaks at about 52 MB.
+
+Counts that are all large gain nothing: as many random 64-bit values take 393 MB, and 1.1 s to read by `get`. A Builder is slowest on a run that keeps brightening, since it changes its width again and again, and takes 0.8 s on the benchmark's.
 
 ## What's proved
 These hold for every call that doesn't panic.
-- Rank equals the number of set bits before a position, counted one by one.
-- `get` and `get_many` fail exactly when a channel is negative or beyond the end, and `pack` gives as many channels as it was given counts.
+- `get` fails exactly when a channel is negative or beyond the end, and `pack` gives as many channels as it was given counts.
 - `get` ends, and makes at most one rank query per level. The compiler also checks that it doesn't allocate.
+- If `get_many` succeeds, it returns as many counts as it was given channels.
 
 ## What's only tested
-- **That every channel returns the count that was stored,** which includes setting the right continuation bits. It's compared with a plain list on generated counts and widths, at every power of two, at the edges of words and blocks, and on 50 million counts.
+- **That every channel returns the count that was stored,** which includes setting the right continuation bits. It's compared with a plain list on generated counts and widths, at every power of two, at the edges of words and blocks, and on 50 million counts. The scripts in test/ do so with threads and vectors.
+- **That rank equals the number of set bits before a position,** counted one by one. It's compared with a running count at every width.
+- That `get_many` fails exactly when a channel is negative or beyond the end, and names the first. When each batch of 256 fails is proved, but joining the batches is only tested.
 - That a Builder gives the same run as `pack`, and that the widths are the cheapest by the costs in codes/widths.stet.
 - Memory and speed.
 - That nothing panics. Indexes and arithmetic that aren't proved safe are checked at run time.

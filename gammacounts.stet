@@ -29,7 +29,7 @@ pub type Counts {
   narrow_size: Size,  // The first level's, so that a read needn't work it out.
   first: Level,
   later: List<Level>,
-} where size == first.size and narrow_size <= size
+} where size == first.size and narrow_size == first.narrow_size()
 
 // The channel that was asked for, and how many there are.
 pub data NoSuchChannel { channel: Int, size: Size }

@@ -13,6 +13,9 @@ import ./tally { Tally }
 const block_groups = 1024
 pub const block_size = block_groups * group_size
 
+// A cell can start 7 bits into a byte, which leaves this many bits of a two-byte load.
+const narrow_bits = 9
+
 // There's always an entry for the next cell, so rank works at the very end too.
 pub type Level {
   pub readonly layout: Layout,
@@ -169,12 +172,12 @@ pub inline fn Level.cell(self, position: Size) -> u64 {
 
 // Returns how many positions narrow_cell can read, which is all of them or none.
 pub fn Level.narrow_size(self) -> Size {
-  if @layout.cell_bits <= 9 { @size } else { 0 }
+  if @layout.cell_bits <= narrow_bits { @size } else { 0 }
 }
 
 // Returns the same as cell, by a load of two bytes, which seldom has to wait for two cache lines.
 pub inline fn Level.narrow_cell(self, position: Size) -> u64 {
-  require position < @size
+  require position < @size, @layout.cell_bits <= narrow_bits
 
   bit = position * @layout.cell_bits
   (u64(@bytes.load_le16(bit >> 3)) >> (bit & 7)) & @layout.cell_mask

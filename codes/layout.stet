@@ -1,7 +1,10 @@
 // How a level stores its chunks. Each is in a cell, with its continuation bit just above it, so
 // that one load gives a reader both. Cells are packed lowest bit first, with no gaps.
 
+part proofs/encoding, proofs/writing
+
 import masks
+import ./bits { bit_at, low_mask }
 
 // Cells are written this many at a time, which always fills whole words.
 pub const group_size = 64
@@ -22,6 +25,38 @@ pub type Layout {
   pub readonly cell_mask: u64,
   pub readonly span: Int where 0 < it <= load_bits,  // The bits of the whole cells in one load.
   pub readonly marks: u64,                           // The continuation bits among those.
+}
+  claim @cell_bits == @width or (@cell_bits == @width + 1 and @width <= max_width)
+  claim @largest == low_mask(@width) and @cell_mask == low_mask(@cell_bits)
+
+// Says that a value has another chunk after the one in this level.
+pub spec fn Layout.goes_on(self, value: u64) -> Bool { @cell_bits > @width and value > @largest }
+
+// A value's lowest chunk, with its continuation bit.
+pub spec fn Layout.cell_of(self, value: u64) -> u64 {
+  opaque
+  (value & @largest) | if @goes_on(value) { u64(1) <<% @width } else { 0 }
+}
+
+// One bit of some values' cells, when those are laid end to end.
+pub spec fn Layout.code_bit(self, values: [u64], i: Int) -> Bool {
+  opaque
+
+  claim if result { 0 <= i < values.size * @cell_bits }
+
+  0 <= i < values.size * @cell_bits and has_bit(@cell_of(values[i / @cell_bits]), i % @cell_bits)
+}
+
+// Says that the bytes hold these values' cells, followed by zeros.
+pub spec fn Layout.encodes(self, bytes: [u8], values: [u64]) -> Bool {
+  opaque
+  values.size * @cell_bits <= 8 * bytes.size
+    and every i in 0..8 * bytes.size { bit_at(bytes, i) == @code_bit(values, i) }
+}
+
+// Says that this many cells fit in the bytes' whole words.
+pub spec fn Layout.has_room(self, byte_count: Int, cells: Int) -> Bool {
+  cells * @cell_bits <= byte_count / 8 * 64
 }
 
 // A level that isn't the last has continuation bits.
@@ -44,10 +79,20 @@ pub fn Layout.continues(self) -> Bool { @cell_bits > @width }
 // written as a whole word.
 pub fn Layout.bytes_for(self, cells: Size) -> Size { cells * @cell_bits / 8 + 8 }
 
-// Writes the cells of up to 64 values, from a position that no cell has been written at or after.
-// Returns a bit for each value, which is set if it continues.
-pub inline fn Layout.write(self, values: [u64], edit bytes: [u8], position: Size) -> u64 {
+// Writes the cells of up to 64 values, after those of the earlier ones. Returns a bit for each
+// value, which is set if it continues.
+pub inline fn Layout.write(
+  self,
+  values: [u64],
+  edit bytes: [u8],
+  position: Size,
+  earlier: ProofOnly<List<u64>>,
+) -> u64 {
   require values.size <= group_size
+  proved require values.size > 0, @has_room(bytes.size, position + values.size)
+  spec was_valid = earlier.size == position and @encodes(old bytes, earlier)
+  claim if was_valid { @encodes(bytes, earlier + values) }
+  claim @is_mask_of(result, values)
 
   if @cell_bits == 0 { return 0 }
   start = position / 8 * @cell_bits
@@ -55,31 +100,89 @@ pub inline fn Layout.write(self, values: [u64], edit bytes: [u8], position: Size
       and values.size == group_size
       and position % 8 == 0
       and start + 64 <= bytes.size {
-    return @write_narrow_group(values, edit bytes[start..start + 64])
+    proof if was_valid { slice_encodes(self, bytes, start, start + 64, earlier, []) }
+    continuing = @write_narrow_group(values, edit bytes[start..start + 64])
+    proof if was_valid {
+      slice_was_extended(self, old bytes, bytes, start, start + 64, earlier, [], values)
+    }
+
+    return continuing
   }
 
-  @write_one_by_one(values, edit bytes, position)
+  @write_one_by_one(values, edit bytes, position, earlier)
+}
+
+// Says that a mask has a bit set for just those values that go on.
+pub spec fn Layout.is_mask_of(self, mask: u64, values: [u64]) -> Bool {
+  every k in 0..64 {
+    has_bit(mask, k) == (k < values.size and @goes_on(values[k]))
+  }
 }
 
 // Makes a vector of cells with one in each byte, and then closes the gaps within each word of it.
 // Those words are stored whole, so it may also write zeros after the last cell.
 inline fn Layout.write_narrow_group(self, values: [u64], edit bytes: [u8]) -> u64 {
   require values.size == group_size, bytes.size == 64, @cell_bits <= 8
+  proved require @cell_bits > 0
+  spec was_valid = @encodes(old bytes, [])
+  claim if was_valid { @encodes(bytes, values) }
+  claim @is_mask_of(result, values)
 
   var cells = [u8(0); group_size]
-  for k in 0..group_size { cells[k] = u8.wrap(@cell_for(values[k])) }
+  for k in 0..group_size {
+    invariant every j in 0..k { cells[j] == @cell_of(values[j]) and cells[j] <= @cell_mask }
 
-  var words = [u64(0); 8]
-  for k in 0..8 { words[k] = cells.load_le64(8 * k) }
-  for k in 0..8 {
-    pairs = join_halves(words[k], 0x00ff_00ff_00ff_00ff, 8 - @cell_bits)
-    fours = join_halves(pairs, 0x0000_ffff_0000_ffff, 2 * (8 - @cell_bits))
-    words[k] = join_halves(fours, 0x0000_0000_ffff_ffff, 4 * (8 - @cell_bits))
+    cells[k] = u8.wrap(@cell_for(values[k]))
   }
 
-  for k in 0..8 { bytes.store_le64(k * @cell_bits, words[k]) }
+  var words = [u64(0); 8]
+  for k in 0..8 {
+    invariant every j in 0..k { words[j] == cells.load_le64(8 * j) }
+
+    words[k] = cells.load_le64(8 * k)
+  }
+
+  for k in 0..8 {
+    invariant every j in k..8 { words[j] == cells.load_le64(8 * j) }
+    invariant every j in 0..k { is_squeezed(words[j], cells.load_le64(8 * j), @cell_bits) }
+
+    proof loaded_word_has_bytes(cells, 8 * k)
+    words[k] = close_gaps(words[k], @cell_bits)
+  }
+
+  for k in 0..8 {
+    invariant if was_valid { @encodes(bytes, values[..8 * k]) }
+
+    spec was = bytes
+    bytes.store_le64(k * @cell_bits, words[k])
+    proof if was_valid {
+      eight_cells_are_pending(self, was, values, cells, k, words[k])
+    }
+
+    proof if was_valid {
+      word_was_stored(self, was, bytes, k * @cell_bits, words[k], values[..8 * k + 8])
+    }
+  }
+
   largest = u8.wrap(@largest)
+  prove every k in 0..64 { (cells[k] > largest) == @goes_on(values[k]) } by {
+    cell_parts(self, values[k])
+  }
+
   masks.bitmask_x64(k => cells[k] > largest)
+}
+
+// Turns a word with a cell in each byte into one whose cells are side by side.
+inline fn close_gaps(word: u64, cell_bits: Int) -> u64 {
+  proved require 0 < cell_bits <= 8, is_spread(word, cell_bits)
+  claim is_squeezed(result, word, cell_bits) by {
+    unfold is_squeezed(result, word, cell_bits)
+    cases cell_bits
+  }
+
+  pairs = join_halves(word, 0x00ff_00ff_00ff_00ff, 8 - cell_bits)
+  fours = join_halves(pairs, 0x0000_ffff_0000_ffff, 2 * (8 - cell_bits))
+  join_halves(fours, 0x0000_0000_ffff_ffff, 4 * (8 - cell_bits))
 }
 
 // Moves each field that's outside the mask down, across the gap to the field below it.
@@ -88,33 +191,79 @@ inline fn join_halves(word: u64, lower: u64, gap: Int) -> u64 {
 }
 
 // Vectors make the cells, which are then added to a word one at a time.
-inline fn Layout.write_one_by_one(self, values: [u64], edit bytes: [u8], position: Size) -> u64 {
+inline fn Layout.write_one_by_one(
+  self,
+  values: [u64],
+  edit bytes: [u8],
+  position: Size,
+  earlier: ProofOnly<List<u64>>,
+) -> u64 {
   require values.size <= group_size
+  proved require values.size > 0, @cell_bits > 0, @has_room(bytes.size, position + values.size)
+  spec was_valid = earlier.size == position and @encodes(old bytes, earlier)
+  claim if was_valid { @encodes(bytes, earlier + values) }
+  claim @is_mask_of(result, values)
 
   var cells = [u64(0); group_size]
-  for k, value in values { cells[k] = @cell_for(value) }
+  for k, value in values {
+    invariant every j in 0..64 {
+      cells[j] == if j < k { @cell_of(values[j]) } else { 0 }
+    }
+
+    cells[k] = @cell_for(value)
+  }
 
   var offset = position * @cell_bits / 64 * 8, filled = position * @cell_bits % 64
   var word = bytes.load_le64(offset)
-  for cell in cells[..values.size] {
+  proof if was_valid { word_was_loaded(self, bytes, offset, earlier) }
+  for k, cell in cells[..values.size] {
+    invariant 0 <= filled < 64
+      and offset % 8 == 0
+      and 8 * offset + filled == (position + k) * @cell_bits
+    invariant if was_valid { @is_pending(bytes, offset, word, earlier + values[..k]) }
+
+    spec (was, word_was, done) = (bytes, word, earlier + values[..k])
+    prove earlier + values[..k + 1] == done + [values[k]]
     word |= cell <<% filled
     if filled + @cell_bits >= 64 {
       bytes.store_le64(offset, word)
+      proof if was_valid {
+        cell_fills_word(self, was, bytes, offset, word_was, filled, done, values[k])
+      }
+
       offset += 8
       word = (cell >> 1) >> (63 - filled)
+    } else {
+      proof if was_valid {
+        cell_fits_in_word(self, bytes, offset, word_was, filled, done, values[k])
+      }
     }
 
     filled = (filled + @cell_bits) & 63
   }
 
+  spec unfinished = bytes
   if filled > 0 { bytes.store_le64(offset, word) }
+  proof if was_valid {
+    word_was_stored(self, unfinished, bytes, offset, word, earlier + values)
+  }
+
+  prove every k in 0..values.size { (cells[k] > @largest) == @goes_on(values[k]) } by {
+    cell_parts(self, values[k])
+  }
+
   masks.bitmask_x64(k => cells[k] > @largest)
 }
 
 inline fn Layout.cell_for(self, value: u64) -> u64 {
+  claim result == @cell_of(value) and result <= @cell_mask
+
+  proof unfold @cell_of(value)
   if value > @largest { (value & @largest) | (@cell_mask ^ @largest) } else { value }
 }
 
 fn low_bits(count: Int) -> u64 {
+  require 0 <= count <= 64
+
   if count == 64 { u64.max_value() } else { (u64(1) << count) - 1 }
 }

@@ -7,7 +7,7 @@
 
 import masks
 import parallel
-import ./layout { Layout, group_size }
+import ./layout { Layout, group_size, slice_encodes, slice_was_extended, zeros_were_added }
 import ./tally { Tally }
 
 const block_groups = 1024
@@ -23,14 +23,36 @@ pub type Level {
   bytes: List<u8>,
   group_ranks: List<u16>,
   block_ranks: List<Size>,
+  pub readonly values: ProofOnly<List<u64>>,  // All that it has been given, whole.
 } where size * layout.cell_bits / 8 + 8 <= bytes.size
+  claim @values.size == @size and @layout.encodes(@bytes, @values)
+
+// A proof-only field can't be compared, so this compares all the others.
+pub Level is Equal {
+  fn equals(self, other: Level) -> Bool {
+    @layout == other.layout
+      and @size == other.size
+      and @bytes == other.bytes
+      and @group_ranks == other.group_ranks
+      and @block_ranks == other.block_ranks
+  }
+}
 
 // Returns an empty level that has room for `capacity` cells.
 pub fn Level.new(layout: Layout, capacity: Size) -> Level {
-  claim result.size == 0
+  claim result.size == 0 and result.layout == layout
 
   bytes = List.filled(layout.bytes_for(capacity), u8(0))
-  var level = Level { layout, size: 0, bytes, group_ranks: [], block_ranks: [] }
+  proof zeros_were_added(layout, [], bytes, [])
+  var level = Level {
+    layout,
+    size: 0,
+    bytes,
+    group_ranks: [],
+    block_ranks: [],
+    values: proof_only([]),
+  }
+
   if layout.continues() {
     level.group_ranks = List.filled(capacity / group_size + 1, u16(0))
     level.block_ranks.reserve_exact(capacity / block_size + 1)
@@ -48,68 +70,122 @@ type Block { rest: List<u64>, tally: Tally }
 pub fn Level.extend_on_cores(edit self, values: [u64], edit rest: List<u64>, edit tally: Tally) {
   require @size % block_size == 0
   claim @size == old @size + values.size
+  claim @values == old @values + values
 
+  whole = values[..values.size / block_size * block_size]
   @make_room(@size + values.size)
-  layout = @layout
-  block_bytes = block_size / 8 * layout.cell_bits
-  block_entries = if layout.continues() { block_groups } else { 0 }
-  edit bytes = @bytes[@size / block_size * block_bytes..]
-  edit ranks = @group_ranks[@size / block_size * block_entries..]
-  var blocks = List.filled(values.size / block_size, Block { rest: [], tally: Tally.new() })
-  parallel.each_index(blocks.size, k => {
-    part = values.chunk(k, block_size)
-    edit block = blocks[k]
-    block.tally.add(part)
-    _ = write_in_block(
-      layout,
-      part,
-      0,
-      0,
-      edit bytes.chunk(k, block_bytes),
-      edit ranks.chunk(k, block_entries),
-      edit block.rest,
-    )
-  })
+  first_byte = @size / block_size * block_bytes(@layout)
+  spec was = @bytes
+  proof slice_encodes(@layout, was, first_byte, was.size, @values, [])
+  edit bytes = @bytes[first_byte..]
+  edit ranks = @group_ranks[@size / block_size * block_entries(@layout)..]
+  blocks = write_blocks(@layout, whole, edit bytes, edit ranks)
+  proof slice_was_extended(@layout, was, @bytes, first_byte, was.size, @values, [], whole)
 
-  tail = values[blocks.size * block_size..]
   rest.reserve(blocks.sum(block => block.rest.size))
   for block in take blocks {
-    @size += block_size
-    @end_block(block.rest.size)
+    end_block(edit @block_ranks, block.rest.size)
     rest.extend(block.rest)
     tally.merge(block.tally)
   }
 
+  @size += whole.size
+  @values = proof_only(@values + whole)
+  tail = values[whole.size..]
   tally.add(tail)
   @extend(tail, edit rest)
+}
+
+fn block_bytes(layout: Layout) -> Size { block_size / 8 * layout.cell_bits }
+
+fn block_entries(layout: Layout) -> Size {
+  if layout.continues() { block_groups } else { 0 }
+}
+
+// Writes and tallies whole blocks, each on any core. The bytes and the ranks begin at the first.
+fn write_blocks(layout: Layout, values: [u64], edit bytes: [u8], edit ranks: [u16]) -> List<Block> {
+  proved require values.size % block_size == 0, layout.has_room(bytes.size, values.size)
+  proved require layout.encodes(bytes, [])
+  claim layout.encodes(bytes, values)
+
+  (byte_count, entries) = (block_bytes(layout), block_entries(layout))
+  var blocks = List.filled(values.size / block_size, Block { rest: [], tally: Tally.new() })
+  parallel.each_index(blocks.size, k => {
+    invariant layout.encodes(bytes, values[..k * block_size])
+
+    part = values.chunk(k, block_size)
+    spec (was, done) = (bytes, values[..k * block_size])
+    proof slice_encodes(layout, was, k * byte_count, (k + 1) * byte_count, done, [])
+    blocks[k].write(layout, part, edit bytes.chunk(k, byte_count), edit ranks.chunk(k, entries))
+    proof slice_was_extended(
+      layout,
+      was,
+      bytes,
+      k * byte_count,
+      (k + 1) * byte_count,
+      done,
+      [],
+      part,
+    )
+    prove values[..(k + 1) * block_size] == done + part
+  })
+
+  blocks
+}
+
+// A pass of a parallel loop can't be required to know what its bytes hold, so this claim and those
+// of the functions that it calls start with an `if`.
+fn Block.write(edit self, layout: Layout, values: [u64], edit bytes: [u8], edit ranks: [u16]) {
+  require values.size == block_size
+  proved require layout.has_room(bytes.size, block_size)
+  claim if layout.encodes(old bytes, []) { layout.encodes(bytes, values) }
+
+  @tally.add(values)
+  _ = write_in_block(layout, values, 0, 0, edit bytes, edit ranks, edit @rest, proof_only([]))
 }
 
 // Appends the lowest chunk of each value, and pushes what's left of those that continue onto rest.
 pub fn Level.extend(edit self, values: [u64], edit rest: List<u64>) {
   claim @size == old @size + values.size
+  claim @values == old @values + values
 
   var done: Size = 0
   while done < values.size {
-    start = @size % block_size
-    count = min(block_size - start, values.size - done)
-    @make_room(@size + count)
-    block = @size / block_size
-    rank = if @layout.continues() { @rank(@size) - @block_ranks[block] } else { 0 }
-    edit bytes = @bytes[block * block_size / 8 * @layout.cell_bits..]
-    edit ranks = @group_ranks[min(block * block_groups, @group_ranks.size)..]
-    end_rank = write_in_block(
-      @layout,
-      values[done..done + count],
-      start,
-      rank,
-      edit bytes,
-      edit ranks,
-      edit rest,
-    )
-    if start + count == block_size { @end_block(end_rank) }
-    @size += count
+    invariant done <= values.size and @values == old @values + values[..done]
+
+    count = min(block_size - @size % block_size, values.size - done)
+    @extend_in_block(values[done..done + count], edit rest)
     done += count
   }
+}
+
+inline fn Level.extend_in_block(edit self, values: [u64], edit rest: List<u64>) {
+  require @size % block_size + values.size <= block_size
+  claim @values == old @values + values
+
+  @make_room(@size + values.size)
+  (block, start) = (@size / block_size, @size % block_size)
+  rank = if @layout.continues() { @rank(@size) - @block_ranks[block] } else { 0 }
+  first_byte = block * block_bytes(@layout)
+  spec (was, front, back) = (@bytes, @values[..block * block_size], @values[block * block_size..])
+  prove @values == front + back
+  proof slice_encodes(@layout, was, first_byte, was.size, front, back)
+  edit bytes = @bytes[first_byte..]
+  edit ranks = @group_ranks[block * block_entries(@layout)..]
+  end_rank = write_in_block(
+    @layout,
+    values,
+    start,
+    rank,
+    edit bytes,
+    edit ranks,
+    edit rest,
+    proof_only(back),
+  )
+  proof slice_was_extended(@layout, was, @bytes, first_byte, was.size, front, back, values)
+  if start + values.size == block_size { end_block(edit @block_ranks, end_rank) }
+  @size += values.size
+  @values = proof_only(@values + values)
 }
 
 // Frees the room that's left over from growing. A large list keeps its own, since pages that were
@@ -120,12 +196,15 @@ pub fn Level.trim(edit self) {
   @block_ranks.shrink_to_fit()
 }
 
-fn Level.end_block(edit self, continuing: Size) {
-  if @block_ranks.last() is some(rank) { @block_ranks.push(rank + continuing) }
+fn end_block(edit block_ranks: List<Size>, continuing: Size) {
+  if block_ranks.last() is some(rank) { block_ranks.push(rank + continuing) }
 }
 
 fn Level.make_room(edit self, cells: Size) {
+  claim cells * @layout.cell_bits / 8 + 8 <= @bytes.size
+
   @bytes.grow_to(@layout.bytes_for(cells), 0)
+  proof zeros_were_added(@layout, old @bytes, @bytes, @values)
   if @layout.continues() { @group_ranks.grow_to(cells / group_size + 1, 0) }
 }
 
@@ -139,14 +218,25 @@ simd fn write_in_block(
   edit bytes: [u8],
   edit group_ranks: [u16],
   edit rest: List<u64>,
+  earlier: ProofOnly<List<u64>>,
 ) -> Size {
   require start + values.size <= block_size
+  proved require layout.has_room(bytes.size, start + values.size)
+  proved require earlier.size == start
+  claim if layout.encodes(old bytes, earlier) { layout.encodes(bytes, earlier + values) }
 
   var position = start, rank = start_rank, end = start + values.size
   while position < end {
+    invariant start <= position <= end
+    invariant if layout.encodes(old bytes, earlier) {
+      layout.encodes(bytes, earlier + values[..position - start])
+    }
+
     next = min(position / group_size * group_size + group_size, end)
     group = values[position - start..next - start]
-    var continuing = layout.write(group, edit bytes, position)
+    spec done = earlier + values[..position - start]
+    prove earlier + values[..next - start] == done + group
+    var continuing = layout.write(group, edit bytes, position, proof_only(done))
     rank += continuing.count_ones()
     while continuing != 0 {
       rest.push(group[masks.first_set_bit(continuing)] >> layout.width)

@@ -60,3 +60,40 @@ pub proof fn bit_after_store(was: [u8], now: [u8], at: Int, word: u64, i: Int) {
 
   bit_of_word(now, at, word, i - 8 * at)
 }
+
+// Says that a word's lowest bits are those of the bytes, from some bit on.
+pub spec fn has_bits_at(word: u64, bytes: [u8], start: Int, count: Int) -> Bool {
+  every k in 0..count { has_bit(word, k) == bit_at(bytes, start + k) }
+}
+
+// A load can start 7 bits early, so eight bytes give at least 57 bits, and two give 9.
+pub proof fn bits_of_wide_load(bytes: [u8], start: Int) {
+  require 0 <= start, start / 8 + 8 <= bytes.size
+  claim has_bits_at(bytes.load_le64(start / 8) >> (start % 8), bytes, start, 64 - start % 8)
+
+  word = bytes.load_le64(start / 8)
+  prove every k in 0..64 - start % 8 {
+    has_bit(word >> (start % 8), k) == bit_at(bytes, start + k)
+  } by {
+    bit_of_shift(word, start % 8, k)
+    bit_of_word(bytes, start / 8, word, k + start % 8)
+  }
+}
+
+pub proof fn bits_of_narrow_load(bytes: [u8], start: Int) {
+  require 0 <= start, start / 8 + 2 <= bytes.size
+  claim has_bits_at(u64(bytes.load_le16(start / 8)) >> (start % 8), bytes, start, 9)
+
+  word = u64(bytes.load_le16(start / 8))
+  prove every k in 0..9 { has_bit(word >> (start % 8), k) == bit_at(bytes, start + k) } by {
+    bit_of_shift(word, start % 8, k)
+    bit_of_pair(bytes, start / 8, k + start % 8)
+  }
+}
+
+proof fn bit_of_pair(bytes: [u8], at: Int, k: Int) {
+  require 0 <= at <= bytes.size - 2, 0 <= k < 16
+  claim has_bit(bytes.load_le16(at), k) == bit_at(bytes, 8 * at + k)
+
+  unfold bit_at(bytes, 8 * at + k)
+}

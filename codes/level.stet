@@ -7,7 +7,10 @@
 
 import masks
 import parallel
-import ./layout { Layout, group_size, slice_encodes, slice_was_extended, zeros_were_added }
+import ./bits
+import ./layout {
+  Layout, cell_reads_back, group_size, slice_encodes, slice_was_extended, zeros_were_added,
+}
 import ./tally { Tally }
 
 const block_groups = 1024
@@ -256,8 +259,12 @@ simd fn write_in_block(
 // Returns a chunk and its continuation bit. So it continues if it's above the largest chunk.
 pub inline fn Level.cell(self, position: Size) -> u64 {
   require position < @size
+  claim result == @layout.cell_of(@values[position])
 
-  @load(position * @layout.cell_bits) & @layout.cell_mask
+  bit = position * @layout.cell_bits
+  word = @load(bit)
+  proof cell_reads_back(@layout, @bytes, @values, position, word, 64 - bit % 8)
+  word & @layout.cell_mask
 }
 
 // Returns how many positions narrow_cell can read, which is all of them or none.
@@ -268,9 +275,13 @@ pub fn Level.narrow_size(self) -> Size {
 // Returns the same as cell, by a load of two bytes, which seldom has to wait for two cache lines.
 pub inline fn Level.narrow_cell(self, position: Size) -> u64 {
   require position < @size, @layout.cell_bits <= narrow_bits
+  claim result == @layout.cell_of(@values[position])
 
   bit = position * @layout.cell_bits
-  (u64(@bytes.load_le16(bit >> 3)) >> (bit & 7)) & @layout.cell_mask
+  word = u64(@bytes.load_le16(bit >> 3)) >> (bit & 7)
+  proof bits.bits_of_narrow_load(@bytes, bit)
+  proof cell_reads_back(@layout, @bytes, @values, position, word, narrow_bits)
+  word & @layout.cell_mask
 }
 
 // Returns how many cells continue before a position, which may be the end.
@@ -307,7 +318,13 @@ pub fn Level.size_in_bytes(self) -> Int {
 }
 
 // Returns at least 57 bits, from any bit on.
-inline fn Level.load(self, bit: Int) -> u64 { @bytes.load_le64(bit >> 3) >> (bit & 7) }
+inline fn Level.load(self, bit: Int) -> u64 {
+  proved require 0 <= bit <= @size * @layout.cell_bits
+  claim bits.has_bits_at(result, @bytes, bit, 64 - bit % 8)
+
+  proof bits.bits_of_wide_load(@bytes, bit)
+  @bytes.load_le64(bit >> 3) >> (bit & 7)
+}
 
 // Says that rank agrees with counting the continuation bits one by one, each read from its own
 // byte.

@@ -118,3 +118,28 @@ pub proof fn zeros_were_added(layout: Layout, was: [u8], now: [u8], values: [u64
 
   unfold layout.encodes(now, values)
 }
+
+// Masking a word that starts at a cell gives that cell.
+pub proof fn cell_reads_back(
+  layout: Layout,
+  bytes: [u8],
+  values: [u64],
+  position: Int,
+  word: u64,
+  count: Int,
+) {
+  require layout.encodes(bytes, values), 0 <= position < values.size
+  require bits.has_bits_at(word, bytes, position * layout.cell_bits, count),
+    layout.cell_bits <= count
+  claim word & layout.cell_mask == layout.cell_of(values[position])
+
+  cell = layout.cell_of(values[position])
+  unfold layout.encodes(bytes, values)
+  prove every k in 0..64 { has_bit(word & layout.cell_mask, k) == has_bit(cell, k) } by {
+    bits.bit_of_and(word, layout.cell_mask, k)
+    bits.bit_of_mask(layout.cell_bits, k)
+    bit_of_cell(layout, values, position, k)
+  }
+
+  bits.same_bits(word & layout.cell_mask, cell)
+}

@@ -97,3 +97,9 @@ proof fn bit_of_pair(bytes: [u8], at: Int, k: Int) {
 
   unfold bit_at(bytes, 8 * at + k)
 }
+
+pub proof fn one_more_is_counted(word: u64, k: Int) {
+  require 0 <= k < 64
+  claim (word & low_mask(k + 1)).count_ones()
+    == (word & low_mask(k)).count_ones() + Int(has_bit(word, k))
+}

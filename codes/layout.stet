@@ -1,7 +1,7 @@
 // How a level stores its chunks. Each is in a cell, with its continuation bit just above it, so
 // that one load gives a reader both. Cells are packed lowest bit first, with no gaps.
 
-part proofs/encoding, proofs/writing
+part proofs/continuing, proofs/encoding, proofs/writing
 
 import masks
 import ./bits { bit_at, low_mask }
@@ -31,6 +31,24 @@ pub type Layout {
 
 // Says that a value has another chunk after the one in this level.
 pub spec fn Layout.goes_on(self, value: u64) -> Bool { @cell_bits > @width and value > @largest }
+
+// How many of the values before a position go on, counted one by one.
+pub spec fn Layout.rank_in(self, values: [u64], position: Int) -> Int {
+  claim 0 <= result <= max(position, 0)
+
+  if position <= 0 { return 0 }
+  @rank_in(values, position - 1) + Int(position <= values.size and @goes_on(values[position - 1]))
+}
+
+// What's left for the next level.
+pub spec fn Layout.rest_of(self, values: [u64]) -> [u64] {
+  opaque
+
+  claim result.size <= values.size
+
+  if @cell_bits == @width { return [] }
+  values.filter(value => @goes_on(value)).map(value => value >> @width)
+}
 
 // A value's lowest chunk, with its continuation bit.
 pub spec fn Layout.cell_of(self, value: u64) -> u64 {

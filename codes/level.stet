@@ -9,7 +9,8 @@ import masks
 import parallel
 import ./bits
 import ./layout {
-  Layout, cell_reads_back, group_size, slice_encodes, slice_was_extended, zeros_were_added,
+  Layout, cell_reads_back, group_size, mask_is_counted, rank_is_rest_size, rest_of_join,
+  rest_of_one_more, rest_skips, slice_encodes, slice_was_extended, zeros_were_added,
 }
 import ./tally { Tally }
 
@@ -68,12 +69,15 @@ pub fn Level.new(layout: Layout, capacity: Size) -> Level {
 // What one block adds to the rest and to the tally.
 type Block { rest: List<u64>, tally: Tally }
 
+spec fn Block.is_of(self, layout: Layout, values: [u64]) -> Bool { @rest == layout.rest_of(values) }
+
 // Does what extend does, but writes whole blocks on all cores. It also tallies the values, while
 // they're in the cache.
 pub fn Level.extend_on_cores(edit self, values: [u64], edit rest: List<u64>, edit tally: Tally) {
   require @size % block_size == 0
   claim @size == old @size + values.size
   claim @values == old @values + values
+  claim rest == old rest + @layout.rest_of(values)
 
   whole = values[..values.size / block_size * block_size]
   @make_room(@size + values.size)
@@ -86,7 +90,11 @@ pub fn Level.extend_on_cores(edit self, values: [u64], edit rest: List<u64>, edi
   proof slice_was_extended(@layout, was, @bytes, first_byte, was.size, @values, [], whole)
 
   rest.reserve(blocks.sum(block => block.rest.size))
-  for block in take blocks {
+  for k, block in take blocks {
+    invariant rest == old rest + @layout.rest_of(whole[..k * block_size])
+
+    prove whole[..(k + 1) * block_size] == whole[..k * block_size] + block_of(whole, k)
+    proof rest_of_join(@layout, whole[..k * block_size], block_of(whole, k))
     end_block(edit @block_ranks, block.rest.size)
     rest.extend(block.rest)
     tally.merge(block.tally)
@@ -95,8 +103,16 @@ pub fn Level.extend_on_cores(edit self, values: [u64], edit rest: List<u64>, edi
   @size += whole.size
   @values = proof_only(@values + whole)
   tail = values[whole.size..]
+  prove values == whole + tail
+  proof rest_of_join(@layout, whole, tail)
   tally.add(tail)
   @extend(tail, edit rest)
+}
+
+spec fn block_of(values: [u64], k: Int) -> [u64] {
+  require 0 <= k < values.size / block_size
+
+  values[k * block_size..(k + 1) * block_size]
 }
 
 fn block_bytes(layout: Layout) -> Size { block_size / 8 * layout.cell_bits }
@@ -110,11 +126,15 @@ fn write_blocks(layout: Layout, values: [u64], edit bytes: [u8], edit ranks: [u1
   proved require values.size % block_size == 0, layout.has_room(bytes.size, values.size)
   proved require layout.encodes(bytes, [])
   claim layout.encodes(bytes, values)
+  claim result.size == values.size / block_size
+  claim every k in 0..result.size { result[k].is_of(layout, block_of(values, k)) }
 
   (byte_count, entries) = (block_bytes(layout), block_entries(layout))
   var blocks = List.filled(values.size / block_size, Block { rest: [], tally: Tally.new() })
   parallel.each_index(blocks.size, k => {
     invariant layout.encodes(bytes, values[..k * block_size])
+    invariant every j in 0..k { blocks[j].is_of(layout, block_of(values, j)) }
+    invariant every j in k..blocks.size { blocks[j].is_of(layout, []) }
 
     part = values.chunk(k, block_size)
     spec (was, done) = (bytes, values[..k * block_size])
@@ -142,6 +162,7 @@ fn Block.write(edit self, layout: Layout, values: [u64], edit bytes: [u8], edit 
   require values.size == block_size
   proved require layout.has_room(bytes.size, block_size)
   claim if layout.encodes(old bytes, []) { layout.encodes(bytes, values) }
+  claim if (old self).is_of(layout, []) { @is_of(layout, values) }
 
   @tally.add(values)
   _ = write_in_block(layout, values, 0, 0, edit bytes, edit ranks, edit @rest, proof_only([]))
@@ -151,13 +172,17 @@ fn Block.write(edit self, layout: Layout, values: [u64], edit bytes: [u8], edit 
 pub fn Level.extend(edit self, values: [u64], edit rest: List<u64>) {
   claim @size == old @size + values.size
   claim @values == old @values + values
+  claim rest == old rest + @layout.rest_of(values)
 
   var done: Size = 0
   while done < values.size {
     invariant done <= values.size and @values == old @values + values[..done]
+    invariant rest == old rest + @layout.rest_of(values[..done])
 
     count = min(block_size - @size % block_size, values.size - done)
     @extend_in_block(values[done..done + count], edit rest)
+    prove values[..done + count] == values[..done] + values[done..done + count]
+    proof rest_of_join(@layout, values[..done], values[done..done + count])
     done += count
   }
 }
@@ -165,6 +190,7 @@ pub fn Level.extend(edit self, values: [u64], edit rest: List<u64>) {
 inline fn Level.extend_in_block(edit self, values: [u64], edit rest: List<u64>) {
   require @size % block_size + values.size <= block_size
   claim @values == old @values + values
+  claim rest == old rest + @layout.rest_of(values)
 
   @make_room(@size + values.size)
   (block, start) = (@size / block_size, @size % block_size)
@@ -227,10 +253,14 @@ simd fn write_in_block(
   proved require layout.has_room(bytes.size, start + values.size)
   proved require earlier.size == start
   claim if layout.encodes(old bytes, earlier) { layout.encodes(bytes, earlier + values) }
+  claim rest == old rest + layout.rest_of(values)
+  claim result == start_rank + layout.rest_of(values).size
 
   var position = start, rank = start_rank, end = start + values.size
   while position < end {
     invariant start <= position <= end
+    invariant rest == old rest + layout.rest_of(values[..position - start])
+    invariant rank == start_rank + layout.rest_of(values[..position - start]).size
     invariant if layout.encodes(old bytes, earlier) {
       layout.encodes(bytes, earlier + values[..position - start])
     }
@@ -239,11 +269,14 @@ simd fn write_in_block(
     group = values[position - start..next - start]
     spec done = earlier + values[..position - start]
     prove earlier + values[..next - start] == done + group
-    var continuing = layout.write(group, edit bytes, position, proof_only(done))
+    continuing = layout.write(group, edit bytes, position, proof_only(done))
+    proof mask_is_counted(layout, continuing, group, 64)
+    proof rank_is_rest_size(layout, group, 64)
     rank += continuing.count_ones()
-    while continuing != 0 {
-      rest.push(group[masks.first_set_bit(continuing)] >> layout.width)
-      continuing = masks.clear_first_set_bit(continuing)
+    push_rest(layout, group, continuing, edit rest)
+    proof {
+      prove values[..next - start] == values[..position - start] + group
+      rest_of_join(layout, values[..position - start], group)
     }
 
     if layout.continues() and next % group_size == 0 and next < block_size {
@@ -254,6 +287,28 @@ simd fn write_in_block(
   }
 
   rank
+}
+
+// Pushes what's left of the values whose bits are set in the mask.
+inline fn push_rest(layout: Layout, group: [u64], mask: u64, edit rest: List<u64>) {
+  proved require group.size <= group_size, layout.is_mask_of(mask, group)
+  claim rest == old rest + layout.rest_of(group)
+
+  var left = mask
+  spec var from = 0
+  while left != 0 {
+    invariant 0 <= from <= group.size and rest == old rest + layout.rest_of(group[..from])
+    invariant every k in 0..64 { has_bit(left, k) == (k >= from and has_bit(mask, k)) }
+
+    slot = masks.first_set_bit(left)
+    proof rest_skips(layout, group, from, slot)
+    proof rest_of_one_more(layout, group, slot)
+    rest.push(group[slot] >> layout.width)
+    left = masks.clear_first_set_bit(left)
+    spec from = slot + 1
+  }
+
+  proof rest_skips(layout, group, from, group.size)
 }
 
 // Returns a chunk and its continuation bit. So it continues if it's above the largest chunk.

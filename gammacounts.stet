@@ -44,8 +44,6 @@ NoSuchChannel is Shown {
 pub fn pack(counts: [u64]) -> Counts {
   claim result.size == counts.size
   tested claim every channel, count in counts { result.get(channel) == count }
-  tested claim result.first.ranks_are_counts()
-    and result.later.all(level => level.ranks_are_counts())
 
   var draft = Draft.of(counts, best_layouts(Tally.of_sample(counts))[0])
   layouts = best_layouts(draft.tally)

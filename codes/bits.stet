@@ -103,3 +103,14 @@ pub proof fn one_more_is_counted(word: u64, k: Int) {
   claim (word & low_mask(k + 1)).count_ones()
     == (word & low_mask(k)).count_ones() + Int(has_bit(word, k))
 }
+
+pub proof fn clear_bits_add_nothing(word: u64, from: Int, to: Int) {
+  require 0 <= from <= to <= 64, every k in from..to { not has_bit(word, k) }
+  decreases to - from
+  claim (word & low_mask(to)).count_ones() == (word & low_mask(from)).count_ones()
+
+  if from < to {
+    clear_bits_add_nothing(word, from, to - 1)
+    one_more_is_counted(word, to - 1)
+  }
+}

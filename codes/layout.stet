@@ -28,6 +28,11 @@ pub type Layout {
 }
   claim @cell_bits == @width or (@cell_bits == @width + 1 and @width <= max_width)
   claim @largest == low_mask(@width) and @cell_mask == low_mask(@cell_bits)
+  claim @marks & low_mask(@span) == @marks
+  claim if @cell_bits > @width {
+    @span % @cell_bits == 0
+      and every k in 0..@span { has_bit(@marks, k) == (k % @cell_bits == @width) }
+  }
 
 // Says that a value has another chunk after the one in this level.
 pub spec fn Layout.goes_on(self, value: u64) -> Bool { @cell_bits > @width and value > @largest }
@@ -85,7 +90,15 @@ pub fn Layout.new(width: Width, continues: Bool) -> Layout {
   var span = load_bits, marks = u64(0)
   if continues {
     span -= load_bits % cell_bits
-    for bit in width..span by cell_bits { marks |= u64(1) << bit }
+    for cell in 0..span / cell_bits {
+      invariant marks & low_mask(span) == marks
+      invariant every k in 0..64 {
+        has_bit(marks, k) == (k / cell_bits < cell and k % cell_bits == width)
+      }
+
+      proof set_bit_if(marks, cell * cell_bits + width, true)
+      marks |= u64(1) << (cell * cell_bits + width)
+    }
   }
 
   Layout { width, cell_bits, largest: low_bits(width), cell_mask: low_bits(cell_bits), span, marks }

@@ -5,13 +5,12 @@
 // rank is two lookups and a population count over one group, and the directory adds a quarter of a
 // bit to each cell. A last level has no directory.
 
+part proofs/directory
+
 import masks
 import parallel
 import ./bits
-import ./layout {
-  Layout, cell_reads_back, group_size, mask_is_counted, rank_is_rest_size, rest_of_join,
-  rest_of_one_more, rest_skips, slice_encodes, slice_was_extended, zeros_were_added,
-}
+import ./layout as layouts { Layout, group_size }
 import ./tally { Tally }
 
 const block_groups = 1024
@@ -30,6 +29,33 @@ pub type Level {
   pub readonly values: ProofOnly<List<u64>>,  // All that it has been given, whole.
 } where size * layout.cell_bits / 8 + 8 <= bytes.size
   claim @values.size == @size and @layout.encodes(@bytes, @values)
+  claim if @layout.continues() {
+    @size / group_size < @group_ranks.size
+  } else {
+    @group_ranks.size == 0
+  }
+  claim has_group_ranks(@layout, @group_ranks, @values)
+  claim has_block_ranks(@layout, @block_ranks, @values)
+
+// A group's rank within its block, or 0 if the values haven't reached it.
+spec fn group_rank(layout: Layout, values: [u64], group: Int) -> Int {
+  opaque
+
+  claim if group * group_size > values.size or group == 0 { result == 0 }
+
+  if group * group_size > values.size { return 0 }
+  layout.rank_in(values, group * group_size)
+    - layout.rank_in(values, group / block_groups * block_size)
+}
+
+spec fn has_group_ranks(layout: Layout, ranks: [u16], values: [u64]) -> Bool {
+  every group in 0..ranks.size { ranks[group] == group_rank(layout, values, group) }
+}
+
+spec fn has_block_ranks(layout: Layout, ranks: [Size], values: [u64]) -> Bool {
+  ranks.size == (if layout.continues() { values.size / block_size + 1 } else { 0 })
+    and every block in 0..ranks.size { ranks[block] == layout.rank_in(values, block * block_size) }
+}
 
 // A proof-only field can't be compared, so this compares all the others.
 pub Level is Equal {
@@ -47,23 +73,15 @@ pub fn Level.new(layout: Layout, capacity: Size) -> Level {
   claim result.size == 0 and result.layout == layout
 
   bytes = List.filled(layout.bytes_for(capacity), u8(0))
-  proof zeros_were_added(layout, [], bytes, [])
-  var level = Level {
-    layout,
-    size: 0,
-    bytes,
-    group_ranks: [],
-    block_ranks: [],
-    values: proof_only([]),
-  }
-
+  proof layouts.zeros_were_added(layout, [], bytes, [])
+  var group_ranks = List<u16>(), block_ranks = List<Size>()
   if layout.continues() {
-    level.group_ranks = List.filled(capacity / group_size + 1, u16(0))
-    level.block_ranks.reserve_exact(capacity / block_size + 1)
-    level.block_ranks.push(0)
+    group_ranks = List.filled(capacity / group_size + 1, u16(0))
+    block_ranks.reserve_exact(capacity / block_size + 1)
+    block_ranks.push(0)
   }
 
-  level
+  Level { layout, size: 0, bytes, group_ranks, block_ranks, values: proof_only([]) }
 }
 
 // What one block adds to the rest and to the tally.
@@ -82,20 +100,37 @@ pub fn Level.extend_on_cores(edit self, values: [u64], edit rest: List<u64>, edi
   whole = values[..values.size / block_size * block_size]
   @make_room(@size + values.size)
   first_byte = @size / block_size * block_bytes(@layout)
-  spec was = @bytes
-  proof slice_encodes(@layout, was, first_byte, was.size, @values, [])
+  first_entry = @size / block_size * block_entries(@layout)
+  spec (was, ranks_were) = (@bytes, @group_ranks)
+  proof slice_has_ranks(@layout, ranks_were, first_entry, ranks_were.size, @values, [])
+  proof layouts.slice_encodes(@layout, was, first_byte, was.size, @values, [])
   edit bytes = @bytes[first_byte..]
-  edit ranks = @group_ranks[@size / block_size * block_entries(@layout)..]
+  edit ranks = @group_ranks[first_entry..]
   blocks = write_blocks(@layout, whole, edit bytes, edit ranks)
-  proof slice_was_extended(@layout, was, @bytes, first_byte, was.size, @values, [], whole)
+  proof layouts.slice_was_extended(@layout, was, @bytes, first_byte, was.size, @values, [], whole)
+  proof ranks_were_extended(
+    @layout,
+    ranks_were,
+    @group_ranks,
+    first_entry,
+    ranks_were.size,
+    @values,
+    [],
+    whole,
+  )
 
   rest.reserve(blocks.sum(block => block.rest.size))
   for k, block in take blocks {
     invariant rest == old rest + @layout.rest_of(whole[..k * block_size])
+    invariant has_block_ranks(@layout, @block_ranks, @values + whole[..k * block_size])
 
     prove whole[..(k + 1) * block_size] == whole[..k * block_size] + block_of(whole, k)
-    proof rest_of_join(@layout, whole[..k * block_size], block_of(whole, k))
+    proof layouts.rest_of_join(@layout, whole[..k * block_size], block_of(whole, k))
+    spec (blocks_were, done) = (@block_ranks, @values + whole[..k * block_size])
     end_block(edit @block_ranks, block.rest.size)
+    prove done[done.size / block_size * block_size..] + block_of(whole, k) == block_of(whole, k)
+    proof block_was_added(@layout, blocks_were, @block_ranks, done, block_of(whole, k))
+    prove @values + whole[..(k + 1) * block_size] == done + block_of(whole, k)
     rest.extend(block.rest)
     tally.merge(block.tally)
   }
@@ -104,7 +139,7 @@ pub fn Level.extend_on_cores(edit self, values: [u64], edit rest: List<u64>, edi
   @values = proof_only(@values + whole)
   tail = values[whole.size..]
   prove values == whole + tail
-  proof rest_of_join(@layout, whole, tail)
+  proof layouts.rest_of_join(@layout, whole, tail)
   tally.add(tail)
   @extend(tail, edit rest)
 }
@@ -124,8 +159,14 @@ fn block_entries(layout: Layout) -> Size {
 // Writes and tallies whole blocks, each on any core. The bytes and the ranks begin at the first.
 fn write_blocks(layout: Layout, values: [u64], edit bytes: [u8], edit ranks: [u16]) -> List<Block> {
   proved require values.size % block_size == 0, layout.has_room(bytes.size, values.size)
-  proved require layout.encodes(bytes, [])
-  claim layout.encodes(bytes, values)
+  proved require if layout.continues() {
+    values.size / group_size <= ranks.size
+  } else {
+    ranks.size == 0
+  }
+
+  proved require layout.encodes(bytes, []), has_group_ranks(layout, ranks, [])
+  claim layout.encodes(bytes, values), has_group_ranks(layout, ranks, values)
   claim result.size == values.size / block_size
   claim every k in 0..result.size { result[k].is_of(layout, block_of(values, k)) }
 
@@ -133,19 +174,31 @@ fn write_blocks(layout: Layout, values: [u64], edit bytes: [u8], edit ranks: [u1
   var blocks = List.filled(values.size / block_size, Block { rest: [], tally: Tally.new() })
   parallel.each_index(blocks.size, k => {
     invariant layout.encodes(bytes, values[..k * block_size])
+    invariant has_group_ranks(layout, ranks, values[..k * block_size])
     invariant every j in 0..k { blocks[j].is_of(layout, block_of(values, j)) }
     invariant every j in k..blocks.size { blocks[j].is_of(layout, []) }
 
     part = values.chunk(k, block_size)
-    spec (was, done) = (bytes, values[..k * block_size])
-    proof slice_encodes(layout, was, k * byte_count, (k + 1) * byte_count, done, [])
+    spec (was, ranks_were, done) = (bytes, ranks, values[..k * block_size])
+    proof slice_has_ranks(layout, ranks_were, k * entries, (k + 1) * entries, done, [])
+    proof layouts.slice_encodes(layout, was, k * byte_count, (k + 1) * byte_count, done, [])
     blocks[k].write(layout, part, edit bytes.chunk(k, byte_count), edit ranks.chunk(k, entries))
-    proof slice_was_extended(
+    proof layouts.slice_was_extended(
       layout,
       was,
       bytes,
       k * byte_count,
       (k + 1) * byte_count,
+      done,
+      [],
+      part,
+    )
+    proof ranks_were_extended(
+      layout,
+      ranks_were,
+      ranks,
+      k * entries,
+      (k + 1) * entries,
       done,
       [],
       part,
@@ -161,7 +214,9 @@ fn write_blocks(layout: Layout, values: [u64], edit bytes: [u8], edit ranks: [u1
 fn Block.write(edit self, layout: Layout, values: [u64], edit bytes: [u8], edit ranks: [u16]) {
   require values.size == block_size
   proved require layout.has_room(bytes.size, block_size)
+  proved require ranks.size == block_entries(layout)
   claim if layout.encodes(old bytes, []) { layout.encodes(bytes, values) }
+  claim if has_group_ranks(layout, old ranks, []) { has_group_ranks(layout, ranks, values) }
   claim if (old self).is_of(layout, []) { @is_of(layout, values) }
 
   @tally.add(values)
@@ -182,7 +237,7 @@ pub fn Level.extend(edit self, values: [u64], edit rest: List<u64>) {
     count = min(block_size - @size % block_size, values.size - done)
     @extend_in_block(values[done..done + count], edit rest)
     prove values[..done + count] == values[..done] + values[done..done + count]
-    proof rest_of_join(@layout, values[..done], values[done..done + count])
+    proof layouts.rest_of_join(@layout, values[..done], values[done..done + count])
     done += count
   }
 }
@@ -197,10 +252,14 @@ inline fn Level.extend_in_block(edit self, values: [u64], edit rest: List<u64>) 
   rank = if @layout.continues() { @rank(@size) - @block_ranks[block] } else { 0 }
   first_byte = block * block_bytes(@layout)
   spec (was, front, back) = (@bytes, @values[..block * block_size], @values[block * block_size..])
+  first_entry = block * block_entries(@layout)
+  spec (ranks_were, blocks_were) = (@group_ranks, @block_ranks)
   prove @values == front + back
-  proof slice_encodes(@layout, was, first_byte, was.size, front, back)
+  proof rank_since(@layout, @values, block * block_size)
+  proof slice_has_ranks(@layout, ranks_were, first_entry, ranks_were.size, front, back)
+  proof layouts.slice_encodes(@layout, was, first_byte, was.size, front, back)
   edit bytes = @bytes[first_byte..]
-  edit ranks = @group_ranks[block * block_entries(@layout)..]
+  edit ranks = @group_ranks[first_entry..]
   end_rank = write_in_block(
     @layout,
     values,
@@ -211,8 +270,13 @@ inline fn Level.extend_in_block(edit self, values: [u64], edit rest: List<u64>) 
     edit rest,
     proof_only(back),
   )
-  proof slice_was_extended(@layout, was, @bytes, first_byte, was.size, front, back, values)
+  proof layouts.slice_was_extended(@layout, was, @bytes, first_byte, was.size, front, back, values)
   if start + values.size == block_size { end_block(edit @block_ranks, end_rank) }
+  proof ranks_were_extended(
+    @layout, ranks_were, @group_ranks, first_entry, ranks_were.size, front, back, values,
+  )
+  proof layouts.rest_of_join(@layout, back, values)
+  proof block_was_added(@layout, blocks_were, @block_ranks, @values, values)
   @size += values.size
   @values = proof_only(@values + values)
 }
@@ -231,9 +295,10 @@ fn end_block(edit block_ranks: List<Size>, continuing: Size) {
 
 fn Level.make_room(edit self, cells: Size) {
   claim cells * @layout.cell_bits / 8 + 8 <= @bytes.size
+  claim if @layout.continues() { cells / group_size < @group_ranks.size }
 
   @bytes.grow_to(@layout.bytes_for(cells), 0)
-  proof zeros_were_added(@layout, old @bytes, @bytes, @values)
+  proof layouts.zeros_were_added(@layout, old @bytes, @bytes, @values)
   if @layout.continues() { @group_ranks.grow_to(cells / group_size + 1, 0) }
 }
 
@@ -251,7 +316,15 @@ simd fn write_in_block(
 ) -> Size {
   require start + values.size <= block_size
   proved require layout.has_room(bytes.size, start + values.size)
-  proved require earlier.size == start
+  proved require if layout.continues() {
+    min(start + values.size, block_size - 1) / group_size < group_ranks.size
+  } else {
+    group_ranks.size == 0
+  }
+
+  proved require earlier.size == start, start_rank == layout.rest_of(earlier).size
+  spec had_ranks = has_group_ranks(layout, old group_ranks, earlier)
+  claim if had_ranks { has_group_ranks(layout, group_ranks, earlier + values) }
   claim if layout.encodes(old bytes, earlier) { layout.encodes(bytes, earlier + values) }
   claim rest == old rest + layout.rest_of(values)
   claim result == start_rank + layout.rest_of(values).size
@@ -259,6 +332,10 @@ simd fn write_in_block(
   var position = start, rank = start_rank, end = start + values.size
   while position < end {
     invariant start <= position <= end
+    invariant if had_ranks {
+      has_group_ranks(layout, group_ranks, earlier + values[..position - start])
+    }
+
     invariant rest == old rest + layout.rest_of(values[..position - start])
     invariant rank == start_rank + layout.rest_of(values[..position - start]).size
     invariant if layout.encodes(old bytes, earlier) {
@@ -270,17 +347,23 @@ simd fn write_in_block(
     spec done = earlier + values[..position - start]
     prove earlier + values[..next - start] == done + group
     continuing = layout.write(group, edit bytes, position, proof_only(done))
-    proof mask_is_counted(layout, continuing, group, 64)
-    proof rank_is_rest_size(layout, group, 64)
+    proof layouts.mask_is_counted(layout, continuing, group, 64)
+    proof layouts.rank_is_rest_size(layout, group, 64)
     rank += continuing.count_ones()
     push_rest(layout, group, continuing, edit rest)
     proof {
       prove values[..next - start] == values[..position - start] + group
-      rest_of_join(layout, values[..position - start], group)
+      layouts.rest_of_join(layout, values[..position - start], group)
+      layouts.rest_of_join(layout, earlier, values[..next - start])
     }
 
+    spec ranks_were = group_ranks
     if layout.continues() and next % group_size == 0 and next < block_size {
       group_ranks[next / group_size] = u16(rank)
+    }
+
+    proof if had_ranks {
+      group_was_added(layout, ranks_were, group_ranks, done, group, rank)
     }
 
     position = next
@@ -301,14 +384,14 @@ inline fn push_rest(layout: Layout, group: [u64], mask: u64, edit rest: List<u64
     invariant every k in 0..64 { has_bit(left, k) == (k >= from and has_bit(mask, k)) }
 
     slot = masks.first_set_bit(left)
-    proof rest_skips(layout, group, from, slot)
-    proof rest_of_one_more(layout, group, slot)
+    proof layouts.rest_skips(layout, group, from, slot)
+    proof layouts.rest_of_one_more(layout, group, slot)
     rest.push(group[slot] >> layout.width)
     left = masks.clear_first_set_bit(left)
     spec from = slot + 1
   }
 
-  proof rest_skips(layout, group, from, group.size)
+  proof layouts.rest_skips(layout, group, from, group.size)
 }
 
 // Returns a chunk and its continuation bit. So it continues if it's above the largest chunk.
@@ -318,7 +401,7 @@ pub inline fn Level.cell(self, position: Size) -> u64 {
 
   bit = position * @layout.cell_bits
   word = @load(bit)
-  proof cell_reads_back(@layout, @bytes, @values, position, word, 64 - bit % 8)
+  proof layouts.cell_reads_back(@layout, @bytes, @values, position, word, 64 - bit % 8)
   word & @layout.cell_mask
 }
 
@@ -335,24 +418,39 @@ pub inline fn Level.narrow_cell(self, position: Size) -> u64 {
   bit = position * @layout.cell_bits
   word = u64(@bytes.load_le16(bit >> 3)) >> (bit & 7)
   proof bits.bits_of_narrow_load(@bytes, bit)
-  proof cell_reads_back(@layout, @bytes, @values, position, word, narrow_bits)
+  proof layouts.cell_reads_back(@layout, @bytes, @values, position, word, narrow_bits)
   word & @layout.cell_mask
 }
 
 // Returns how many cells continue before a position, which may be the end.
 pub inline fn Level.rank(self, position: Size) -> Size {
   require position <= @size, @layout.continues()
+  claim result == @layout.rank_in(@values, position)
+  claim never panics
+  claim terminates
 
   group = position / group_size
   var rank = @block_ranks[group / block_groups] + @group_ranks[group]
+  proof unfold group_rank(@layout, @values, group)
   var bit = group * group_size * @layout.cell_bits
   end = position * @layout.cell_bits
+  spec var counted = group * group_size
+  spec span_cells = @layout.span / @layout.cell_bits
+  prove span_cells * @layout.cell_bits == @layout.span
   while bit + @layout.span < end {
-    rank += (@load(bit) & @layout.marks).count_ones()
+    invariant 0 <= counted <= position and bit == counted * @layout.cell_bits
+    invariant rank == @layout.rank_in(@values, counted)
+
+    word = @load(bit)
+    proof layouts.marks_are_counted(@layout, @bytes, @values, word, counted, span_cells)
+    rank += (word & @layout.marks).count_ones()
     bit += @layout.span
+    spec counted += span_cells
   }
 
-  rank + (@load(bit) & @layout.marks & ((u64(1) << (end - bit)) - 1)).count_ones()
+  word = @load(bit)
+  proof layouts.marks_are_counted(@layout, @bytes, @values, word, counted, position - counted)
+  rank + (word & @layout.marks & ((u64(1) << (end - bit)) - 1)).count_ones()
 }
 
 // Starts loading a cell into the cache. It's only a hint, so the position needn't have been
@@ -381,12 +479,17 @@ inline fn Level.load(self, bit: Int) -> u64 {
   @bytes.load_le64(bit >> 3) >> (bit & 7)
 }
 
-// Says that rank agrees with counting the continuation bits one by one, each read from its own
-// byte.
-pub spec fn Level.ranks_are_counts(self) -> Bool {
-  not @layout.continues()
-    or (@rank(0) == 0 and every position in 0..@size {
-      bit = position * @layout.cell_bits + @layout.width
-      @rank(position + 1) == @rank(position) + Int((@bytes[bit / 8] >> (bit % 8)) & 1)
-    })
+// In every level, rank agrees with counting the continuation bits one by one, each read from its
+// own byte.
+pub proof fn ranks_are_counts(level: Level, position: Size) {
+  require level.layout.continues(), position <= level.size
+  claim level.rank(position) == level.set_bits_before(position)
+
+  set_bits_are_rank(level, position)
+}
+
+pub spec fn Level.set_bits_before(self, position: Int) -> Int {
+  if position <= 0 { return 0 }
+  bit = (position - 1) * @layout.cell_bits + @layout.width
+  @set_bits_before(position - 1) + Int(bits.bit_at(@bytes, bit))
 }

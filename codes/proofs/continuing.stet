@@ -76,3 +76,49 @@ pub proof fn mask_is_counted(layout: Layout, mask: u64, values: [u64], count: In
     bits.one_more_is_counted(mask, count - 1)
   }
 }
+
+// Counting the marked bits among a word's first cells counts the values that go on.
+pub proof fn marks_are_counted(
+  layout: Layout,
+  bytes: [u8],
+  values: [u64],
+  word: u64,
+  from: Int,
+  cells: Int,
+) {
+  require layout.continues(), layout.encodes(bytes, values)
+  require 0 <= from,
+    0 <= cells,
+    from + cells <= values.size,
+    cells * layout.cell_bits <= layout.span
+  require bits.has_bits_at(word, bytes, from * layout.cell_bits, layout.span)
+  claim (word & layout.marks & low_mask(cells * layout.cell_bits)).count_ones()
+    == layout.rank_in(values, from + cells) - layout.rank_in(values, from)
+
+  if cells > 0 {
+    marks_are_counted(layout, bytes, values, word, from, cells - 1)
+    start = (cells - 1) * layout.cell_bits
+    mark = start + layout.width
+    prove every k in start..mark + 1 {
+      has_bit(word & layout.marks, k) == (k == mark and has_bit(word, k))
+    } by {
+      bits.bit_of_and(word, layout.marks, k)
+      division_is_unique(k, layout.cell_bits, cells - 1, k - start)
+    }
+
+    bits.clear_bits_add_nothing(word & layout.marks, start, mark)
+    bits.one_more_is_counted(word & layout.marks, mark)
+    continuation_bit(layout, bytes, values, from + cells - 1)
+    prove has_bit(word, mark) == layout.goes_on(values[from + cells - 1])
+  }
+}
+
+pub proof fn continuation_bit(layout: Layout, bytes: [u8], values: [u64], position: Int) {
+  require layout.continues(), layout.encodes(bytes, values), 0 <= position < values.size
+  claim bit_at(bytes, position * layout.cell_bits + layout.width)
+    == layout.goes_on(values[position])
+
+  unfold layout.encodes(bytes, values)
+  bit_of_cell(layout, values, position, layout.width)
+  cell_parts(layout, values[position])
+}

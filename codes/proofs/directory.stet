@@ -1,0 +1,152 @@
+// Why writing a block at a time keeps the rank directory right.
+
+part of level
+
+proof fn group_rank_of_join(layout: Layout, front: [u64], back: [u64], group: Int) {
+  require 0 <= group
+
+  spec joined = group_rank(layout, front + back, group)
+  claim if group * group_size <= front.size
+      or group % block_groups == 0
+      or group * group_size > front.size + back.size {
+    joined == group_rank(layout, front, group)
+  }
+
+  claim if front.size % block_size == 0 and group * group_size >= front.size {
+    joined == group_rank(layout, back, group - front.size / group_size)
+  }
+
+  layouts.rank_of_join(layout, front, back, group * group_size)
+  layouts.rank_of_join(layout, front, back, group / block_groups * block_size)
+  unfold group_rank(layout, front + back, group)
+  unfold group_rank(layout, front, group)
+  unfold group_rank(layout, back, group - front.size / group_size)
+}
+
+// The entries from a block's start are those of the values from there.
+proof fn slice_has_ranks(
+  layout: Layout,
+  ranks: [u16],
+  start: Int,
+  end: Int,
+  front: [u64],
+  back: [u64],
+) {
+  require has_group_ranks(layout, ranks, front + back), 0 <= start <= end <= ranks.size
+  require ranks.size == 0 or (front.size == start * group_size and start % block_groups == 0)
+  claim has_group_ranks(layout, ranks[start..end], back)
+
+  prove every group in 0..end - start {
+    ranks[start + group] == group_rank(layout, back, group)
+  } by {
+    group_rank_of_join(layout, front, back, start + group)
+  }
+}
+
+// So adding values to such a slice adds them to the whole.
+proof fn ranks_were_extended(
+  layout: Layout,
+  was: [u16],
+  now: [u16],
+  start: Int,
+  end: Int,
+  front: [u64],
+  back: [u64],
+  added: [u64],
+) {
+  require has_group_ranks(layout, was, front + back),
+    0 <= start <= end <= was.size,
+    now.size == was.size
+  require was.size == 0 or (front.size == start * group_size and start % block_groups == 0)
+  require end == was.size
+    or (end % block_groups == 0 and back.size + added.size <= (end - start) * group_size)
+  require now[..start] == was[..start], now[end..] == was[end..]
+  require has_group_ranks(layout, now[start..end], back + added)
+  claim has_group_ranks(layout, now, front + back + added)
+
+  prove front + (back + added) == front + back + added
+  prove every group in 0..now.size {
+    now[group] == group_rank(layout, front + back + added, group)
+  } by {
+    if start <= group < end {
+      group_rank_of_join(layout, front, back + added, group)
+      prove now[start..end][group - start] == group_rank(layout, back + added, group - start)
+    } else {
+      group_rank_of_join(layout, front + back, added, group)
+      prove now[group] == was[group]
+    }
+  }
+}
+
+// Within a block, adding to a group only changes the next one's entry, and only if it fills it.
+proof fn group_was_added(
+  layout: Layout,
+  was: [u16],
+  now: [u16],
+  done: [u64],
+  group: [u64],
+  rank: Int,
+) {
+  spec next = done.size + group.size
+
+  require has_group_ranks(layout, was, done), now.size == was.size
+  require next <= min(done.size / group_size * group_size + group_size, block_size)
+  require rank == layout.rest_of(done + group).size
+  require every k in 0..now.size {
+    now[k] == if k * group_size == next and next < block_size { rank } else { Int(was[k]) }
+  }
+
+  claim has_group_ranks(layout, now, done + group)
+
+  layouts.rank_is_rest_size(layout, done + group, next)
+  prove every k in 0..now.size { now[k] == group_rank(layout, done + group, k) } by {
+    group_rank_of_join(layout, done, group, k)
+    unfold group_rank(layout, done + group, k)
+  }
+}
+
+// Adding to a block only adds an entry for the next one, and only if it fills it.
+proof fn block_was_added(layout: Layout, was: [Size], now: [Size], done: [u64], added: [u64]) {
+  spec start = done.size / block_size * block_size
+
+  require has_block_ranks(layout, was, done), done.size + added.size <= start + block_size
+  require if layout.continues() and done.size + added.size == start + block_size {
+    now.size == was.size + 1
+      and now[..was.size] == was
+      and now[was.size] == was[was.size - 1] + layout.rest_of(done[start..] + added).size
+  } else {
+    now == was
+  }
+
+  claim has_block_ranks(layout, now, done + added)
+
+  prove every block in 0..was.size {
+    was[block] == layout.rank_in(done + added, block * block_size)
+  } by {
+    layouts.rank_of_join(layout, done, added, block * block_size)
+  }
+
+  prove (done + added)[start..] == done[start..] + added
+  rank_since(layout, done + added, start)
+}
+
+proof fn rank_since(layout: Layout, values: [u64], start: Int) {
+  require 0 <= start <= values.size
+  claim layout.rank_in(values, values.size) - layout.rank_in(values, start)
+    == layout.rest_of(values[start..]).size
+
+  layouts.rank_is_rest_size(layout, values, values.size)
+  layouts.rank_is_rest_size(layout, values, start)
+  prove values == values[..start] + values[start..]
+  layouts.rest_of_join(layout, values[..start], values[start..])
+}
+
+proof fn set_bits_are_rank(level: Level, position: Int) {
+  require level.layout.continues(), 0 <= position <= level.size
+  claim level.set_bits_before(position) == level.layout.rank_in(level.values, position)
+
+  if position > 0 {
+    set_bits_are_rank(level, position - 1)
+    layouts.continuation_bit(level.layout, level.bytes, level.values, position - 1)
+  }
+}

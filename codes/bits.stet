@@ -11,6 +11,10 @@ pub spec fn low_mask(count: Int) -> u64 {
   if count <= 0 { 0 } else if count >= 64 { u64.max_value() } else { (u64(1) <<% count) -% 1 }
 }
 
+pub spec fn all_fit(values: [u64], width: Int) -> Bool {
+  every k in 0..values.size { values[k] <= low_mask(width) }
+}
+
 pub proof fn same_bits(a: u64, b: u64) {
   require every k in 0..64 { has_bit(a, k) == has_bit(b, k) }
   claim a == b
@@ -113,4 +117,9 @@ pub proof fn clear_bits_add_nothing(word: u64, from: Int, to: Int) {
     clear_bits_add_nothing(word, from, to - 1)
     one_more_is_counted(word, to - 1)
   }
+}
+
+pub proof fn fits_in_width(value: u64, width: Int) {
+  require 0 <= width
+  claim (value.bit_width() <= width) == (value <= low_mask(width))
 }

@@ -3,7 +3,7 @@
 
 import ./layout { Layout }
 import ./level { Level, block_size }
-import ./tally { Tally }
+import ./tally { Tally, max_counts }
 
 // Counts are tallied and then written this many at a time, so that they stay in the fastest cache.
 const batch_size = 1024
@@ -37,7 +37,12 @@ fn Draft.add_on_cores(edit self, counts: [u64]) {
 }
 
 pub fn Draft.add(edit self, counts: [u64]) {
-  for batch in counts.chunks(batch_size) {
+  require @tally.size + counts.size <= max_counts
+
+  for start in 0..counts.size by batch_size {
+    invariant @tally.size == old @tally.size + start
+
+    batch = counts[start..].first_items(batch_size)
     @tally.add(batch)
     @first.extend(batch, edit @rest)
   }

@@ -11,7 +11,7 @@ import masks
 import parallel
 import ./bits
 import ./layout as layouts { Layout, group_size }
-import ./tally { Tally }
+import ./tally { Tally, max_counts }
 
 const block_groups = 1024
 pub const block_size = block_groups * group_size
@@ -87,12 +87,15 @@ pub fn Level.new(layout: Layout, capacity: Size) -> Level {
 // What one block adds to the rest and to the tally.
 type Block { rest: List<u64>, tally: Tally }
 
-spec fn Block.is_of(self, layout: Layout, values: [u64]) -> Bool { @rest == layout.rest_of(values) }
+spec fn Block.is_of(self, layout: Layout, values: [u64]) -> Bool {
+  @rest == layout.rest_of(values) and @tally.values == values
+}
 
 // Does what extend does, but writes whole blocks on all cores. It also tallies the values, while
 // they're in the cache.
 pub fn Level.extend_on_cores(edit self, values: [u64], edit rest: List<u64>, edit tally: Tally) {
-  require @size % block_size == 0
+  require @size % block_size == 0, tally.size + values.size <= max_counts
+  claim tally.values == old tally.values + values
   claim @size == old @size + values.size
   claim @values == old @values + values
   claim rest == old rest + @layout.rest_of(values)
@@ -122,6 +125,7 @@ pub fn Level.extend_on_cores(edit self, values: [u64], edit rest: List<u64>, edi
   rest.reserve(blocks.sum(block => block.rest.size))
   for k, block in take blocks {
     invariant rest == old rest + @layout.rest_of(whole[..k * block_size])
+    invariant tally.values == old tally.values + whole[..k * block_size]
     invariant has_block_ranks(@layout, @block_ranks, @values + whole[..k * block_size])
 
     prove whole[..(k + 1) * block_size] == whole[..k * block_size] + block_of(whole, k)
@@ -219,7 +223,7 @@ fn Block.write(edit self, layout: Layout, values: [u64], edit bytes: [u8], edit 
   claim if has_group_ranks(layout, old ranks, []) { has_group_ranks(layout, ranks, values) }
   claim if (old self).is_of(layout, []) { @is_of(layout, values) }
 
-  @tally.add(values)
+  @tally = Tally.of(values)
   _ = write_in_block(layout, values, 0, 0, edit bytes, edit ranks, edit @rest, proof_only([]))
 }
 

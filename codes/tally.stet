@@ -1,16 +1,55 @@
 // Counts how many values need each number of bits, which is all that the levels' sizes depend on.
 
+part proofs/tallying
+
 import masks
+import ./bits { all_fit, fits_in_width, low_mask, one_more_is_counted }
 
 // A tally is the first to read its values, so it starts to load each this many values early.
 const lookahead = 512
 
-// Zero needs no bits, so there are 65 possible lengths.
-pub type Tally { pub readonly size: Size, by_length: [Size; 65] }
+// More counts than memory can hold. A list has at most 2^48 items, so a level has at most eight
+// times as many cells, and a Builder may then be given one more list.
+pub const max_counts = 9 << 48
 
-pub fn Tally.new() -> Tally { Tally { size: 0, by_length: [0; 65] } }
+pub type Amount = Int where 0 <= it <= max_counts
+
+// Zero needs no bits, so there are 65 possible lengths.
+pub type Tally {
+  pub readonly size: Amount,
+  by_length: [Size; 65],
+  pub readonly values: ProofOnly<List<u64>>,
+}
+  claim @size == @values.size
+  claim every length in 0..65 { @by_length[length] == with_length(@values, length) }
+
+// How many values need just this many bits.
+spec fn with_length(values: [u64], length: Int) -> Int {
+  claim 0 <= result <= values.size
+
+  last = values.last() else return 0
+  with_length(values[..values.size - 1], length) + Int(last.bit_width() == length)
+}
+
+pub spec fn count_longer(values: [u64], bits: Int) -> Int {
+  claim 0 <= result <= values.size and (bits < 64 or result == 0)
+
+  last = values.last() else return 0
+  count_longer(values[..values.size - 1], bits) + Int(last.bit_width() > bits)
+}
+
+// A proof-only field can't be compared, so this compares the others.
+pub Tally is Equal {
+  fn equals(self, other: Tally) -> Bool { @size == other.size and @by_length == other.by_length }
+}
+
+pub fn Tally.new() -> Tally {
+  Tally { size: 0, by_length: [0; 65], values: proof_only([]) }
+}
 
 pub fn Tally.of(values: [u64]) -> Tally {
+  claim result.values == values
+
   var tally = Tally.new()
   tally.add(values)
   tally
@@ -20,6 +59,8 @@ pub fn Tally.of(values: [u64]) -> Tally {
 pub fn Tally.of_sample(values: [u64]) -> Tally {
   var tally = Tally.new()
   for start in 0..values.size by 64 + values.size / 4096 {
+    invariant tally.size <= start
+
     tally.add(values[start..].first_items(64))
   }
 
@@ -28,43 +69,163 @@ pub fn Tally.of_sample(values: [u64]) -> Tally {
 
 // Takes 64 values at a time. Vectors count those below 255, and the others are visited one by one.
 pub simd fn Tally.add(edit self, values: [u64]) {
+  proved require @size + values.size <= max_counts
+  claim @values == old @values + values
+
   var within = [0; 9], at: Size = 0  // How many values below 255 fit in each number of bits.
+  spec was = @by_length
   while at + 64 <= values.size {
+    invariant at <= values.size
+    invariant every bits in 0..9 { within[bits] == small_within(values[..at], bits) }
+    invariant every length in 0..65 {
+      @by_length[length] == was[length] + large_with_length(values[..at], length)
+    }
+
     for line in 0..8 { values.prefetch(at + lookahead + 8 * line) }
     group = values[at..at + 64]
-    var capped = [u8(0); 64]
-    for k in 0..64 { capped[k] = u8(min(group[k], 255)) }
-    for bits in 0..8 {
-      within[bits] += masks.bitmask_x64(k => capped[k] < u8(1) << bits).count_ones()
-    }
-
-    var large = masks.bitmask_x64(k => capped[k] == 255)
-    within[8] += 64 - large.count_ones()
-    while large != 0 {
-      @by_length[group[masks.first_set_bit(large)].bit_width()] += 1
-      large = masks.clear_first_set_bit(large)
-    }
-
+    large = count_small(group, edit within)
+    count_large(group, large, edit @by_length)
+    proof all_counts_of_join(values[..at], group, values[..at + 64])
     at += 64
   }
 
+  proof small_or_large(values[..at], 0)
   @by_length[0] += within[0]
-  for bits in 1..9 { @by_length[bits] += within[bits] - within[bits - 1] }
-  for value in values[at..] { @by_length[value.bit_width()] += 1 }
+  for bits in 1..9 {
+    invariant every length in 0..bits {
+      @by_length[length] == was[length] + with_length(values[..at], length)
+    }
+
+    invariant every length in bits..65 {
+      @by_length[length] == was[length] + large_with_length(values[..at], length)
+    }
+
+    proof small_or_large(values[..at], bits)
+    @by_length[bits] += within[bits] - within[bits - 1]
+  }
+
+  for k in at..values.size {
+    invariant every length in 0..65 {
+      @by_length[length] == was[length] + with_length(values[..k], length)
+    }
+
+    @by_length[values[k].bit_width()] += 1
+  }
+
+  proof all_counts_of_join(@values, values, @values + values)
   @size += values.size
+  @values = proof_only(@values + values)
+}
+
+// Counts a group's values that are below 255, and returns a mask of the others.
+inline fn count_small(group: [u64], edit within: [Int; 9]) -> u64 {
+  require group.size == 64
+  proved require every bits in 0..9 { 0 <= within[bits] <= max_counts }
+  claim every bits in 0..9 {
+    within[bits] == (old within)[bits] + small_within(group, bits)
+  }
+
+  claim every k in 0..64 { has_bit(result, k) == (group[k] >= 255) }
+
+  var capped = [u8(0); 64]
+  for k in 0..64 {
+    invariant every j in 0..k { capped[j] == min(group[j], 255) }
+
+    capped[k] = u8(min(group[k], 255))
+  }
+
+  for bits in 0..8 {
+    invariant every j in 0..9 {
+      within[j] == (old within)[j] + if j < bits { small_within(group, j) } else { 0 }
+    }
+
+    fitting = masks.bitmask_x64(k => capped[k] < u8(1) << bits)
+    prove every k in 0..64 {
+      has_bit(fitting, k) == (group[k] < 255 and group[k].bit_width() <= bits)
+    } by {
+      fits_in_width(group[k], bits)
+    }
+
+    proof small_are_counted(group, fitting, bits, 64)
+    within[bits] += fitting.count_ones()
+  }
+
+  large = masks.bitmask_x64(k => capped[k] == 255)
+  proof large_are_counted(group, large, 64)
+  within[8] += 64 - large.count_ones()
+  large
+}
+
+inline fn count_large(group: [u64], large: u64, edit by_length: [Size; 65]) {
+  require group.size == 64
+  proved require every k in 0..64 { has_bit(large, k) == (group[k] >= 255) }
+  proved require every length in 0..65 { by_length[length] <= max_counts }
+  claim every length in 0..65 {
+    by_length[length] == (old by_length)[length] + large_with_length(group, length)
+  }
+
+  var left = large
+  spec var from = 0
+  while left != 0 {
+    invariant 0 <= from <= 64
+    invariant every k in 0..64 { has_bit(left, k) == (k >= from and has_bit(large, k)) }
+    invariant every length in 0..65 {
+      by_length[length] == (old by_length)[length] + large_with_length(group[..from], length)
+    }
+
+    slot = masks.first_set_bit(left)
+    proof small_are_skipped(group, from, slot)
+    by_length[group[slot].bit_width()] += 1
+    left = masks.clear_first_set_bit(left)
+    spec from = slot + 1
+  }
+
+  proof small_are_skipped(group, from, 64)
 }
 
 pub fn Tally.merge(edit self, other: Tally) {
-  for length, count in other.by_length { @by_length[length] += count }
+  proved require @size + other.size <= max_counts
+  claim @values == old @values + other.values
+
+  for length, count in other.by_length {
+    invariant every k in 0..65 {
+      @by_length[k] == (old @by_length)[k] + if k < length { other.by_length[k] } else { 0 }
+    }
+
+    @by_length[length] += count
+  }
+
+  proof all_counts_of_join(@values, other.values, @values + other.values)
   @size += other.size
+  @values = proof_only(@values + other.values)
 }
 
 // Returns the number of bits that the largest value needs.
-pub fn Tally.longest(self) -> Size { @by_length.find_last_where(count => count > 0) else 0 }
+pub fn Tally.longest(self) -> Size {
+  claim result <= 64
+  claim all_fit(@values, result)
+
+  longest = @by_length.find_last_where(count => count > 0) else 0
+  prove every k in 0..@values.size { @values[k] <= low_mask(longest) } by {
+    value_is_counted(@values, k)
+    prove @by_length[@values[k].bit_width()] > 0
+    fits_in_width(@values[k], longest)
+  }
+
+  longest
+}
 
 // Returns how many of the values don't fit in this many bits.
 pub fn Tally.longer_than(self, bits: Size) -> Size {
+  claim result == count_longer(@values, bits)
+
   var total: Size = 0
-  for length in bits + 1..=64 { total += @by_length[length] }
+  for length in bits + 1..65 {
+    invariant total == count_longer(@values, bits) - count_longer(@values, length - 1)
+
+    proof longer_by_one(@values, length)
+    total += @by_length[length]
+  }
+
   total
 }

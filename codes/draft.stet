@@ -1,7 +1,7 @@
 // A run's first level, which is written as the counts arrive, before their best widths are known.
 // If its width turns out to be right, as it nearly always does, the counts are only read once.
 
-import ./layout { Layout }
+import ./layout as coding { Layout }
 import ./level { Level, block_size }
 import ./tally { Tally, max_counts }
 
@@ -17,11 +17,13 @@ pub type Draft {
   pub readonly rest: List<u64>,  // What's left of the counts that continue from the first level.
   pub readonly tally: Tally,
 }
+  claim @rest == @first.layout.rest_of(@first.values) and @tally.values == @first.values
 
 // If the layout has no continuation bits, it loses the top of any count that doesn't fit. The tally
 // is right either way.
 pub fn Draft.of(counts: [u64], layout: Layout) -> Draft {
   claim result.first.size == counts.size
+  claim result.first.values == counts and result.first.layout == layout
 
   var draft = Draft.new(layout, counts.size)
   draft.add_on_cores(counts)
@@ -33,16 +35,23 @@ fn Draft.new(layout: Layout, capacity: Size) -> Draft {
 }
 
 fn Draft.add_on_cores(edit self, counts: [u64]) {
+  require @first.size % block_size == 0
+  proved require @first.size + counts.size <= max_counts
+  claim @first.values == old @first.values + counts and @first.layout == old @first.layout
+
+  proof coding.rest_of_join(@first.layout, @first.values, counts)
   @first.extend_on_cores(counts, edit @rest, edit @tally)
 }
 
 pub fn Draft.add(edit self, counts: [u64]) {
-  require @tally.size + counts.size <= max_counts
+  require @first.size + counts.size <= max_counts
+  claim @first.values == old @first.values + counts and @first.layout == old @first.layout
 
   for start in 0..counts.size by batch_size {
-    invariant @tally.size == old @tally.size + start
+    invariant @first.values == old @first.values + counts[..min(start, counts.size)]
 
     batch = counts[start..].first_items(batch_size)
+    proof coding.rest_of_join(@first.layout, @first.values, batch)
     @tally.add(batch)
     @first.extend(batch, edit @rest)
   }
@@ -50,38 +59,101 @@ pub fn Draft.add(edit self, counts: [u64]) {
 
 // Reads the counts back in order, and writes them again in another layout.
 pub fn Draft.change_layout(edit self, layout: Layout) {
+  claim @first.layout == layout
+  claim if (old @first).is_lossless() { @first.values == old @first.values }
+
   if layout == @first.layout { return }
 
   var changed = Draft.new(layout, @first.size)
   var counts = List.filled(min(stretch_size, @first.size), u64(0))
   for start in 0..@first.size by stretch_size {
+    invariant changed.first.layout == layout and changed.first.size == start
+    invariant counts.size == min(stretch_size, @first.size)
+    invariant if @first.is_lossless() { changed.first.values == @first.values[..start] }
+
     counts.truncate(@first.size - start)
-    counts.parallel_chunks(
-      batch_size,
-      (offset, edit batch) => @read_back(start + offset, edit batch),
-    )
+    @read_back_on_cores(start, edit counts)
     changed.add_on_cores(counts)
   }
 
   self = changed
 }
 
+fn Draft.read_back_on_cores(self, start: Size, edit counts: [u64]) {
+  require start + counts.size <= @first.size
+  claim if @first.is_lossless() { counts == @first.values[start..start + counts.size] }
+
+  counts.parallel_chunks(batch_size, (offset, edit batch) => {
+    invariant if @first.is_lossless() {
+      every k in 0..min(offset, counts.size) { counts[k] == @first.values[start + k] }
+    }
+
+    @read_back(start + offset, edit batch)
+  })
+}
+
 // Fills in the counts from a position on. It doesn't branch on the cells, since many may continue
 // in a layout that has stopped suiting them.
 simd fn Draft.read_back(self, start: Size, edit counts: [u64]) {
   require counts.size <= batch_size, start + counts.size <= @first.size
+  spec layout = @first.layout
+  spec values = @first.values
+  claim if @first.is_lossless() {
+    every k in 0..counts.size { counts[k] == values[start + k] }
+  }
 
   var slots = [u16(0); batch_size], continuing: Size = 0
   for slot in 0..counts.size {
+    invariant continuing <= slot and continuing == @rank_from(start, slot)
+    invariant every k in 0..slot { counts[k] == values[start + k] & layout.largest }
+    invariant every i in 0..continuing {
+      slots[i] < slot
+        and layout.goes_on(values[start + slots[i]])
+        and @rank_from(start, slots[i]) == i
+    }
+
+    invariant every k in 0..slot {
+      if layout.goes_on(values[start + k]) {
+        0 <= @rank_from(start, k) < continuing and slots[@rank_from(start, k)] == k
+      }
+    }
+
     cell = @first.cell(start + slot)
+    proof coding.cell_parts(layout, values[start + slot])
     counts[slot] = cell & @first.layout.largest
     slots[continuing] = u16(slot)
     continuing += Int(cell > @first.layout.largest)
   }
 
+  prove every k in 0..counts.size {
+    values[start + k] > layout.largest or counts[k] == values[start + k]
+  } by {
+    coding.chunk_and_rest(layout, values[start + k])
+  }
+
   if continuing == 0 { return }
+  proof coding.rank_is_place(layout, values, start + slots[0])
   rest = @rest[@first.rank(start)..]
-  for i, slot in slots[..continuing] { counts[slot] |= rest[i] << @first.layout.width }
+  spec chunks = counts
+  for i, slot in slots[..continuing] {
+    invariant every k in 0..counts.size {
+      counts[k]
+        == if layout.goes_on(values[start + k]) and @rank_from(start, k) < i {
+          values[start + k]
+        } else {
+          chunks[k]
+        }
+    }
+
+    proof coding.rank_is_place(layout, values, start + slot)
+    proof coding.chunk_and_rest(layout, values[start + slot])
+    counts[slot] |= rest[i] << @first.layout.width
+  }
+}
+
+// How many of some counts in a row continue.
+spec fn Draft.rank_from(self, start: Int, count: Int) -> Int {
+  @first.layout.rank_in(@first.values, start + count) - @first.layout.rank_in(@first.values, start)
 }
 
 pub fn Draft.size_in_bytes(self) -> Int { @first.size_in_bytes() + 8 * @rest.size }

@@ -10,7 +10,7 @@ part proofs/directory
 import masks
 import parallel
 import ./bits
-import ./layout as layouts { Layout, group_size }
+import ./layout as coding { Layout, group_size }
 import ./tally { Tally, max_counts }
 
 const block_groups = 1024
@@ -68,12 +68,17 @@ pub Level is Equal {
   }
 }
 
+// Says that no value has lost its top, as one does if it doesn't fit in a last level.
+pub spec fn Level.is_lossless(self) -> Bool {
+  @layout.continues() or bits.all_fit(@values, @layout.width)
+}
+
 // Returns an empty level that has room for `capacity` cells.
 pub fn Level.new(layout: Layout, capacity: Size) -> Level {
   claim result.size == 0 and result.layout == layout
 
   bytes = List.filled(layout.bytes_for(capacity), u8(0))
-  proof layouts.zeros_were_added(layout, [], bytes, [])
+  proof coding.zeros_were_added(layout, [], bytes, [])
   var group_ranks = List<u16>(), block_ranks = List<Size>()
   if layout.continues() {
     group_ranks = List.filled(capacity / group_size + 1, u16(0))
@@ -94,7 +99,8 @@ spec fn Block.is_of(self, layout: Layout, values: [u64]) -> Bool {
 // Does what extend does, but writes whole blocks on all cores. It also tallies the values, while
 // they're in the cache.
 pub fn Level.extend_on_cores(edit self, values: [u64], edit rest: List<u64>, edit tally: Tally) {
-  require @size % block_size == 0, tally.size + values.size <= max_counts
+  require @size % block_size == 0
+  proved require tally.size + values.size <= max_counts
   claim tally.values == old tally.values + values
   claim @size == old @size + values.size
   claim @values == old @values + values
@@ -106,11 +112,11 @@ pub fn Level.extend_on_cores(edit self, values: [u64], edit rest: List<u64>, edi
   first_entry = @size / block_size * block_entries(@layout)
   spec (was, ranks_were) = (@bytes, @group_ranks)
   proof slice_has_ranks(@layout, ranks_were, first_entry, ranks_were.size, @values, [])
-  proof layouts.slice_encodes(@layout, was, first_byte, was.size, @values, [])
+  proof coding.slice_encodes(@layout, was, first_byte, was.size, @values, [])
   edit bytes = @bytes[first_byte..]
   edit ranks = @group_ranks[first_entry..]
   blocks = write_blocks(@layout, whole, edit bytes, edit ranks)
-  proof layouts.slice_was_extended(@layout, was, @bytes, first_byte, was.size, @values, [], whole)
+  proof coding.slice_was_extended(@layout, was, @bytes, first_byte, was.size, @values, [], whole)
   proof ranks_were_extended(
     @layout,
     ranks_were,
@@ -129,7 +135,7 @@ pub fn Level.extend_on_cores(edit self, values: [u64], edit rest: List<u64>, edi
     invariant has_block_ranks(@layout, @block_ranks, @values + whole[..k * block_size])
 
     prove whole[..(k + 1) * block_size] == whole[..k * block_size] + block_of(whole, k)
-    proof layouts.rest_of_join(@layout, whole[..k * block_size], block_of(whole, k))
+    proof coding.rest_of_join(@layout, whole[..k * block_size], block_of(whole, k))
     spec (blocks_were, done) = (@block_ranks, @values + whole[..k * block_size])
     end_block(edit @block_ranks, block.rest.size)
     prove done[done.size / block_size * block_size..] + block_of(whole, k) == block_of(whole, k)
@@ -143,7 +149,7 @@ pub fn Level.extend_on_cores(edit self, values: [u64], edit rest: List<u64>, edi
   @values = proof_only(@values + whole)
   tail = values[whole.size..]
   prove values == whole + tail
-  proof layouts.rest_of_join(@layout, whole, tail)
+  proof coding.rest_of_join(@layout, whole, tail)
   tally.add(tail)
   @extend(tail, edit rest)
 }
@@ -185,9 +191,9 @@ fn write_blocks(layout: Layout, values: [u64], edit bytes: [u8], edit ranks: [u1
     part = values.chunk(k, block_size)
     spec (was, ranks_were, done) = (bytes, ranks, values[..k * block_size])
     proof slice_has_ranks(layout, ranks_were, k * entries, (k + 1) * entries, done, [])
-    proof layouts.slice_encodes(layout, was, k * byte_count, (k + 1) * byte_count, done, [])
+    proof coding.slice_encodes(layout, was, k * byte_count, (k + 1) * byte_count, done, [])
     blocks[k].write(layout, part, edit bytes.chunk(k, byte_count), edit ranks.chunk(k, entries))
-    proof layouts.slice_was_extended(
+    proof coding.slice_was_extended(
       layout,
       was,
       bytes,
@@ -241,7 +247,7 @@ pub fn Level.extend(edit self, values: [u64], edit rest: List<u64>) {
     count = min(block_size - @size % block_size, values.size - done)
     @extend_in_block(values[done..done + count], edit rest)
     prove values[..done + count] == values[..done] + values[done..done + count]
-    proof layouts.rest_of_join(@layout, values[..done], values[done..done + count])
+    proof coding.rest_of_join(@layout, values[..done], values[done..done + count])
     done += count
   }
 }
@@ -261,7 +267,7 @@ inline fn Level.extend_in_block(edit self, values: [u64], edit rest: List<u64>) 
   prove @values == front + back
   proof rank_since(@layout, @values, block * block_size)
   proof slice_has_ranks(@layout, ranks_were, first_entry, ranks_were.size, front, back)
-  proof layouts.slice_encodes(@layout, was, first_byte, was.size, front, back)
+  proof coding.slice_encodes(@layout, was, first_byte, was.size, front, back)
   edit bytes = @bytes[first_byte..]
   edit ranks = @group_ranks[first_entry..]
   end_rank = write_in_block(
@@ -274,12 +280,12 @@ inline fn Level.extend_in_block(edit self, values: [u64], edit rest: List<u64>) 
     edit rest,
     proof_only(back),
   )
-  proof layouts.slice_was_extended(@layout, was, @bytes, first_byte, was.size, front, back, values)
+  proof coding.slice_was_extended(@layout, was, @bytes, first_byte, was.size, front, back, values)
   if start + values.size == block_size { end_block(edit @block_ranks, end_rank) }
   proof ranks_were_extended(
     @layout, ranks_were, @group_ranks, first_entry, ranks_were.size, front, back, values,
   )
-  proof layouts.rest_of_join(@layout, back, values)
+  proof coding.rest_of_join(@layout, back, values)
   proof block_was_added(@layout, blocks_were, @block_ranks, @values, values)
   @size += values.size
   @values = proof_only(@values + values)
@@ -302,7 +308,7 @@ fn Level.make_room(edit self, cells: Size) {
   claim if @layout.continues() { cells / group_size < @group_ranks.size }
 
   @bytes.grow_to(@layout.bytes_for(cells), 0)
-  proof layouts.zeros_were_added(@layout, old @bytes, @bytes, @values)
+  proof coding.zeros_were_added(@layout, old @bytes, @bytes, @values)
   if @layout.continues() { @group_ranks.grow_to(cells / group_size + 1, 0) }
 }
 
@@ -351,14 +357,14 @@ simd fn write_in_block(
     spec done = earlier + values[..position - start]
     prove earlier + values[..next - start] == done + group
     continuing = layout.write(group, edit bytes, position, proof_only(done))
-    proof layouts.mask_is_counted(layout, continuing, group, 64)
-    proof layouts.rank_is_rest_size(layout, group, 64)
+    proof coding.mask_is_counted(layout, continuing, group, 64)
+    proof coding.rank_is_rest_size(layout, group, 64)
     rank += continuing.count_ones()
     push_rest(layout, group, continuing, edit rest)
     proof {
       prove values[..next - start] == values[..position - start] + group
-      layouts.rest_of_join(layout, values[..position - start], group)
-      layouts.rest_of_join(layout, earlier, values[..next - start])
+      coding.rest_of_join(layout, values[..position - start], group)
+      coding.rest_of_join(layout, earlier, values[..next - start])
     }
 
     spec ranks_were = group_ranks
@@ -388,14 +394,14 @@ inline fn push_rest(layout: Layout, group: [u64], mask: u64, edit rest: List<u64
     invariant every k in 0..64 { has_bit(left, k) == (k >= from and has_bit(mask, k)) }
 
     slot = masks.first_set_bit(left)
-    proof layouts.rest_skips(layout, group, from, slot)
-    proof layouts.rest_of_one_more(layout, group, slot)
+    proof coding.rest_skips(layout, group, from, slot)
+    proof coding.rest_of_one_more(layout, group, slot)
     rest.push(group[slot] >> layout.width)
     left = masks.clear_first_set_bit(left)
     spec from = slot + 1
   }
 
-  proof layouts.rest_skips(layout, group, from, group.size)
+  proof coding.rest_skips(layout, group, from, group.size)
 }
 
 // Returns a chunk and its continuation bit. So it continues if it's above the largest chunk.
@@ -405,7 +411,7 @@ pub inline fn Level.cell(self, position: Size) -> u64 {
 
   bit = position * @layout.cell_bits
   word = @load(bit)
-  proof layouts.cell_reads_back(@layout, @bytes, @values, position, word, 64 - bit % 8)
+  proof coding.cell_reads_back(@layout, @bytes, @values, position, word, 64 - bit % 8)
   word & @layout.cell_mask
 }
 
@@ -422,7 +428,7 @@ pub inline fn Level.narrow_cell(self, position: Size) -> u64 {
   bit = position * @layout.cell_bits
   word = u64(@bytes.load_le16(bit >> 3)) >> (bit & 7)
   proof bits.bits_of_narrow_load(@bytes, bit)
-  proof layouts.cell_reads_back(@layout, @bytes, @values, position, word, narrow_bits)
+  proof coding.cell_reads_back(@layout, @bytes, @values, position, word, narrow_bits)
   word & @layout.cell_mask
 }
 
@@ -446,14 +452,14 @@ pub inline fn Level.rank(self, position: Size) -> Size {
     invariant rank == @layout.rank_in(@values, counted)
 
     word = @load(bit)
-    proof layouts.marks_are_counted(@layout, @bytes, @values, word, counted, span_cells)
+    proof coding.marks_are_counted(@layout, @bytes, @values, word, counted, span_cells)
     rank += (word & @layout.marks).count_ones()
     bit += @layout.span
     spec counted += span_cells
   }
 
   word = @load(bit)
-  proof layouts.marks_are_counted(@layout, @bytes, @values, word, counted, position - counted)
+  proof coding.marks_are_counted(@layout, @bytes, @values, word, counted, position - counted)
   rank + (word & @layout.marks & ((u64(1) << (end - bit)) - 1)).count_ones()
 }
 

@@ -122,3 +122,12 @@ pub proof fn continuation_bit(layout: Layout, bytes: [u8], values: [u64], positi
   bit_of_cell(layout, values, position, layout.width)
   cell_parts(layout, values[position])
 }
+
+// A value is its lowest chunk, below what's left of it.
+pub proof fn chunk_and_rest(layout: Layout, value: u64) {
+  claim if value <= layout.largest { value & layout.largest == value }
+  claim if layout.goes_on(value) {
+    (value >> layout.width) << layout.width <= value
+      and (value & layout.largest) | ((value >> layout.width) << layout.width) == value
+  }
+}

@@ -16,8 +16,8 @@ proof fn group_rank_of_join(layout: Layout, front: [u64], back: [u64], group: In
     joined == group_rank(layout, back, group - front.size / group_size)
   }
 
-  layouts.rank_of_join(layout, front, back, group * group_size)
-  layouts.rank_of_join(layout, front, back, group / block_groups * block_size)
+  coding.rank_of_join(layout, front, back, group * group_size)
+  coding.rank_of_join(layout, front, back, group / block_groups * block_size)
   unfold group_rank(layout, front + back, group)
   unfold group_rank(layout, front, group)
   unfold group_rank(layout, back, group - front.size / group_size)
@@ -98,7 +98,7 @@ proof fn group_was_added(
 
   claim has_group_ranks(layout, now, done + group)
 
-  layouts.rank_is_rest_size(layout, done + group, next)
+  coding.rank_is_rest_size(layout, done + group, next)
   prove every k in 0..now.size { now[k] == group_rank(layout, done + group, k) } by {
     group_rank_of_join(layout, done, group, k)
     unfold group_rank(layout, done + group, k)
@@ -123,7 +123,7 @@ proof fn block_was_added(layout: Layout, was: [Size], now: [Size], done: [u64], 
   prove every block in 0..was.size {
     was[block] == layout.rank_in(done + added, block * block_size)
   } by {
-    layouts.rank_of_join(layout, done, added, block * block_size)
+    coding.rank_of_join(layout, done, added, block * block_size)
   }
 
   prove (done + added)[start..] == done[start..] + added
@@ -135,10 +135,10 @@ proof fn rank_since(layout: Layout, values: [u64], start: Int) {
   claim layout.rank_in(values, values.size) - layout.rank_in(values, start)
     == layout.rest_of(values[start..]).size
 
-  layouts.rank_is_rest_size(layout, values, values.size)
-  layouts.rank_is_rest_size(layout, values, start)
+  coding.rank_is_rest_size(layout, values, values.size)
+  coding.rank_is_rest_size(layout, values, start)
   prove values == values[..start] + values[start..]
-  layouts.rest_of_join(layout, values[..start], values[start..])
+  coding.rest_of_join(layout, values[..start], values[start..])
 }
 
 proof fn set_bits_are_rank(level: Level, position: Int) {
@@ -147,6 +147,6 @@ proof fn set_bits_are_rank(level: Level, position: Int) {
 
   if position > 0 {
     set_bits_are_rank(level, position - 1)
-    layouts.continuation_bit(level.layout, level.bytes, level.values, position - 1)
+    coding.continuation_bit(level.layout, level.bytes, level.values, position - 1)
   }
 }

@@ -108,7 +108,7 @@ pub fn Layout.continues(self) -> Bool { @cell_bits > @width }
 
 // Returns the number of bytes for some cells. With eight to spare, even the last can be read and
 // written as a whole word.
-pub fn Layout.bytes_for(self, cells: Size) -> Size { cells * @cell_bits / 8 + 8 }
+pub fn Layout.bytes_for(self, cells: Size) -> Int { cells * @cell_bits / 8 + 8 }
 
 // Writes the cells of up to 64 values, after those of the earlier ones. Returns a bit for each
 // value, which is set if it continues.

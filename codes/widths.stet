@@ -1,7 +1,9 @@
 // Chooses each level's chunk width to suit the counts, by dynamic programming over their lengths.
 
+must not panic
+
 import ./layout { Width, max_width }
-import ./tally { Tally }
+import ./tally { Amount, Tally, max_counts }
 
 // Costs are in quarters of a bit, since a continuation bit and its share of the rank directory take
 // a bit and a quarter.
@@ -26,6 +28,9 @@ type Choice { cost: Int, width: Width }
 // last is a whole word. The first may be 0, which leaves just a continuation bit for each empty
 // channel.
 pub fn best_widths(tally: Tally) -> List<Width> {
+  claim result.size > 0 and result.sum() >= tally.longest()
+  claim terminates
+
   // A short run takes less room in one level than a second level's own record would.
   only = last_width(tally.longest())
   if tally.size * only * bit_cost <= level_cost { return [only] }
@@ -43,9 +48,20 @@ pub fn best_widths(tally: Tally) -> List<Width> {
   compact
 }
 
+// Each level but the first takes at least a bit of the 64, and only the last can go past them. This
+// is what keeps a cost from overflowing.
+spec fn are_few(widths: [Width]) -> Bool { widths.size <= 65 and widths.sum() < 128 }
+
 fn memory_cost(tally: Tally, widths: [Width]) -> Int {
+  proved require are_few(widths)
+  claim 0 <= result <= 65 * level_cost + 1000 * max_counts
+
   var cost = 0, size = tally.size, shift = 0
-  for width in widths {
+  for k, width in widths {
+    invariant shift == widths[..k].sum() and 0 <= size <= max_counts
+    invariant 0 <= cost <= k * level_cost + max_counts * (shift * bit_cost + k * continuation_cost)
+
+    prove size * width <= max_counts * width
     shift += width
     continuing = tally.longer_than(shift)
     cost += level_cost
@@ -58,22 +74,47 @@ fn memory_cost(tally: Tally, widths: [Width]) -> Int {
 
 // Returns the widths that cost the least if a rank query is charged as this many bytes. Each entry
 // of `longer` is how many counts don't fit in that many bits, up to the longest count's.
-fn cheapest_widths(size: Size, longer: [Size], charge: Int) -> List<Width> {
+fn cheapest_widths(size: Amount, longer: [Size], charge: Int) -> List<Width> {
+  require longer.size <= 64, compact_charge <= charge <= quick_charge
+  proved require every count in longer { count <= max_counts }
+  claim result.size > 0 and result.sum() >= longer.size and are_few(result)
+
   // The choice at each index is for the counts that continue after that many bits, and its cost
   // includes their rank queries.
   var later = List.filled(longer.size, Choice { cost: 0, width: 0 })
   for shift in reverse 0..longer.size {
+    invariant are_affordable(later) and every k in shift..later.size { later[k].width > 0 }
+
     choice = cheapest(later, shift, longer[shift], 1)
     later[shift] = Choice { ..choice, cost: choice.cost + longer[shift] * charge * byte_cost }
   }
 
   var widths: List<Width> = [cheapest(later, 0, size, 0).width]
-  while widths.sum() < longer.size { widths.push(later[widths.sum()].width) }
+  var covered = Int(widths[0])
+  while covered < longer.size {
+    invariant covered == widths.sum() and 0 < widths.size <= covered + 1 and are_few(widths)
+    decreases 128 - covered
+
+    widths.push(later[covered].width)
+    covered += later[covered].width
+  }
+
   widths
 }
 
+spec fn are_affordable(choices: [Choice]) -> Bool {
+  every k in 0..choices.size {
+    0 <= choices[k].cost <= level_cost + max_counts * (64 * bit_cost + quick_charge * byte_cost)
+  }
+}
+
 // Tries each width for a level of `size` chunks that starts `shift` bits into its counts.
-fn cheapest(later: [Choice], shift: Size, size: Size, narrowest: Width) -> Choice {
+fn cheapest(later: [Choice], shift: Size, size: Amount, narrowest: Width) -> Choice {
+  require shift <= later.size <= 64
+  proved require are_affordable(later)
+  claim 0 <= result.cost <= level_cost + max_counts * 64 * bit_cost
+  claim result.width >= min(narrowest, later.size - shift)
+
   last = last_width(later.size - shift)
   var best = Choice { cost: level_cost + size * last * bit_cost, width: last }
   for width in reverse narrowest..min(max_width + 1, later.size - shift) {

@@ -11,9 +11,10 @@
 
 pub module
 
+import ./codes/bits { low_mask, next_chunk }
 import ./codes/draft { Draft }
-import ./codes/layout { Layout, Width, max_width }
-import ./codes/level { Level }
+import ./codes/layout as coding { Layout, Width, can_hold, max_width }
+import ./codes/level { Level, are_linked }
 import ./codes/tally { Tally }
 import ./codes/widths { best_widths }
 
@@ -30,6 +31,21 @@ pub type Counts {
   first: Level,
   later: List<Level>,
 } where size == first.size and narrow_size == first.narrow_size()
+  claim are_linked(@first, @later)
+
+// The counts that a run was given, as a plain list, for claims to use.
+pub spec fn Counts.stored(self) -> [u64] {
+  claim result.size == @size
+
+  @first.values
+}
+
+// Says that each of the channels is in the run, and has the count at its index.
+pub spec fn Counts.has_counts(self, channels: [Int], counts: [u64]) -> Bool {
+  counts.size == channels.size and every k in 0..channels.size {
+    0 <= channels[k] < @size and counts[k] == @stored()[channels[k]]
+  }
+}
 
 // The channel that was asked for, and how many there are.
 pub data NoSuchChannel { channel: Int, size: Size }
@@ -43,7 +59,8 @@ NoSuchChannel is Shown {
 // Packs counts, with chunk widths that are chosen to suit them.
 pub fn pack(counts: [u64]) -> Counts {
   claim result.size == counts.size
-  tested claim every channel, count in counts { result.get(channel) == count }
+  claim result.stored() == counts
+  claim every channel, count in counts { result.get(channel) == count }
 
   var draft = Draft.of(counts, best_layouts(Tally.of_sample(counts))[0])
   layouts = best_layouts(draft.tally)
@@ -59,6 +76,8 @@ const short_spectrum = 256
 
 // Collects a run one spectrum at a time, for when it's too long to hold at eight bytes a count.
 pub type Builder { draft: Draft, gathered: List<u64>, review_bytes: Int }
+  // Its draft loses nothing, however long the counts that are still to come.
+  claim @draft.first.layout.continues() or @draft.first.layout.width == 64
 
 pub fn Builder.new() -> Builder {
   Builder { draft: Draft.of([], lossless(64)), gathered: [], review_bytes: first_review_bytes }
@@ -82,21 +101,27 @@ pub fn Builder.add(edit self, spectrum: [u64]) {
 // Returns what pack would for all the counts that have been added.
 pub fn Builder.finish(take self) -> Counts {
   @flush()
-  layouts = best_layouts(@draft.tally)
-  @draft.change_layout(layouts[0])
-  Counts.of(take @draft, layouts)
+  var draft = take @draft
+  layouts = best_layouts(draft.tally)
+  draft.change_layout(layouts[0])
+  Counts.of(draft, layouts)
 }
 
 // Returns the count that was stored in a channel.
 pub inline fn Counts.get(self, channel: Int) -> u64 fails NoSuchChannel {
   claim fails == not (0 <= channel < @size)
-  claim Level.rank.calls.size <= 1 + @later.size
+  claim if succeeds { result == @stored()[channel] }
+  claim if fails error { error.channel == channel and error.size == @size }
+  claim Level.rank.calls.size <= @later.size
+  claim never panics
   claim terminates
   claim never allocates
 
   cell = @first_cell(channel)
+  proof coding.one_step(@first.layout, @stored(), channel)
   if cell <= @first.layout.largest { return cell }
-  (cell & @first.layout.largest) | @later_chunks(@first.rank(channel))
+  (cell & @first.layout.largest)
+    | @later_chunks(@first.rank(channel), proof_only(@stored()[channel]))
 }
 
 // Returns the counts of some channels, in the order given, or fails with the first that's missing.
@@ -127,6 +152,10 @@ pub fn Counts.size_in_bytes(self) -> Int {
 // here leaves the processor less room to overlap reads, so one comparison tests that the cells are
 // narrow and that the channel is in the run. A negative channel wraps to a place beyond any run.
 inline fn Counts.first_cell(self, channel: Int) -> u64 {
+  claim fails == not (0 <= channel < @size)
+  claim if succeeds { result == @first.layout.cell_of(@stored()[channel]) }
+  claim if fails error { error.channel == channel and error.size == @size }
+
   place = u64.wrap(channel)
   if place < u64(@narrow_size) { return @first.narrow_cell(Int(place)) }
   if channel < 0 or channel >= @size { fail NoSuchChannel { channel, size: @size } }
@@ -134,10 +163,21 @@ inline fn Counts.first_cell(self, channel: Int) -> u64 {
 }
 
 // Returns all but the lowest chunk of a count, given its place in the second level.
-inline fn Counts.later_chunks(self, second_place: Size) -> u64 {
+inline fn Counts.later_chunks(self, second_place: Size, count: ProofOnly<u64>) -> u64 {
+  proved require @continues_at(second_place, count)
+  spec upper = count & ~@first.layout.largest
+  claim result == upper
+  claim Level.rank.calls.size < @later.size
+
   var chunks = u64(0), place = second_place, shift = Int(@first.layout.width)
-  for level in @later {
+  for k, level in @later {
+    invariant k < @later.size and place < @later[k].size and @first.layout.width <= shift < 64
+    invariant @later[k].values[place] == count >> shift and chunks == upper & low_mask(shift)
+    invariant Level.rank.calls.size == k
+
     cell = level.cell(place)
+    proof coding.one_step(level.layout, level.values, place)
+    proof next_chunk(count, @first.layout.width, shift, level.layout.width)
     chunks |= (cell & level.layout.largest) << shift
     if cell <= level.layout.largest { break }
     place = level.rank(place)
@@ -147,6 +187,13 @@ inline fn Counts.later_chunks(self, second_place: Size) -> u64 {
   chunks
 }
 
+// Says that the second level has what's left of a count at this place.
+spec fn Counts.continues_at(self, place: Int, count: u64) -> Bool {
+  @later.size > 0
+    and 0 <= place < @later[0].size
+    and @later[0].values[place] == count >> @first.layout.width
+}
+
 // A read that continues: where its latest chunk is, and which of the results it's filling in.
 type Read { place: Size, slot: Size }
 
@@ -154,12 +201,48 @@ type Read { place: Size, slot: Size }
 simd fn Counts.read_batch(self, channels: [Int], edit counts: [u64]) {
   require counts.size == channels.size
   claim fails == channels.any(channel => not (0 <= channel < @size))
+  claim if succeeds { @has_counts(channels, counts) }
+
+  var reads = @start_reads(channels, edit counts)
+  spec (started, chunks) = (reads, counts)
+  for k in 0..reads.size {
+    invariant reads.size == started.size and every j in k..reads.size { reads[j] == started[j] }
+    invariant every j in 0..k {
+      reads[j].slot == started[j].slot
+        and @continues_at(reads[j].place, @stored()[started[j].place])
+    }
+
+    edit pending = reads[k]
+    proof coding.one_step(@first.layout, @stored(), pending.place)
+    pending.place = @first.rank(pending.place)
+    @later[0].prefetch(pending.place)
+  }
+
+  for k, pending in reads {
+    invariant every j in 0..k { counts[started[j].slot] == @stored()[started[j].place] }
+    invariant every slot in 0..counts.size {
+      counts[slot] == chunks[slot] or counts[slot] == @stored()[channels[slot]]
+    }
+
+    counts[pending.slot] |= @later_chunks(pending.place, proof_only(@stored()[started[k].place]))
+    prove counts[pending.slot] == @stored()[started[k].place]
+  }
+}
+
+// Fills in each count's lowest chunk, and returns the reads that continue.
+inline fn Counts.start_reads(self, channels: [Int], edit counts: [u64]) -> List<Read> {
+  require counts.size == channels.size
+  claim fails == channels.any(channel => not (0 <= channel < @size))
+  claim if succeeds { @are_started(channels, counts, result, channels.size) }
 
   for channel in channels.first_items(lookahead) { @first.prefetch(channel) }
   var reads = List<Read>()
   for slot, channel in channels {
+    invariant @are_started(channels, counts, reads, slot)
+
     if channels.get(slot + lookahead) is some(coming) { @first.prefetch(coming) }
     cell = @first_cell(channel)
+    proof coding.one_step(@first.layout, @stored(), channel)
     counts[slot] = cell & @first.layout.largest
     if cell > @first.layout.largest {
       @first.prefetch_rank(channel)
@@ -167,12 +250,30 @@ simd fn Counts.read_batch(self, channels: [Int], edit counts: [u64]) {
     }
   }
 
-  for edit pending in reads {
-    pending.place = @first.rank(pending.place)
-    @later[0].prefetch(pending.place)
-  }
+  reads
+}
 
-  for pending in reads { counts[pending.slot] |= @later_chunks(pending.place) }
+// Says that the first slots have their lowest chunks, and that just those which lack more have
+// reads.
+spec fn Counts.are_started(
+  self,
+  channels: [Int],
+  counts: [u64],
+  reads: [Read],
+  slots: Int,
+) -> Bool {
+  reads.size <= slots <= min(channels.size, counts.size)
+    and (every slot in 0..slots {
+      0 <= channels[slot] < @size
+        and counts[slot] == @stored()[channels[slot]] & @first.layout.largest
+        and (counts[slot] == @stored()[channels[slot]]
+          or any pending in reads { pending.slot == slot })
+    })
+    and every pending in reads {
+      pending.slot < slots
+        and pending.place == channels[pending.slot]
+        and @first.layout.goes_on(@stored()[pending.place])
+    }
 }
 
 fn Builder.flush(edit self) {
@@ -188,25 +289,39 @@ fn Builder.review(edit self) {
   @review_bytes = max(first_review_bytes, 2 * @draft.size_in_bytes())
 }
 
-fn best_layouts(tally: Tally) -> List<Layout> { layouts_for(tally, best_widths(tally)) }
+fn best_layouts(tally: Tally) -> List<Layout> {
+  claim result.size > 0, can_hold(result, tally.longest())
+
+  layouts_for(tally, best_widths(tally))
+}
 
 // The widths have to cover the longest count, and any that are left over aren't used.
 fn layouts_for(tally: Tally, widths: [Width]) -> List<Layout> {
+  proved require widths.size > 0, widths.sum() >= tally.longest()
+  claim can_hold(result, tally.longest())
+
   var layouts = List<Layout>(), left = Int(tally.longest())
-  for width in widths {
+  for k, width in widths {
+    invariant layouts.size == k and (k == 0 or left > 0)
+    invariant left == tally.longest() - widths[..k].sum()
+    invariant layouts.sum(layout => layout.width) == widths[..k].sum()
+    invariant every j in 0..k { layouts[j].continues() }
+
     layouts.push(Layout.new(width, continues: width < left))
     if width >= left { return layouts }
     left -= width
   }
 
-  panic("the widths don't cover the longest count")
+  never
 }
 
 // Returns a layout that loses nothing, however long the counts that are still to come.
 fn lossless(width: Width) -> Layout { Layout.new(width, continues: width <= max_width) }
 
 fn Counts.of(take draft: Draft, layouts: [Layout]) -> Counts {
+  proved require can_hold(layouts, draft.tally.longest()), layouts[0] == draft.first.layout
   claim result.size == old draft.first.size
+  claim result.stored() == old draft.first.values
 
   (first, later) = draft.into_levels(layouts)
   Counts { size: first.size, narrow_size: first.narrow_size(), first, later }

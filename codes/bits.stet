@@ -123,3 +123,30 @@ pub proof fn fits_in_width(value: u64, width: Int) {
   require 0 <= width
   claim (value.bit_width() <= width) == (value <= low_mask(width))
 }
+
+pub proof fn shift_shortens(value: u64, length: Int, shift: Int) {
+  require value <= low_mask(length), 0 <= shift < 64
+  claim value >> shift <= low_mask(length - shift)
+}
+
+// Adding a value's next chunk to those below it loses no bits, and gives more of the value.
+pub proof fn next_chunk(value: u64, low: Int, shift: Int, width: Int) {
+  require 0 <= low <= shift < 64, 0 <= width <= 64
+
+  spec chunk = (value >> shift) & low_mask(width)
+  spec upper = value & ~low_mask(low)
+  claim chunk << shift <= value
+  claim (upper & low_mask(shift)) | (chunk <<% shift) == upper & low_mask(shift + width)
+  claim if value >> shift <= low_mask(width) {
+    upper & low_mask(shift + width) == upper
+  } else {
+    shift + width < 64 and (value >> shift) >> width == value >> (shift + width)
+  }
+}
+
+pub proof fn fit_in_more(values: [u64], width: Int, wider: Int) {
+  require all_fit(values, width), width <= wider
+  claim all_fit(values, wider)
+
+  prove low_mask(width) <= low_mask(wider)
+}

@@ -1,8 +1,9 @@
 // A run's first level, which is written as the counts arrive, before their best widths are known.
 // If its width turns out to be right, as it nearly always does, the counts are only read once.
 
-import ./layout as coding { Layout }
-import ./level { Level, block_size }
+import ./bits { all_fit, fit_in_more }
+import ./layout as coding { Layout, can_hold }
+import ./level { Level, are_linked, block_size }
 import ./tally { Tally, max_counts }
 
 // Counts are tallied and then written this many at a time, so that they stay in the fastest cache.
@@ -17,7 +18,7 @@ pub type Draft {
   pub readonly rest: List<u64>,  // What's left of the counts that continue from the first level.
   pub readonly tally: Tally,
 }
-  claim @rest == @first.layout.rest_of(@first.values) and @tally.values == @first.values
+  claim @rest == @first.rest() and @tally.values == @first.values
 
 // If the layout has no continuation bits, it loses the top of any count that doesn't fit. The tally
 // is right either way.
@@ -161,16 +162,42 @@ pub fn Draft.size_in_bytes(self) -> Int { @first.size_in_bytes() + 8 * @rest.siz
 // Returns the first level and the later ones, given the layouts that the counts need.
 pub fn Draft.into_levels(take self, layouts: [Layout]) -> (Level, List<Level>) {
   require layouts.first() == @first.layout
+  proved require can_hold(layouts, @tally.longest())
   claim result.0.size == old @first.size
+  claim result.0.values == old @first.values and are_linked(result.0, result.1)
 
+  proof fit_in_more(@first.values, @tally.longest(), layouts.sum(layout => layout.width))
   @first.trim()
-  var later = List<Level>(), rest = take @rest
-  for layout in layouts[1..] {
+  Draft { first, rest, .. } = take self
+  later = later_levels(first, rest, layouts)
+  (first, later)
+}
+
+fn later_levels(first: Level, take rest: List<u64>, layouts: [Layout]) -> List<Level> {
+  spec total = layouts.sum(layout => layout.width)
+  proved require can_hold(layouts, total), all_fit(first.values, total)
+  proved require layouts[0] == first.layout, rest == first.rest()
+  claim are_linked(first, result)
+
+  var later = List<Level>()
+  proof coding.rest_is_shorter(first.layout, first.values, total)
+  for k in 1..layouts.size {
+    spec length = layouts[k..].sum(layout => layout.width)
+
+    invariant later.size == k - 1 and every j in 0..later.size { later[j].layout == layouts[j + 1] }
+    invariant rest == if k == 1 { first.rest() } else { later[k - 2].rest() }
+    invariant all_fit(rest, length)
+    invariant every j in 0..later.size {
+      later[j].is_lossless()
+        and later[j].values == if j == 0 { first.rest() } else { later[j - 1].rest() }
+    }
+
     values = rest.take()
-    var level = Level.new(layout, values.size)
+    var level = Level.new(layouts[k], values.size)
     level.extend(values, edit rest)
+    proof coding.rest_is_shorter(layouts[k], values, length)
     later.push(level)
   }
 
-  (take @first, later)
+  later
 }

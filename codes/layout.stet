@@ -82,6 +82,13 @@ pub spec fn Layout.has_room(self, byte_count: Int, cells: Int) -> Bool {
   cells * @cell_bits <= byte_count / 8 * 64
 }
 
+// Says that levels with these layouts can hold any count of this many bits.
+pub spec fn can_hold(layouts: [Layout], length: Int) -> Bool {
+  layouts.size > 0
+    and layouts.sum(layout => layout.width) >= length
+    and every k in 0..layouts.size { layouts[k].continues() == (k < layouts.size - 1) }
+}
+
 // A level that isn't the last has continuation bits.
 pub fn Layout.new(width: Width, continues: Bool) -> Layout {
   require width <= max_width or not continues

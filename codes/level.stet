@@ -68,9 +68,25 @@ pub Level is Equal {
   }
 }
 
+pub spec fn Level.rest(self) -> [u64] { @layout.rest_of(@values) }
+
 // Says that no value has lost its top, as one does if it doesn't fit in a last level.
 pub spec fn Level.is_lossless(self) -> Bool {
   @layout.continues() or bits.all_fit(@values, @layout.width)
+}
+
+// Says that each level has just what's left of the values that continue from the one before it, and
+// that nothing is left after the last.
+pub spec fn are_linked(first: Level, later: [Level]) -> Bool {
+  first.leads_to(later, 0) and every k in 0..later.size { later[k].leads_to(later, k + 1) }
+}
+
+pub spec fn Level.leads_to(self, later: [Level], next: Int) -> Bool {
+  if 0 <= next < later.size {
+    @layout.continues() and later[next].values == @rest()
+  } else {
+    not @layout.continues() and @is_lossless()
+  }
 }
 
 // Returns an empty level that has room for `capacity` cells.

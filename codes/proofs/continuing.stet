@@ -131,3 +131,35 @@ pub proof fn chunk_and_rest(layout: Layout, value: u64) {
       and (value & layout.largest) | ((value >> layout.width) << layout.width) == value
   }
 }
+
+pub proof fn rest_is_shorter(layout: Layout, values: [u64], length: Int) {
+  require bits.all_fit(values, length)
+  claim bits.all_fit(layout.rest_of(values), length - layout.width)
+
+  if values.last() is some(last) {
+    rest_is_shorter(layout, values[..values.size - 1], length)
+    rest_of_one_more(layout, values, values.size - 1)
+    if layout.goes_on(last) { bits.shift_shortens(last, length, layout.width) }
+  }
+}
+
+// What a reader learns from one cell.
+pub proof fn one_step(layout: Layout, values: [u64], position: Int) {
+  require 0 <= position < values.size
+
+  spec value = values[position]
+  spec place = layout.rank_in(values, position)
+  claim layout.cell_of(value) & layout.largest == value & layout.largest
+  claim (layout.cell_of(value) > layout.largest) == layout.goes_on(value)
+  claim if value <= layout.largest {
+    layout.cell_of(value) == value and value & layout.largest == value
+  }
+
+  claim if layout.goes_on(value) {
+    place < layout.rest_of(values).size and layout.rest_of(values)[place] == value >> layout.width
+  }
+
+  cell_parts(layout, value)
+  chunk_and_rest(layout, value)
+  if layout.goes_on(value) { rank_is_place(layout, values, position) }
+}

@@ -71,6 +71,9 @@ pub fn pack(counts: [u64]) -> Counts {
 // A Builder first chooses a width when its draft is this large, and then whenever that has doubled.
 const first_review_bytes = 128 * 1024
 
+// It looks at its draft's size after at most this many counts.
+const part_size = first_review_bytes / 8
+
 // Adding to a draft has a fixed cost, so shorter spectra than this are gathered first.
 const short_spectrum = 256
 
@@ -79,12 +82,19 @@ pub type Builder { draft: Draft, gathered: List<u64>, review_bytes: Int }
   // Its draft loses nothing, however long the counts that are still to come.
   claim @draft.first.layout.continues() or @draft.first.layout.width == 64
 
+// All the counts that have been added, as a plain list, for claims to use.
+pub spec fn Builder.added(self) -> [u64] { @draft.first.values + @gathered }
+
 pub fn Builder.new() -> Builder {
+  claim result.added().size == 0
+
   Builder { draft: Draft.of([], lossless(64)), gathered: [], review_bytes: first_review_bytes }
 }
 
 // Adds a spectrum, whose channels are numbered on from those that were added before it.
 pub fn Builder.add(edit self, spectrum: [u64]) {
+  claim @added() == (old self).added() + spectrum
+
   if spectrum.size < short_spectrum {
     @gathered.extend(spectrum)
     if @gathered.size >= 4 * short_spectrum { @flush() }
@@ -92,14 +102,19 @@ pub fn Builder.add(edit self, spectrum: [u64]) {
   }
 
   @flush()
-  for part in spectrum.chunks(first_review_bytes / 8) {
-    @draft.add(part)
+  for start in 0..spectrum.size by part_size {
+    invariant @gathered.is_empty() and @draft.first.values == (old self).added() + spectrum[..start]
+
+    @draft.add(spectrum[start..].first_items(part_size))
     @review()
   }
 }
 
 // Returns what pack would for all the counts that have been added.
 pub fn Builder.finish(take self) -> Counts {
+  claim result.size == (old self).added().size
+  claim result.stored() == (old self).added()
+
   @flush()
   var draft = take @draft
   layouts = best_layouts(draft.tally)
@@ -277,6 +292,8 @@ spec fn Counts.are_started(
 }
 
 fn Builder.flush(edit self) {
+  claim @draft.first.values == (old self).added() and @gathered.is_empty()
+
   @draft.add(@gathered)
   @gathered.clear()
   @review()
@@ -284,6 +301,8 @@ fn Builder.flush(edit self) {
 
 // Gives the draft the width that suits its counts so far, if it has grown enough to look again.
 fn Builder.review(edit self) {
+  claim @draft.first.values == old @draft.first.values
+
   if @draft.size_in_bytes() < @review_bytes { return }
   @draft.change_layout(lossless(best_widths(@draft.tally)[0]))
   @review_bytes = max(first_review_bytes, 2 * @draft.size_in_bytes())

@@ -1,0 +1,21 @@
+// Rules that take several calls, stated with only what a user can call.
+
+import ./gammacounts { Builder, Counts }
+
+// However a run is cut into spectra, each of its channels returns the count that was added.
+pub fn build_from(spectra: [List<u64>]) -> Counts {
+  spec counts = joined(spectra)
+  claim result.size == counts.size
+  claim every channel in 0..result.size { result.get(channel) == counts[channel] }
+
+  var builder = Builder.new()
+  for k, spectrum in spectra {
+    invariant builder.added() == joined(spectra[..k])
+
+    builder.add(spectrum)
+  }
+
+  builder.finish()
+}
+
+pub spec fn joined(spectra: [List<u64>]) -> [u64] { spectra.flat_map(spectrum => spectrum) }

@@ -11,6 +11,7 @@
 
 pub module
 
+import parallel
 import ./codes/bits { low_mask, next_chunk }
 import ./codes/draft { Draft }
 import ./codes/layout as coding { Layout, Width, can_hold, max_width }
@@ -49,6 +50,13 @@ pub spec fn Counts.has_counts(self, channels: [Int], counts: [u64]) -> Bool {
 
 // The channel that was asked for, and how many there are.
 pub data NoSuchChannel { channel: Int, size: Size }
+
+// Says that an error names the first of the channels that's outside the run.
+pub spec fn Counts.is_first_error(self, error: NoSuchChannel, channels: [Int]) -> Bool {
+  error.size == @size
+    and channels.find_where(channel => not (0 <= channel < @size)) is some(k)
+    and channels[k] == error.channel
+}
 
 NoSuchChannel is Shown {
   fn text(self) -> Text {
@@ -142,13 +150,22 @@ pub inline fn Counts.get(self, channel: Int) -> u64 fails NoSuchChannel {
 // Returns the counts of some channels, in the order given, or fails with the first that's missing.
 // On a large run it's faster than calling get for each, since the reads wait for memory together.
 pub fn Counts.get_many(self, channels: [Int]) -> List<u64> fails NoSuchChannel {
-  tested claim fails == channels.any(channel => not (0 <= channel < @size))
+  claim fails == channels.any(channel => not (0 <= channel < @size))
   claim if succeeds { result.size == channels.size }
+  claim if succeeds { @has_counts(channels, result) }
+  claim if fails error { @is_first_error(error, channels) }
+
+  // A proof can't count the calls that a parallel loop makes, so each pass has its own limit.
+  claim never uses Level.rank except [Counts.read_batch]
+  tested claim Level.rank.calls.size <= channels.size * @later.size
 
   var counts = List.filled(channels.size, u64(0))
-  counts.parallel_chunks(batch_size, (start, edit batch) => {
-    @read_batch(channels[start..start + batch.size], edit batch)
-  })
+  errors = @read_batches(channels, edit counts)
+  for k, error in errors {
+    invariant every i in 0..min(k * batch_size, channels.size) { 0 <= channels[i] < @size }
+
+    if error is some(first) { fail first }
+  }
 
   counts
 }
@@ -209,6 +226,48 @@ spec fn Counts.continues_at(self, place: Int, count: u64) -> Bool {
     and @later[0].values[place] == count >> @first.layout.width
 }
 
+// Reads each batch on any core, and returns its error, if it has one. The passes don't fail
+// themselves, since a proof can't follow a parallel loop that does.
+inline fn Counts.read_batches(self, channels: [Int], edit counts: [u64]) -> List<NoSuchChannel?> {
+  require counts.size == channels.size
+  claim result.size == channels.size.ceil_div(batch_size)
+  claim @are_read(channels, counts, result, result.size)
+
+  var errors = List<NoSuchChannel?>.filled(channels.size.ceil_div(batch_size), none)
+  parallel.each_index(errors.size, k => {
+    invariant @are_read(channels, counts, errors, k)
+    invariant every j in k..errors.size { errors[j] is none }
+
+    batch = channels.chunk_up_to(k, batch_size)
+    @read_batch(batch, edit counts.chunk_up_to(k, batch_size)) catch error { errors[k] = error }
+  })
+
+  errors
+}
+
+// Says that each of the first batches has either its first error or all of its counts.
+spec fn Counts.are_read(
+  self,
+  channels: [Int],
+  counts: [u64],
+  errors: [NoSuchChannel?],
+  batches: Int,
+) -> Bool {
+  counts.size == channels.size
+    and batches <= errors.size
+    and errors.size == channels.size.ceil_div(batch_size)
+    and (every k in 0..batches {
+      if errors[k] is some(error) {
+        @is_first_error(error, channels[k * batch_size..min((k + 1) * batch_size, channels.size)])
+      }
+    })
+    and every i in 0..min(batches * batch_size, channels.size) {
+      if errors[i / batch_size] is none {
+        0 <= channels[i] < @size and counts[i] == @stored()[channels[i]]
+      }
+    }
+}
+
 // A read that continues: where its latest chunk is, and which of the results it's filling in.
 type Read { place: Size, slot: Size }
 
@@ -217,10 +276,14 @@ simd fn Counts.read_batch(self, channels: [Int], edit counts: [u64]) {
   require counts.size == channels.size
   claim fails == channels.any(channel => not (0 <= channel < @size))
   claim if succeeds { @has_counts(channels, counts) }
+  claim if fails error { @is_first_error(error, channels) }
+  claim Level.rank.calls.size <= channels.size * @later.size
 
   var reads = @start_reads(channels, edit counts)
   spec (started, chunks) = (reads, counts)
+  prove reads.size * @later.size <= channels.size * @later.size
   for k in 0..reads.size {
+    invariant Level.rank.calls.size == k
     invariant reads.size == started.size and every j in k..reads.size { reads[j] == started[j] }
     invariant every j in 0..k {
       reads[j].slot == started[j].slot
@@ -234,6 +297,7 @@ simd fn Counts.read_batch(self, channels: [Int], edit counts: [u64]) {
   }
 
   for k, pending in reads {
+    invariant Level.rank.calls.size <= reads.size - k + k * @later.size
     invariant every j in 0..k { counts[started[j].slot] == @stored()[started[j].place] }
     invariant every slot in 0..counts.size {
       counts[slot] == chunks[slot] or counts[slot] == @stored()[channels[slot]]
@@ -249,6 +313,7 @@ inline fn Counts.start_reads(self, channels: [Int], edit counts: [u64]) -> List<
   require counts.size == channels.size
   claim fails == channels.any(channel => not (0 <= channel < @size))
   claim if succeeds { @are_started(channels, counts, result, channels.size) }
+  claim if fails error { @is_first_error(error, channels) }
 
   for channel in channels.first_items(lookahead) { @first.prefetch(channel) }
   var reads = List<Read>()

@@ -11,10 +11,13 @@
 
 pub module
 
+// Every index, shift, sum and `require` in the package has to be proved safe.
+must not panic
+
 import parallel
 import ./codes/bits { low_mask, next_chunk }
 import ./codes/draft { Draft }
-import ./codes/layout as coding { Layout, Width, can_hold, max_width }
+import ./codes/layout as coding { Layout, Width, can_hold, max_levels, max_width }
 import ./codes/level { Level, are_linked }
 import ./codes/tally { Tally }
 import ./codes/widths { best_widths }
@@ -32,7 +35,7 @@ pub type Counts {
   first: Level,
   later: List<Level>,
 } where size == first.size and narrow_size == first.narrow_size()
-  claim are_linked(@first, @later)
+  claim are_linked(@first, @later) and @later.size < max_levels
 
 // The counts that a run was given, as a plain list, for claims to use.
 pub spec fn Counts.stored(self) -> [u64] {
@@ -69,6 +72,7 @@ pub fn pack(counts: [u64]) -> Counts {
   claim result.size == counts.size
   claim result.stored() == counts
   claim every channel, count in counts { result.get(channel) == count }
+  claim terminates
 
   var draft = Draft.of(counts, best_layouts(Tally.of_sample(counts))[0])
   layouts = best_layouts(draft.tally)
@@ -102,6 +106,7 @@ pub fn Builder.new() -> Builder {
 // Adds a spectrum, whose channels are numbered on from those that were added before it.
 pub fn Builder.add(edit self, spectrum: [u64]) {
   claim @added() == (old self).added() + spectrum
+  claim terminates
 
   if spectrum.size < short_spectrum {
     @gathered.extend(spectrum)
@@ -122,6 +127,7 @@ pub fn Builder.add(edit self, spectrum: [u64]) {
 pub fn Builder.finish(take self) -> Counts {
   claim result.size == (old self).added().size
   claim result.stored() == (old self).added()
+  claim terminates
 
   @flush()
   var draft = take @draft
@@ -154,6 +160,7 @@ pub fn Counts.get_many(self, channels: [Int]) -> List<u64> fails NoSuchChannel {
   claim if succeeds { result.size == channels.size }
   claim if succeeds { @has_counts(channels, result) }
   claim if fails error { @is_first_error(error, channels) }
+  claim terminates
 
   // A proof can't count the calls that a parallel loop makes, so each pass has its own limit.
   claim never uses Level.rank except [Counts.read_batch]
@@ -381,7 +388,7 @@ fn best_layouts(tally: Tally) -> List<Layout> {
 
 // The widths have to cover the longest count, and any that are left over aren't used.
 fn layouts_for(tally: Tally, widths: [Width]) -> List<Layout> {
-  proved require widths.size > 0, widths.sum() >= tally.longest()
+  proved require 0 < widths.size <= max_levels, widths.sum() >= tally.longest()
   claim can_hold(result, tally.longest())
 
   var layouts = List<Layout>(), left = Int(tally.longest())

@@ -165,6 +165,7 @@ pub fn Draft.into_levels(take self, layouts: [Layout]) -> (Level, List<Level>) {
   proved require can_hold(layouts, @tally.longest())
   claim result.0.size == old @first.size
   claim result.0.values == old @first.values and are_linked(result.0, result.1)
+  claim result.1.size == layouts.size - 1
 
   proof fit_in_more(@first.values, @tally.longest(), layouts.sum(layout => layout.width))
   @first.trim()
@@ -177,7 +178,7 @@ fn later_levels(first: Level, take rest: List<u64>, layouts: [Layout]) -> List<L
   spec total = layouts.sum(layout => layout.width)
   proved require can_hold(layouts, total), all_fit(first.values, total)
   proved require layouts[0] == first.layout, rest == first.rest()
-  claim are_linked(first, result)
+  claim are_linked(first, result) and result.size == layouts.size - 1
 
   var later = List<Level>()
   proof coding.rest_is_shorter(first.layout, first.values, total)

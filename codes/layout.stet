@@ -15,6 +15,9 @@ const load_bits = 57
 // The widest chunk that has room for a continuation bit.
 pub const max_width = load_bits - 1
 
+// Each level but the first takes at least one of a count's 64 bits.
+pub const max_levels = 65
+
 // A last level may also hold whole words, since those always start at a byte.
 pub type Width = Int where 0 <= it <= 64 and (it <= max_width or it == 64)
 
@@ -84,7 +87,7 @@ pub spec fn Layout.has_room(self, byte_count: Int, cells: Int) -> Bool {
 
 // Says that levels with these layouts can hold any count of this many bits.
 pub spec fn can_hold(layouts: [Layout], length: Int) -> Bool {
-  layouts.size > 0
+  0 < layouts.size <= max_levels
     and layouts.sum(layout => layout.width) >= length
     and every k in 0..layouts.size { layouts[k].continues() == (k < layouts.size - 1) }
 }

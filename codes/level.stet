@@ -116,7 +116,7 @@ spec fn Block.is_of(self, layout: Layout, values: [u64]) -> Bool {
 // they're in the cache.
 pub fn Level.extend_on_cores(edit self, values: [u64], edit rest: List<u64>, edit tally: Tally) {
   require @size % block_size == 0
-  proved require tally.size + values.size <= max_counts
+  proved require max(@size, tally.size) + values.size <= max_counts
   claim tally.values == old tally.values + values
   claim @size == old @size + values.size
   claim @values == old @values + values
@@ -198,12 +198,14 @@ fn write_blocks(layout: Layout, values: [u64], edit bytes: [u8], edit ranks: [u1
 
   (byte_count, entries) = (block_bytes(layout), block_entries(layout))
   var blocks = List.filled(values.size / block_size, Block { rest: [], tally: Tally.new() })
+  prove blocks.size * byte_count <= bytes.size and blocks.size * entries <= ranks.size
   parallel.each_index(blocks.size, k => {
     invariant layout.encodes(bytes, values[..k * block_size])
     invariant has_group_ranks(layout, ranks, values[..k * block_size])
     invariant every j in 0..k { blocks[j].is_of(layout, block_of(values, j)) }
     invariant every j in k..blocks.size { blocks[j].is_of(layout, []) }
 
+    proof block_fits(layout, k, blocks.size)
     part = values.chunk(k, block_size)
     spec (was, ranks_were, done) = (bytes, ranks, values[..k * block_size])
     proof slice_has_ranks(layout, ranks_were, k * entries, (k + 1) * entries, done, [])
@@ -251,6 +253,7 @@ fn Block.write(edit self, layout: Layout, values: [u64], edit bytes: [u8], edit 
 
 // Appends the lowest chunk of each value, and pushes what's left of those that continue onto rest.
 pub fn Level.extend(edit self, values: [u64], edit rest: List<u64>) {
+  proved require @size + values.size <= max_counts
   claim @size == old @size + values.size
   claim @values == old @values + values
   claim rest == old rest + @layout.rest_of(values)
@@ -270,6 +273,7 @@ pub fn Level.extend(edit self, values: [u64], edit rest: List<u64>) {
 
 inline fn Level.extend_in_block(edit self, values: [u64], edit rest: List<u64>) {
   require @size % block_size + values.size <= block_size
+  proved require @size + values.size <= max_counts
   claim @values == old @values + values
   claim rest == old rest + @layout.rest_of(values)
 
@@ -316,6 +320,8 @@ pub fn Level.trim(edit self) {
 }
 
 fn end_block(edit block_ranks: List<Size>, continuing: Size) {
+  proved require (block_ranks.last() else 0) <= max_counts, continuing <= block_size
+
   if block_ranks.last() is some(rank) { block_ranks.push(rank + continuing) }
 }
 

@@ -1,8 +1,6 @@
 // Chooses each level's chunk width to suit the counts, by dynamic programming over their lengths.
 
-must not panic
-
-import ./layout { Width, max_width }
+import ./layout { Width, max_levels, max_width }
 import ./tally { Amount, Tally, max_counts }
 
 // Costs are in quarters of a bit, since a continuation bit and its share of the rank directory take
@@ -28,7 +26,7 @@ type Choice { cost: Int, width: Width }
 // last is a whole word. The first may be 0, which leaves just a continuation bit for each empty
 // channel.
 pub fn best_widths(tally: Tally) -> List<Width> {
-  claim result.size > 0 and result.sum() >= tally.longest()
+  claim 0 < result.size <= max_levels and result.sum() >= tally.longest()
   claim terminates
 
   // A short run takes less room in one level than a second level's own record would.
@@ -48,13 +46,12 @@ pub fn best_widths(tally: Tally) -> List<Width> {
   compact
 }
 
-// Each level but the first takes at least a bit of the 64, and only the last can go past them. This
-// is what keeps a cost from overflowing.
-spec fn are_few(widths: [Width]) -> Bool { widths.size <= 65 and widths.sum() < 128 }
+// Only the last level can go past 64 bits. These limits are what keeps a cost from overflowing.
+spec fn are_few(widths: [Width]) -> Bool { widths.size <= max_levels and widths.sum() < 128 }
 
 fn memory_cost(tally: Tally, widths: [Width]) -> Int {
   proved require are_few(widths)
-  claim 0 <= result <= 65 * level_cost + 1000 * max_counts
+  claim 0 <= result <= max_levels * level_cost + 1000 * max_counts
 
   var cost = 0, size = tally.size, shift = 0
   for k, width in widths {

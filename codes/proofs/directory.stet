@@ -150,3 +150,13 @@ proof fn set_bits_are_rank(level: Level, position: Int) {
     coding.continuation_bit(level.layout, level.bytes, level.values, position - 1)
   }
 }
+
+// Where one of several whole blocks has its bytes and its entries.
+proof fn block_fits(layout: Layout, k: Int, blocks: Int) {
+  require 0 <= k < blocks
+  claim 0 <= k * block_bytes(layout)
+    and (k + 1) * block_bytes(layout) <= blocks * block_bytes(layout)
+  claim 0 <= k * block_entries(layout)
+    and (k + 1) * block_entries(layout) <= blocks * block_entries(layout)
+  claim k * block_entries(layout) == if layout.continues() { k * block_groups } else { 0 }
+}

@@ -15,7 +15,7 @@ pub module
 must not panic
 
 import parallel
-import ./codes/bits { low_mask, next_chunk }
+import ./codes/bits { all_chunks, bits_between, next_chunk }
 import ./codes/draft { Draft }
 import ./codes/layout as coding { Layout, Width, can_hold, max_levels, max_width }
 import ./codes/level { Level, are_linked }
@@ -149,6 +149,7 @@ pub inline fn Counts.get(self, channel: Int) -> u64 fails NoSuchChannel {
   cell = @first_cell(channel)
   proof coding.one_step(@first.layout, @stored(), channel)
   if cell <= @first.layout.largest { return cell }
+  proof all_chunks(@stored()[channel], @first.layout.width)
   (cell & @first.layout.largest)
     | @later_chunks(@first.rank(channel), proof_only(@stored()[channel]))
 }
@@ -204,14 +205,14 @@ inline fn Counts.first_cell(self, channel: Int) -> u64 {
 // Returns all but the lowest chunk of a count, given its place in the second level.
 inline fn Counts.later_chunks(self, second_place: Size, count: ProofOnly<u64>) -> u64 {
   proved require @continues_at(second_place, count)
-  spec upper = count & ~@first.layout.largest
-  claim result == upper
+  claim result == bits_between(count, @first.layout.width, 64)
   claim Level.rank.calls.size < @later.size
 
   var chunks = u64(0), place = second_place, shift = Int(@first.layout.width)
   for k, level in @later {
     invariant k < @later.size and place < @later[k].size and @first.layout.width <= shift < 64
-    invariant @later[k].values[place] == count >> shift and chunks == upper & low_mask(shift)
+    invariant @later[k].values[place] == count >> shift
+      and chunks == bits_between(count, @first.layout.width, shift)
     invariant Level.rank.calls.size == k
 
     cell = level.cell(place)
@@ -310,6 +311,7 @@ simd fn Counts.read_batch(self, channels: [Int], edit counts: [u64]) {
       counts[slot] == chunks[slot] or counts[slot] == @stored()[channels[slot]]
     }
 
+    proof all_chunks(@stored()[started[k].place], @first.layout.width)
     counts[pending.slot] |= @later_chunks(pending.place, proof_only(@stored()[started[k].place]))
     prove counts[pending.slot] == @stored()[started[k].place]
   }

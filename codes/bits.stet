@@ -129,19 +129,41 @@ pub proof fn shift_shortens(value: u64, length: Int, shift: Int) {
   claim value >> shift <= low_mask(length - shift)
 }
 
+// A value's bits from `low` up to `high`, left in their places.
+pub spec fn bits_between(value: u64, low: Int, high: Int) -> u64 {
+  opaque
+
+  claim if low == high { result == 0 }
+
+  value & ~low_mask(low) & low_mask(high)
+}
+
 // Adding a value's next chunk to those below it loses no bits, and gives more of the value.
 pub proof fn next_chunk(value: u64, low: Int, shift: Int, width: Int) {
   require 0 <= low <= shift < 64, 0 <= width <= 64
 
   spec chunk = (value >> shift) & low_mask(width)
-  spec upper = value & ~low_mask(low)
   claim chunk << shift <= value
-  claim (upper & low_mask(shift)) | (chunk <<% shift) == upper & low_mask(shift + width)
+    and bits_between(value, low, shift) | (chunk << shift)
+      == bits_between(value, low, shift + width)
   claim if value >> shift <= low_mask(width) {
-    upper & low_mask(shift + width) == upper
+    bits_between(value, low, shift + width) == bits_between(value, low, 64)
   } else {
     shift + width < 64 and (value >> shift) >> width == value >> (shift + width)
   }
+
+  unfold bits_between(value, low, shift)
+  unfold bits_between(value, low, shift + width)
+  unfold bits_between(value, low, 64)
+  prove chunk << shift == chunk <<% shift
+}
+
+// Adding the later chunks to the lowest gives the value, and adding them again changes nothing.
+pub proof fn all_chunks(value: u64, low: Int) {
+  claim (value & low_mask(low)) | bits_between(value, low, 64) == value
+  claim value | bits_between(value, low, 64) == value
+
+  unfold bits_between(value, low, 64)
 }
 
 pub proof fn fit_in_more(values: [u64], width: Int, wider: Int) {

@@ -49,6 +49,7 @@ spec fn group_rank(layout: Layout, values: [u64], group: Int) -> Int {
 }
 
 spec fn has_group_ranks(layout: Layout, ranks: [u16], values: [u64]) -> Bool {
+  opaque
   every group in 0..ranks.size { ranks[group] == group_rank(layout, values, group) }
 }
 
@@ -207,31 +208,18 @@ fn write_blocks(layout: Layout, values: [u64], edit bytes: [u8], edit ranks: [u1
 
     proof block_fits(layout, k, blocks.size)
     part = values.chunk(k, block_size)
-    spec (was, ranks_were, done) = (bytes, ranks, values[..k * block_size])
-    proof slice_has_ranks(layout, ranks_were, k * entries, (k + 1) * entries, done, [])
-    proof coding.slice_encodes(layout, was, k * byte_count, (k + 1) * byte_count, done, [])
+    spec (was, ranks_were) = (bytes, ranks)
     blocks[k].write(layout, part, edit bytes.chunk(k, byte_count), edit ranks.chunk(k, entries))
-    proof coding.slice_was_extended(
+    proof block_has_cells(
       layout,
+      values,
+      k,
       was,
       bytes,
       k * byte_count,
-      (k + 1) * byte_count,
-      done,
-      [],
-      part,
+      k * byte_count + byte_count,
     )
-    proof ranks_were_extended(
-      layout,
-      ranks_were,
-      ranks,
-      k * entries,
-      (k + 1) * entries,
-      done,
-      [],
-      part,
-    )
-    prove values[..(k + 1) * block_size] == done + part
+    proof block_has_ranks(layout, values, k, ranks_were, ranks, k * entries, k * entries + entries)
   })
 
   blocks
@@ -246,6 +234,8 @@ fn Block.write(edit self, layout: Layout, values: [u64], edit bytes: [u8], edit 
   claim if layout.encodes(old bytes, []) { layout.encodes(bytes, values) }
   claim if has_group_ranks(layout, old ranks, []) { has_group_ranks(layout, ranks, values) }
   claim if (old self).is_of(layout, []) { @is_of(layout, values) }
+  claim never panics
+  claim terminates
 
   @tally = Tally.of(values)
   _ = write_in_block(layout, values, 0, 0, edit bytes, edit ranks, edit @rest, proof_only([]))
@@ -360,6 +350,8 @@ simd fn write_in_block(
   claim if layout.encodes(old bytes, earlier) { layout.encodes(bytes, earlier + values) }
   claim rest == old rest + layout.rest_of(values)
   claim result == start_rank + layout.rest_of(values).size
+  claim never panics
+  claim terminates
 
   var position = start, rank = start_rank, end = start + values.size
   while position < end {

@@ -71,6 +71,8 @@ pub fn Tally.of_sample(values: [u64]) -> Tally {
 pub simd fn Tally.add(edit self, values: [u64]) {
   proved require @size + values.size <= max_counts
   claim @values == old @values + values
+  claim never panics
+  claim terminates
 
   var within = [0; 9], at: Size = 0  // How many values below 255 fit in each number of bits.
   spec was = @by_length

@@ -160,3 +160,54 @@ proof fn block_fits(layout: Layout, k: Int, blocks: Int) {
     and (k + 1) * block_entries(layout) <= blocks * block_entries(layout)
   claim k * block_entries(layout) == if layout.continues() { k * block_groups } else { 0 }
 }
+
+// One pass of write_blocks adds its block's cells.
+proof fn block_has_cells(
+  layout: Layout,
+  values: [u64],
+  k: Int,
+  was: [u8],
+  now: [u8],
+  start: Int,
+  end: Int,
+) {
+  require 0 <= k < values.size / block_size, layout.encodes(was, values[..k * block_size])
+  require start == k * block_bytes(layout), 0 <= start <= end <= was.size, now.size == was.size
+  require now[..start] == was[..start], now[end..] == was[end..]
+  require if layout.encodes(was[start..end], []) {
+    layout.encodes(now[start..end], block_of(values, k))
+  }
+
+  claim layout.encodes(now, values[..(k + 1) * block_size])
+
+  done = values[..k * block_size]
+  coding.slice_encodes(layout, was, start, end, done, [])
+  coding.slice_was_extended(layout, was, now, start, end, done, [], block_of(values, k))
+  prove values[..(k + 1) * block_size] == done + block_of(values, k)
+}
+
+// It adds the block's entries too.
+proof fn block_has_ranks(
+  layout: Layout,
+  values: [u64],
+  k: Int,
+  was: [u16],
+  now: [u16],
+  start: Int,
+  end: Int,
+) {
+  require 0 <= k < values.size / block_size, has_group_ranks(layout, was, values[..k * block_size])
+  require was.size == 0 or (start == k * block_groups and end == start + block_groups)
+  require 0 <= start <= end <= was.size, now.size == was.size
+  require now[..start] == was[..start], now[end..] == was[end..]
+  require if has_group_ranks(layout, was[start..end], []) {
+    has_group_ranks(layout, now[start..end], block_of(values, k))
+  }
+
+  claim has_group_ranks(layout, now, values[..(k + 1) * block_size])
+
+  done = values[..k * block_size]
+  slice_has_ranks(layout, was, start, end, done, [])
+  ranks_were_extended(layout, was, now, start, end, done, [], block_of(values, k))
+  prove values[..(k + 1) * block_size] == done + block_of(values, k)
+}

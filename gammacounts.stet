@@ -142,6 +142,7 @@ pub inline fn Counts.get(self, channel: Int) -> u64 fails NoSuchChannel {
   claim if succeeds { result == @stored()[channel] }
   claim if fails error { error.channel == channel and error.size == @size }
   claim Level.rank.calls.size <= @later.size
+  claim Level.cell.calls.size + Level.narrow_cell.calls.size <= 1 + @later.size
   claim never panics
   claim terminates
   claim never allocates
@@ -206,14 +207,14 @@ inline fn Counts.first_cell(self, channel: Int) -> u64 {
 inline fn Counts.later_chunks(self, second_place: Size, count: ProofOnly<u64>) -> u64 {
   proved require @continues_at(second_place, count)
   claim result == bits_between(count, @first.layout.width, 64)
-  claim Level.rank.calls.size < @later.size
+  claim Level.rank.calls.size < @later.size and Level.cell.calls.size <= @later.size
 
   var chunks = u64(0), place = second_place, shift = Int(@first.layout.width)
   for k, level in @later {
     invariant k < @later.size and place < @later[k].size and @first.layout.width <= shift < 64
     invariant @later[k].values[place] == count >> shift
       and chunks == bits_between(count, @first.layout.width, shift)
-    invariant Level.rank.calls.size == k
+    invariant Level.rank.calls.size == k and Level.cell.calls.size == k
 
     cell = level.cell(place)
     proof coding.one_step(level.layout, level.values, place)

@@ -453,6 +453,13 @@ pub inline fn Level.rank(self, position: Size) -> Size {
   claim never panics
   claim terminates
 
+  // It never scans, since it only loads from the position's own group.
+  claim before Level.load(_, bit) {
+    bit >= position / group_size * group_size * @layout.cell_bits
+  }
+
+  claim Level.load.calls.size <= group_size
+
   group = position / group_size
   var rank = @block_ranks[group / block_groups] + @group_ranks[group]
   proof unfold group_rank(@layout, @values, group)
@@ -464,6 +471,7 @@ pub inline fn Level.rank(self, position: Size) -> Size {
   while bit + @layout.span < end {
     invariant 0 <= counted <= position and bit == counted * @layout.cell_bits
     invariant rank == @layout.rank_in(@values, counted)
+    invariant Level.load.calls.size <= counted - group * group_size
 
     word = @load(bit)
     proof coding.marks_are_counted(@layout, @bytes, @values, word, counted, span_cells)

@@ -88,12 +88,13 @@ fn cheapest_widths(size: Amount, longer: [Size], charge: Int) -> List<Width> {
 
   var widths: List<Width> = [cheapest(later, 0, size, 0).width]
   var covered = Int(widths[0])
-  while covered < longer.size {
-    invariant covered == widths.sum() and 0 < widths.size <= covered + 1 and are_few(widths)
-    decreases 128 - covered
+  for shift, choice in later {
+    invariant shift <= covered and covered == widths.sum()
+    invariant 0 < widths.size <= covered + 1 and are_few(widths)
 
-    widths.push(later[covered].width)
-    covered += later[covered].width
+    if shift < covered { continue }
+    widths.push(choice.width)
+    covered += choice.width
   }
 
   widths

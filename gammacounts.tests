@@ -105,6 +105,18 @@ test "get_many takes channels in any order, and more than once" (seed: u8, reads
   expect pack(counts).get_many(channels) == channels.map(channel => counts[channel])
 }
 
+// Every read reaches the last level, so one more rank query would break get_many's tested claim.
+test "get_many has no rank query to spare, in any batch" {
+  counts = List.filled_by(100, channel => u64.max_value() - u64(channel))
+  levels = each(1, 2, 4)
+  packed = pack_with(counts, List<Width>.filled(levels, 64 / levels))
+  expect packed.chunk_widths().size == levels
+
+  reads = each(1, batch_size, 3 * batch_size + 1)
+  channels = List.filled_by(reads, k => k * 37 % counts.size)
+  expect packed.get_many(channels) == channels.map(channel => counts[channel])
+}
+
 test "get_many fails with the first channel that's outside the run" {
   channel = each(3, -1, Int.max_value(), Int.min_value())
   good = List.filled(each(0, 1, batch_size), 2)

@@ -152,10 +152,75 @@ pub proof fn next_chunk(value: u64, low: Int, shift: Int, width: Int) {
     shift + width < 64 and (value >> shift) >> width == value >> (shift + width)
   }
 
-  unfold bits_between(value, low, shift)
-  unfold bits_between(value, low, shift + width)
-  unfold bits_between(value, low, 64)
-  prove chunk << shift == chunk <<% shift
+  chunk_fits(value, shift, width)
+  chunk_joins(value, low, shift, width)
+  if value >> shift <= low_mask(width) {
+    chunk_is_last(value, low, shift, width)
+  } else {
+    chunk_has_more(value, shift, width)
+  }
+}
+
+proof fn chunk_fits(value: u64, shift: Int, width: Int) {
+  require 0 <= shift < 64
+
+  spec chunk = (value >> shift) & low_mask(width)
+  claim chunk << shift <= value and chunk << shift == chunk <<% shift by { cases shift }
+}
+
+proof fn chunk_joins(value: u64, low: Int, shift: Int, width: Int) {
+  require 0 <= low <= shift < 64, 0 <= width <= 64
+
+  spec chunk = (value >> shift) & low_mask(width)
+  spec joined = bits_between(value, low, shift) | (chunk <<% shift)
+  claim joined == bits_between(value, low, shift + width)
+
+  prove every k in 0..64 {
+    has_bit(joined, k) == has_bit(bits_between(value, low, shift + width), k)
+  } by {
+    bit_between(value, low, shift, k)
+    bit_between(value, low, shift + width, k)
+    bit_of_or(bits_between(value, low, shift), chunk <<% shift, k)
+    bit_of_shift(chunk, shift, k)
+    bit_of_and(value >> shift, low_mask(width), k - shift)
+    bit_of_shift(value, shift, k - shift)
+    bit_of_mask(width, k - shift)
+  }
+
+  same_bits(joined, bits_between(value, low, shift + width))
+}
+
+proof fn chunk_is_last(value: u64, low: Int, shift: Int, width: Int) {
+  require 0 <= shift < 64, 0 <= width <= 64, value >> shift <= low_mask(width)
+  claim bits_between(value, low, shift + width) == bits_between(value, low, 64)
+
+  prove (value >> shift) & low_mask(width) == value >> shift
+  prove every k in 0..64 {
+    has_bit(bits_between(value, low, shift + width), k) == has_bit(bits_between(value, low, 64), k)
+  } by {
+    bit_between(value, low, shift + width, k)
+    bit_between(value, low, 64, k)
+    bit_of_and(value >> shift, low_mask(width), k - shift)
+    bit_of_shift(value, shift, k - shift)
+    bit_of_mask(width, k - shift)
+  }
+
+  same_bits(bits_between(value, low, shift + width), bits_between(value, low, 64))
+}
+
+proof fn chunk_has_more(value: u64, shift: Int, width: Int) {
+  require 0 <= shift < 64, 0 <= width <= 64, value >> shift > low_mask(width)
+  claim shift + width < 64 and (value >> shift) >> width == value >> (shift + width) by {
+    cases shift
+  }
+}
+
+proof fn bit_between(value: u64, low: Int, high: Int, k: Int) {
+  claim has_bit(bits_between(value, low, high), k) == (low <= k < high and has_bit(value, k))
+
+  unfold bits_between(value, low, high)
+  bit_of_mask(min(low, 64), k)
+  bit_of_mask(min(high, 64), k)
 }
 
 // Adding the later chunks to the lowest gives the value, and adding them again changes nothing.

@@ -171,6 +171,7 @@ pub fn Counts.get_many(self, channels: [Int]) -> List<u64> fails NoSuchChannel {
   var counts = List.filled(channels.size, u64(0))
   errors = @read_batches(channels, edit counts)
   for k, error in errors {
+    // No earlier batch has a bad channel, so this one's first is the first of all.
     invariant every i in 0..min(k * batch_size, channels.size) { 0 <= channels[i] < @size }
 
     if error is some(first) { fail first }
@@ -211,6 +212,7 @@ inline fn Counts.later_chunks(self, second_place: Size, count: ProofOnly<u64>) -
 
   var chunks = u64(0), place = second_place, shift = Int(@first.layout.width)
   for k, level in @later {
+    // Nothing continues from the last level, so the loop always ends at its break.
     invariant k < @later.size and place < @later[k].size and @first.layout.width <= shift < 64
     invariant @later[k].values[place] == count >> shift
       and chunks == bits_between(count, @first.layout.width, shift)
@@ -244,6 +246,7 @@ inline fn Counts.read_batches(self, channels: [Int], edit counts: [u64]) -> List
 
   var errors = List<NoSuchChannel?>.filled(channels.size.ceil_div(batch_size), none)
   parallel.each_index(errors.size, k => {
+    // The passes are proved as if they ran in order, since that gives the same result.
     invariant @are_read(channels, counts, errors, k)
     invariant every j in k..errors.size { errors[j] is none }
 

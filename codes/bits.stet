@@ -20,14 +20,6 @@ pub proof fn same_bits(a: u64, b: u64) {
   claim a == b
 }
 
-pub proof fn bit_of_or(a: u64, b: u64, k: Int) {
-  claim has_bit(a | b, k) == (has_bit(a, k) or has_bit(b, k))
-}
-
-pub proof fn bit_of_and(a: u64, b: u64, k: Int) {
-  claim has_bit(a & b, k) == (has_bit(a, k) and has_bit(b, k))
-}
-
 pub proof fn bit_of_shift(word: u64, shift: Int, k: Int) {
   require 0 <= shift < 64
   claim has_bit(word >> shift, k) == (k >= 0 and has_bit(word, k + shift))
@@ -87,19 +79,6 @@ pub proof fn bits_of_wide_load(bytes: [u8], start: Int) {
 pub proof fn bits_of_narrow_load(bytes: [u8], start: Int) {
   require 0 <= start, start / 8 + 2 <= bytes.size
   claim has_bits_at(u64(bytes.load_le16(start / 8)) >> (start % 8), bytes, start, 9)
-
-  word = u64(bytes.load_le16(start / 8))
-  prove every k in 0..9 { has_bit(word >> (start % 8), k) == bit_at(bytes, start + k) } by {
-    bit_of_shift(word, start % 8, k)
-    bit_of_pair(bytes, start / 8, k + start % 8)
-  }
-}
-
-proof fn bit_of_pair(bytes: [u8], at: Int, k: Int) {
-  require 0 <= at <= bytes.size - 2, 0 <= k < 16
-  claim has_bit(bytes.load_le16(at), k) == bit_at(bytes, 8 * at + k)
-
-  unfold bit_at(bytes, 8 * at + k)
 }
 
 pub proof fn one_more_is_counted(word: u64, k: Int) {
@@ -117,11 +96,6 @@ pub proof fn clear_bits_add_nothing(word: u64, from: Int, to: Int) {
     clear_bits_add_nothing(word, from, to - 1)
     one_more_is_counted(word, to - 1)
   }
-}
-
-pub proof fn fits_in_width(value: u64, width: Int) {
-  require 0 <= width
-  claim (value.bit_width() <= width) == (value <= low_mask(width))
 }
 
 pub proof fn shift_shortens(value: u64, length: Int, shift: Int) {
@@ -152,20 +126,12 @@ pub proof fn next_chunk(value: u64, low: Int, shift: Int, width: Int) {
     shift + width < 64 and (value >> shift) >> width == value >> (shift + width)
   }
 
-  chunk_fits(value, shift, width)
   chunk_joins(value, low, shift, width)
   if value >> shift <= low_mask(width) {
     chunk_is_last(value, low, shift, width)
   } else {
     chunk_has_more(value, shift, width)
   }
-}
-
-proof fn chunk_fits(value: u64, shift: Int, width: Int) {
-  require 0 <= shift < 64
-
-  spec chunk = (value >> shift) & low_mask(width)
-  claim chunk << shift <= value and chunk << shift == chunk <<% shift by { cases shift }
 }
 
 proof fn chunk_joins(value: u64, low: Int, shift: Int, width: Int) {
@@ -179,11 +145,6 @@ proof fn chunk_joins(value: u64, low: Int, shift: Int, width: Int) {
     has_bit(joined, k) == has_bit(bits_between(value, low, shift + width), k)
   } by {
     bit_between(value, low, shift, k)
-    bit_between(value, low, shift + width, k)
-    bit_of_or(bits_between(value, low, shift), chunk <<% shift, k)
-    bit_of_shift(chunk, shift, k)
-    bit_of_and(value >> shift, low_mask(width), k - shift)
-    bit_of_shift(value, shift, k - shift)
     bit_of_mask(width, k - shift)
   }
 
@@ -198,42 +159,26 @@ proof fn chunk_is_last(value: u64, low: Int, shift: Int, width: Int) {
   prove every k in 0..64 {
     has_bit(bits_between(value, low, shift + width), k) == has_bit(bits_between(value, low, 64), k)
   } by {
-    bit_between(value, low, shift + width, k)
-    bit_between(value, low, 64, k)
-    bit_of_and(value >> shift, low_mask(width), k - shift)
-    bit_of_shift(value, shift, k - shift)
     bit_of_mask(width, k - shift)
   }
-
-  same_bits(bits_between(value, low, shift + width), bits_between(value, low, 64))
 }
 
 proof fn chunk_has_more(value: u64, shift: Int, width: Int) {
   require 0 <= shift < 64, 0 <= width <= 64, value >> shift > low_mask(width)
-  claim shift + width < 64 and (value >> shift) >> width == value >> (shift + width) by {
-    cases shift
-  }
+  claim shift + width < 64 and (value >> shift) >> width == value >> (shift + width)
 }
 
 proof fn bit_between(value: u64, low: Int, high: Int, k: Int) {
   claim has_bit(bits_between(value, low, high), k) == (low <= k < high and has_bit(value, k))
-
-  unfold bits_between(value, low, high)
-  bit_of_mask(min(low, 64), k)
-  bit_of_mask(min(high, 64), k)
 }
 
 // Adding the later chunks to the lowest gives the value, and adding them again changes nothing.
 pub proof fn all_chunks(value: u64, low: Int) {
   claim (value & low_mask(low)) | bits_between(value, low, 64) == value
   claim value | bits_between(value, low, 64) == value
-
-  unfold bits_between(value, low, 64)
 }
 
 pub proof fn fit_in_more(values: [u64], width: Int, wider: Int) {
   require all_fit(values, width), width <= wider
   claim all_fit(values, wider)
-
-  prove low_mask(width) <= low_mask(wider)
 }

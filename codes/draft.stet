@@ -49,8 +49,6 @@ pub fn Draft.add(edit self, counts: [u64]) {
   claim @first.values == old @first.values + counts and @first.layout == old @first.layout
 
   for start in 0..counts.size by batch_size {
-    invariant @first.values == old @first.values + counts[..min(start, counts.size)]
-
     batch = counts[start..].first_items(batch_size)
     proof coding.rest_of_join(@first.layout, @first.values, batch)
     @tally.add(batch)

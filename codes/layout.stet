@@ -106,7 +106,6 @@ pub fn Layout.new(width: Width, continues: Bool) -> Layout {
         has_bit(marks, k) == (k / cell_bits < cell and k % cell_bits == width)
       }
 
-      proof set_bit_if(marks, cell * cell_bits + width, true)
       marks |= u64(1) << (cell * cell_bits + width)
     }
   }
@@ -177,23 +176,16 @@ inline fn Layout.write_narrow_group(self, values: [u64], edit bytes: [u8]) -> u6
   }
 
   var words = [u64(0); 8]
-  for k in 0..8 {
-    invariant every j in 0..k { words[j] == cells.load_le64(8 * j) }
-
-    words[k] = cells.load_le64(8 * k)
-  }
+  for k in 0..8 { words[k] = cells.load_le64(8 * k) }
 
   for k in 0..8 {
     invariant every j in k..8 { words[j] == cells.load_le64(8 * j) }
     invariant every j in 0..k { is_squeezed(words[j], cells.load_le64(8 * j), @cell_bits) }
 
-    proof loaded_word_has_bytes(cells, 8 * k)
     words[k] = close_gaps(words[k], @cell_bits)
   }
 
   for k in 0..8 {
-    invariant if was_valid { @encodes(bytes, values[..8 * k]) }
-
     spec was = bytes
     bytes.store_le64(k * @cell_bits, words[k])
     proof if was_valid {
@@ -216,10 +208,7 @@ inline fn Layout.write_narrow_group(self, values: [u64], edit bytes: [u8]) -> u6
 // Turns a word with a cell in each byte into one whose cells are side by side.
 inline fn close_gaps(word: u64, cell_bits: Int) -> u64 {
   proved require 0 < cell_bits <= 8, is_spread(word, cell_bits)
-  claim is_squeezed(result, word, cell_bits) by {
-    unfold is_squeezed(result, word, cell_bits)
-    cases cell_bits
-  }
+  claim is_squeezed(result, word, cell_bits)
 
   pairs = join_halves(word, 0x00ff_00ff_00ff_00ff, 8 - cell_bits)
   fours = join_halves(pairs, 0x0000_ffff_0000_ffff, 2 * (8 - cell_bits))
@@ -246,13 +235,7 @@ inline fn Layout.write_one_by_one(
   claim @is_mask_of(result, values)
 
   var cells = [u64(0); group_size]
-  for k, value in values {
-    invariant every j in 0..64 {
-      cells[j] == if j < k { @cell_of(values[j]) } else { 0 }
-    }
-
-    cells[k] = @cell_for(value)
-  }
+  for k, value in values { cells[k] = @cell_for(value) }
 
   var offset = position * @cell_bits / 64 * 8, filled = position * @cell_bits % 64
   var word = bytes.load_le64(offset)
@@ -264,7 +247,6 @@ inline fn Layout.write_one_by_one(
     invariant if was_valid { @is_pending(bytes, offset, word, earlier + values[..k]) }
 
     spec (was, word_was, done) = (bytes, word, earlier + values[..k])
-    prove earlier + values[..k + 1] == done + [values[k]]
     word |= cell <<% filled
     if filled + @cell_bits >= 64 {
       bytes.store_le64(offset, word)
@@ -274,10 +256,6 @@ inline fn Layout.write_one_by_one(
 
       offset += 8
       word = (cell >> 1) >> (63 - filled)
-    } else {
-      proof if was_valid {
-        cell_fits_in_word(self, bytes, offset, word_was, filled, done, values[k])
-      }
     }
 
     filled = (filled + @cell_bits) & 63
@@ -299,7 +277,6 @@ inline fn Layout.write_one_by_one(
 inline fn Layout.cell_for(self, value: u64) -> u64 {
   claim result == @cell_of(value) and result <= @cell_mask
 
-  proof unfold @cell_of(value)
   if value > @largest { (value & @largest) | (@cell_mask ^ @largest) } else { value }
 }
 

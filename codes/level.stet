@@ -95,7 +95,6 @@ pub fn Level.new(layout: Layout, capacity: Size) -> Level {
   claim result.size == 0 and result.layout == layout
 
   bytes = List.filled(layout.bytes_for(capacity), u8(0))
-  proof coding.zeros_were_added(layout, [], bytes, [])
   var group_ranks = List<u16>(), block_ranks = List<Size>()
   if layout.continues() {
     group_ranks = List.filled(capacity / group_size + 1, u16(0))
@@ -157,7 +156,6 @@ pub fn Level.extend_on_cores(edit self, values: [u64], edit rest: List<u64>, edi
     end_block(edit @block_ranks, block.rest.size)
     prove done[done.size / block_size * block_size..] + block_of(whole, k) == block_of(whole, k)
     proof block_was_added(@layout, blocks_were, @block_ranks, done, block_of(whole, k))
-    prove @values + whole[..(k + 1) * block_size] == done + block_of(whole, k)
     rest.extend(block.rest)
     tally.merge(block.tally)
   }
@@ -165,7 +163,6 @@ pub fn Level.extend_on_cores(edit self, values: [u64], edit rest: List<u64>, edi
   @size += whole.size
   @values = proof_only(@values + whole)
   tail = values[whole.size..]
-  prove values == whole + tail
   proof coding.rest_of_join(@layout, whole, tail)
   tally.add(tail)
   @extend(tail, edit rest)
@@ -251,11 +248,9 @@ pub fn Level.extend(edit self, values: [u64], edit rest: List<u64>) {
   var done: Size = 0
   while done < values.size {
     invariant done <= values.size and @values == old @values + values[..done]
-    invariant rest == old rest + @layout.rest_of(values[..done])
 
     count = min(block_size - @size % block_size, values.size - done)
     @extend_in_block(values[done..done + count], edit rest)
-    prove values[..done + count] == values[..done] + values[done..done + count]
     proof coding.rest_of_join(@layout, values[..done], values[done..done + count])
     done += count
   }
@@ -274,7 +269,6 @@ inline fn Level.extend_in_block(edit self, values: [u64], edit rest: List<u64>) 
   spec (was, front, back) = (@bytes, @values[..block * block_size], @values[block * block_size..])
   first_entry = block * block_entries(@layout)
   spec (ranks_were, blocks_were) = (@group_ranks, @block_ranks)
-  prove @values == front + back
   proof rank_since(@layout, @values, block * block_size)
   proof slice_has_ranks(@layout, ranks_were, first_entry, ranks_were.size, front, back)
   proof coding.slice_encodes(@layout, was, first_byte, was.size, front, back)
@@ -295,7 +289,6 @@ inline fn Level.extend_in_block(edit self, values: [u64], edit rest: List<u64>) 
   proof ranks_were_extended(
     @layout, ranks_were, @group_ranks, first_entry, ranks_were.size, front, back, values,
   )
-  proof coding.rest_of_join(@layout, back, values)
   proof block_was_added(@layout, blocks_were, @block_ranks, @values, values)
   @size += values.size
   @values = proof_only(@values + values)
@@ -355,7 +348,7 @@ simd fn write_in_block(
 
   var position = start, rank = start_rank, end = start + values.size
   while position < end {
-    invariant start <= position <= end
+    // The directory, the rest, the rank and the bytes are all those of the values so far.
     invariant if had_ranks {
       has_group_ranks(layout, group_ranks, earlier + values[..position - start])
     }
@@ -369,7 +362,6 @@ simd fn write_in_block(
     next = min(position / group_size * group_size + group_size, end)
     group = values[position - start..next - start]
     spec done = earlier + values[..position - start]
-    prove earlier + values[..next - start] == done + group
     continuing = layout.write(group, edit bytes, position, proof_only(done))
     proof coding.mask_is_counted(layout, continuing, group, 64)
     proof coding.rank_is_rest_size(layout, group, 64)

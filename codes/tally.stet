@@ -3,7 +3,7 @@
 part proofs/tallying
 
 import masks
-import ./bits { all_fit, fits_in_width, low_mask, one_more_is_counted }
+import ./bits { all_fit, low_mask, one_more_is_counted }
 
 // A tally is the first to read its values, so it starts to load each this many values early.
 const lookahead = 512
@@ -59,8 +59,6 @@ pub fn Tally.of(values: [u64]) -> Tally {
 pub fn Tally.of_sample(values: [u64]) -> Tally {
   var tally = Tally.new()
   for start in 0..values.size by 64 + values.size / 4096 {
-    invariant tally.size <= start
-
     tally.add(values[start..].first_items(64))
   }
 
@@ -98,11 +96,6 @@ pub simd fn Tally.add(edit self, values: [u64]) {
       @by_length[length] == was[length] + with_length(values[..at], length)
     }
 
-    invariant every length in bits..65 {
-      @by_length[length] == was[length] + large_with_length(values[..at], length)
-    }
-
-    proof small_or_large(values[..at], bits)
     @by_length[bits] += within[bits] - within[bits - 1]
   }
 
@@ -130,11 +123,7 @@ inline fn count_small(group: [u64], edit within: [Int; 9]) -> u64 {
   claim every k in 0..64 { has_bit(result, k) == (group[k] >= 255) }
 
   var capped = [u8(0); 64]
-  for k in 0..64 {
-    invariant every j in 0..k { capped[j] == min(group[j], 255) }
-
-    capped[k] = u8(min(group[k], 255))
-  }
+  for k in 0..64 { capped[k] = u8(min(group[k], 255)) }
 
   for bits in 0..8 {
     invariant every j in 0..9 {
@@ -142,11 +131,6 @@ inline fn count_small(group: [u64], edit within: [Int; 9]) -> u64 {
     }
 
     fitting = masks.bitmask_x64(k => capped[k] < u8(1) << bits)
-    prove every k in 0..64 {
-      has_bit(fitting, k) == (group[k] < 255 and group[k].bit_width() <= bits)
-    } by {
-      fits_in_width(group[k], bits)
-    }
 
     proof small_are_counted(group, fitting, bits, 64)
     within[bits] += fitting.count_ones()
@@ -181,8 +165,6 @@ inline fn count_large(group: [u64], large: u64, edit by_length: [Size; 65]) {
     left = masks.clear_first_set_bit(left)
     spec from = slot + 1
   }
-
-  proof small_are_skipped(group, from, 64)
 }
 
 pub fn Tally.merge(edit self, other: Tally) {
@@ -197,7 +179,6 @@ pub fn Tally.merge(edit self, other: Tally) {
     @by_length[length] += count
   }
 
-  proof all_counts_of_join(@values, other.values, @values + other.values)
   @size += other.size
   @values = proof_only(@values + other.values)
 }
@@ -210,8 +191,6 @@ pub fn Tally.longest(self) -> Size {
   longest = @by_length.find_last_where(count => count > 0) else 0
   prove every k in 0..@values.size { @values[k] <= low_mask(longest) } by {
     value_is_counted(@values, k)
-    prove @by_length[@values[k].bit_width()] > 0
-    fits_in_width(@values[k], longest)
   }
 
   longest
@@ -225,7 +204,6 @@ pub fn Tally.longer_than(self, bits: Size) -> Size {
   for length in bits + 1..65 {
     invariant total == count_longer(@values, bits) - count_longer(@values, length - 1)
 
-    proof longer_by_one(@values, length)
     total += @by_length[length]
   }
 

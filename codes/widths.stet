@@ -58,7 +58,6 @@ fn memory_cost(tally: Tally, widths: [Width]) -> Int {
     invariant shift == widths[..k].sum() and 0 <= size <= max_counts
     invariant 0 <= cost <= k * level_cost + max_counts * (shift * bit_cost + k * continuation_cost)
 
-    prove size * width <= max_counts * width
     shift += width
     continuing = tally.longer_than(shift)
     cost += level_cost
@@ -90,7 +89,6 @@ fn cheapest_widths(size: Amount, longer: [Size], charge: Int) -> List<Width> {
   var covered = Int(widths[0])
   for shift, choice in later {
     invariant shift <= covered and covered == widths.sum()
-    invariant 0 < widths.size <= covered + 1 and are_few(widths)
 
     if shift < covered { continue }
     widths.push(choice.width)

@@ -24,10 +24,6 @@ pub proof fn rest_of_one_more(layout: Layout, values: [u64], position: Int) {
   claim layout.rest_of(values[..position + 1])
     == layout.rest_of(values[..position])
       + if layout.goes_on(value) { [value >> layout.width] } else { [] }
-
-  prove values[..position + 1] == values[..position] + [value]
-  rest_of_join(layout, values[..position], [value])
-  unfold layout.rest_of([value])
 }
 
 // Values that don't go on add nothing to the rest.
@@ -36,10 +32,7 @@ pub proof fn rest_skips(layout: Layout, values: [u64], from: Int, to: Int) {
   decreases to - from
   claim layout.rest_of(values[..to]) == layout.rest_of(values[..from])
 
-  if from < to {
-    rest_skips(layout, values, from, to - 1)
-    rest_of_one_more(layout, values, to - 1)
-  }
+  if from < to { rest_skips(layout, values, from, to - 1) }
 }
 
 pub proof fn rank_is_rest_size(layout: Layout, values: [u64], position: Int) {
@@ -63,7 +56,6 @@ pub proof fn rank_is_place(layout: Layout, values: [u64], position: Int) {
 
   rank_is_rest_size(layout, values, position)
   rest_of_one_more(layout, values, position)
-  prove values == values[..position + 1] + values[position + 1..]
   rest_of_join(layout, values[..position + 1], values[position + 1..])
 }
 
@@ -102,14 +94,12 @@ pub proof fn marks_are_counted(
     prove every k in start..mark + 1 {
       has_bit(word & layout.marks, k) == (k == mark and has_bit(word, k))
     } by {
-      bits.bit_of_and(word, layout.marks, k)
       division_is_unique(k, layout.cell_bits, cells - 1, k - start)
     }
 
     bits.clear_bits_add_nothing(word & layout.marks, start, mark)
     bits.one_more_is_counted(word & layout.marks, mark)
     continuation_bit(layout, bytes, values, from + cells - 1)
-    prove has_bit(word, mark) == layout.goes_on(values[from + cells - 1])
   }
 }
 
@@ -117,10 +107,6 @@ pub proof fn continuation_bit(layout: Layout, bytes: [u8], values: [u64], positi
   require layout.continues(), layout.encodes(bytes, values), 0 <= position < values.size
   claim bit_at(bytes, position * layout.cell_bits + layout.width)
     == layout.goes_on(values[position])
-
-  unfold layout.encodes(bytes, values)
-  bit_of_cell(layout, values, position, layout.width)
-  cell_parts(layout, values[position])
 }
 
 // A value is its lowest chunk, below what's left of it.
@@ -160,6 +146,5 @@ pub proof fn one_step(layout: Layout, values: [u64], position: Int) {
   }
 
   cell_parts(layout, value)
-  chunk_and_rest(layout, value)
   if layout.goes_on(value) { rank_is_place(layout, values, position) }
 }

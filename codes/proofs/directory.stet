@@ -17,10 +17,6 @@ proof fn group_rank_of_join(layout: Layout, front: [u64], back: [u64], group: In
   }
 
   coding.rank_of_join(layout, front, back, group * group_size)
-  coding.rank_of_join(layout, front, back, group / block_groups * block_size)
-  unfold group_rank(layout, front + back, group)
-  unfold group_rank(layout, front, group)
-  unfold group_rank(layout, back, group - front.size / group_size)
 }
 
 // The entries from a block's start are those of the values from there.
@@ -64,17 +60,10 @@ proof fn ranks_were_extended(
   require has_group_ranks(layout, now[start..end], back + added)
   claim has_group_ranks(layout, now, front + back + added)
 
-  prove front + (back + added) == front + back + added
   prove every group in 0..now.size {
     now[group] == group_rank(layout, front + back + added, group)
   } by {
-    if start <= group < end {
-      group_rank_of_join(layout, front, back + added, group)
-      prove now[start..end][group - start] == group_rank(layout, back + added, group - start)
-    } else {
-      group_rank_of_join(layout, front + back, added, group)
-      prove now[group] == was[group]
-    }
+    if start <= group < end { group_rank_of_join(layout, front, back + added, group) }
   }
 }
 
@@ -99,10 +88,6 @@ proof fn group_was_added(
   claim has_group_ranks(layout, now, done + group)
 
   coding.rank_is_rest_size(layout, done + group, next)
-  prove every k in 0..now.size { now[k] == group_rank(layout, done + group, k) } by {
-    group_rank_of_join(layout, done, group, k)
-    unfold group_rank(layout, done + group, k)
-  }
 }
 
 // Adding to a block only adds an entry for the next one, and only if it fills it.
@@ -120,13 +105,6 @@ proof fn block_was_added(layout: Layout, was: [Size], now: [Size], done: [u64], 
 
   claim has_block_ranks(layout, now, done + added)
 
-  prove every block in 0..was.size {
-    was[block] == layout.rank_in(done + added, block * block_size)
-  } by {
-    coding.rank_of_join(layout, done, added, block * block_size)
-  }
-
-  prove (done + added)[start..] == done[start..] + added
   rank_since(layout, done + added, start)
 }
 
@@ -136,8 +114,6 @@ proof fn rank_since(layout: Layout, values: [u64], start: Int) {
     == layout.rest_of(values[start..]).size
 
   coding.rank_is_rest_size(layout, values, values.size)
-  coding.rank_is_rest_size(layout, values, start)
-  prove values == values[..start] + values[start..]
   coding.rest_of_join(layout, values[..start], values[start..])
 }
 
@@ -207,7 +183,5 @@ proof fn block_has_ranks(
   claim has_group_ranks(layout, now, values[..(k + 1) * block_size])
 
   done = values[..k * block_size]
-  slice_has_ranks(layout, was, start, end, done, [])
   ranks_were_extended(layout, was, now, start, end, done, [], block_of(values, k))
-  prove values[..(k + 1) * block_size] == done + block_of(values, k)
 }

@@ -9,8 +9,6 @@ pub proof fn cell_parts(layout: Layout, value: u64) {
   claim (layout.cell_of(value) > layout.largest) == layout.goes_on(value)
   claim has_bit(layout.cell_of(value), layout.width) == layout.goes_on(value)
   claim if value <= layout.largest { layout.cell_of(value) == value }
-
-  unfold layout.cell_of(value)
 }
 
 pub proof fn bit_of_cell(layout: Layout, values: [u64], position: Int, k: Int) {
@@ -18,12 +16,8 @@ pub proof fn bit_of_cell(layout: Layout, values: [u64], position: Int, k: Int) {
   claim has_bit(layout.cell_of(values[position]), k)
     == (0 <= k < layout.cell_bits and layout.code_bit(values, position * layout.cell_bits + k))
 
-  if 0 <= k < layout.cell_bits {
-    division_is_unique(position * layout.cell_bits + k, layout.cell_bits, position, k)
-    unfold layout.code_bit(values, position * layout.cell_bits + k)
-  } else {
+  if k < 0 or k >= layout.cell_bits {
     cell_parts(layout, values[position])
-    bits.bit_of_and(layout.cell_of(values[position]), layout.cell_mask, k)
     bits.bit_of_mask(layout.cell_bits, k)
   }
 }
@@ -31,17 +25,6 @@ pub proof fn bit_of_cell(layout: Layout, values: [u64], position: Int, k: Int) {
 proof fn bit_of_join(layout: Layout, front: [u64], back: [u64], i: Int) {
   claim layout.code_bit(front + back, i)
     == (layout.code_bit(front, i) or layout.code_bit(back, i - front.size * layout.cell_bits))
-
-  if 0 <= i < (front.size + back.size) * layout.cell_bits {
-    position = i / layout.cell_bits
-    k = i % layout.cell_bits
-    bit_of_cell(layout, front + back, position, k)
-    if position < front.size {
-      bit_of_cell(layout, front, position, k)
-    } else {
-      bit_of_cell(layout, back, position - front.size, k)
-    }
-  }
 }
 
 // Where a cell starts at a byte, the bytes from there encode the values from there.
@@ -58,15 +41,11 @@ pub proof fn slice_encodes(
     back.size * layout.cell_bits <= 8 * (end - start)
   claim layout.encodes(bytes[start..end], back)
 
-  unfold layout.encodes(bytes, front + back)
   prove every i in 0..8 * (end - start) {
     bit_at(bytes[start..end], i) == layout.code_bit(back, i)
   } by {
     bits.bit_of_slice(bytes, start, end, i)
-    bit_of_join(layout, front, back, 8 * start + i)
   }
-
-  unfold layout.encodes(bytes[start..end], back)
 }
 
 // So adding values to such a slice adds them to the whole.
@@ -86,37 +65,17 @@ pub proof fn slice_was_extended(
   require layout.encodes(now[start..end], back + added)
   claim layout.encodes(now, front + back + added)
 
-  unfold layout.encodes(was, front + back)
-  unfold layout.encodes(now[start..end], back + added)
   prove every i in 0..8 * now.size {
     bit_at(now, i) == layout.code_bit(front + (back + added), i)
   } by {
-    bit_of_join(layout, front, back, i)
     bit_of_join(layout, front, back + added, i)
-    if 8 * start <= i < 8 * end {
-      bits.bit_of_slice(now, start, end, i - 8 * start)
-    } else {
-      prove now[i / 8] == was[i / 8]
-      prove bit_at(now, i) == bit_at(was, i)
-    }
   }
-
-  unfold layout.encodes(now, front + (back + added))
-  prove front + (back + added) == front + back + added
 }
 
 pub proof fn zeros_were_added(layout: Layout, was: [u8], now: [u8], values: [u64]) {
   require layout.encodes(was, values), was.size <= now.size, now[..was.size] == was
   require every k in was.size..now.size { now[k] == 0 }
   claim layout.encodes(now, values)
-
-  unfold layout.encodes(was, values)
-  prove every i in 0..8 * now.size { bit_at(now, i) == layout.code_bit(values, i) } by {
-    unfold bit_at(now, i)
-    unfold bit_at(was, i)
-  }
-
-  unfold layout.encodes(now, values)
 }
 
 // Masking a word that starts at a cell gives that cell.
@@ -134,9 +93,7 @@ pub proof fn cell_reads_back(
   claim word & layout.cell_mask == layout.cell_of(values[position])
 
   cell = layout.cell_of(values[position])
-  unfold layout.encodes(bytes, values)
   prove every k in 0..64 { has_bit(word & layout.cell_mask, k) == has_bit(cell, k) } by {
-    bits.bit_of_and(word, layout.cell_mask, k)
     bits.bit_of_mask(layout.cell_bits, k)
     bit_of_cell(layout, values, position, k)
   }

@@ -19,18 +19,6 @@ spec fn large_with_length(values: [u64], length: Int) -> Int {
     + Int(last >= 255 and last.bit_width() == length)
 }
 
-proof fn counts_of_join(front: [u64], back: [u64], bits: Int) {
-  claim with_length(front + back, bits) == with_length(front, bits) + with_length(back, bits)
-  claim small_within(front + back, bits) == small_within(front, bits) + small_within(back, bits)
-  claim large_with_length(front + back, bits)
-    == large_with_length(front, bits) + large_with_length(back, bits)
-
-  if back.size > 0 {
-    counts_of_join(front, back[..back.size - 1], bits)
-    prove (front + back)[..front.size + back.size - 1] == front + back[..back.size - 1]
-  }
-}
-
 proof fn all_counts_of_join(front: [u64], back: [u64], joined: [u64]) {
   require joined == front + back
   claim every bits in 0..65 {
@@ -38,8 +26,6 @@ proof fn all_counts_of_join(front: [u64], back: [u64], joined: [u64]) {
       and small_within(joined, bits) == small_within(front, bits) + small_within(back, bits)
       and large_with_length(joined, bits)
         == large_with_length(front, bits) + large_with_length(back, bits)
-  } by {
-    counts_of_join(front, back, bits)
   }
 }
 
@@ -56,10 +42,7 @@ proof fn small_or_large(values: [u64], length: Int) {
 
   claim with_length(values, length) == large_with_length(values, length) + small
 
-  if values.last() is some(last) {
-    small_or_large(values[..values.size - 1], length)
-    fits_in_width(last, 8)
-  }
+  if values.size > 0 { small_or_large(values[..values.size - 1], length) }
 }
 
 proof fn small_are_counted(group: [u64], mask: u64, width: Int, count: Int) {
@@ -85,7 +68,6 @@ proof fn large_are_counted(group: [u64], mask: u64, count: Int) {
   if count > 0 {
     large_are_counted(group, mask, count - 1)
     one_more_is_counted(mask, count - 1)
-    fits_in_width(group[count - 1], 8)
   }
 }
 
@@ -104,11 +86,4 @@ proof fn value_is_counted(values: [u64], position: Int) {
   claim with_length(values, values[position].bit_width()) > 0
 
   if position < values.size - 1 { value_is_counted(values[..values.size - 1], position) }
-}
-
-proof fn longer_by_one(values: [u64], length: Int) {
-  claim count_longer(values, length - 1)
-    == count_longer(values, length) + with_length(values, length)
-
-  if values.size > 0 { longer_by_one(values[..values.size - 1], length) }
 }

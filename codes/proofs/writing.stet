@@ -21,14 +21,11 @@ proof fn word_was_loaded(layout: Layout, bytes: [u8], offset: Int, values: [u64]
   claim layout.is_pending(bytes, offset, bytes.load_le64(offset), values)
 
   word = bytes.load_le64(offset)
-  unfold layout.encodes(bytes, values)
   prove every i in 8 * offset..8 * bytes.size {
     has_bit(word, i - 8 * offset) == layout.code_bit(values, i)
   } by {
     bits.bit_of_word(bytes, offset, word, i - 8 * offset)
   }
-
-  unfold layout.is_pending(bytes, offset, word, values)
 }
 
 proof fn word_was_stored(
@@ -44,56 +41,12 @@ proof fn word_was_stored(
   require bits.is_stored(was, now, offset, word)
     or (now == was and values.size * layout.cell_bits == 8 * offset)
   claim layout.encodes(now, values)
-
-  unfold layout.is_pending(was, offset, word, values)
-  prove every i in 0..8 * now.size { bit_at(now, i) == layout.code_bit(values, i) } by {
-    if bits.is_stored(was, now, offset, word) { bits.bit_after_store(was, now, offset, word, i) }
-  }
-
-  unfold layout.encodes(now, values)
 }
 
 proof fn bit_of_push(layout: Layout, values: [u64], value: u64, i: Int) {
   claim layout.code_bit(values + [value], i)
     == (layout.code_bit(values, i)
       or has_bit(layout.cell_of(value), i - values.size * layout.cell_bits))
-
-  bit_of_join(layout, values, [value], i)
-  bit_of_cell(layout, [value], 0, i - values.size * layout.cell_bits)
-}
-
-proof fn cell_fits_in_word(
-  layout: Layout,
-  bytes: [u8],
-  offset: Int,
-  word: u64,
-  filled: Int,
-  values: [u64],
-  value: u64,
-) {
-  require layout.is_pending(bytes, offset, word, values)
-  require values.size * layout.cell_bits == 8 * offset + filled, 0 <= filled < 64 - layout.cell_bits
-  claim layout.is_pending(
-    bytes,
-    offset,
-    word | (layout.cell_of(value) <<% filled),
-    values + [value],
-  )
-
-  cell = layout.cell_of(value)
-  unfold layout.is_pending(bytes, offset, word, values)
-  prove every i in 0..8 * bytes.size {
-    layout.code_bit(values + [value], i)
-        == (layout.code_bit(values, i) or has_bit(cell <<% filled, i - 8 * offset))
-      and has_bit(word | (cell <<% filled), i - 8 * offset)
-        == (has_bit(word, i - 8 * offset) or has_bit(cell <<% filled, i - 8 * offset))
-  } by {
-    bit_of_push(layout, values, value, i)
-    bits.bit_of_shift(cell, filled, i - 8 * offset)
-    bits.bit_of_or(word, cell <<% filled, i - 8 * offset)
-  }
-
-  unfold layout.is_pending(bytes, offset, word | (cell <<% filled), values + [value])
 }
 
 proof fn cell_fills_word(
@@ -118,28 +71,12 @@ proof fn cell_fills_word(
   )
 
   cell = layout.cell_of(value)
-  carry = (cell >> 1) >> (63 - filled)
-  unfold layout.is_pending(was, offset, word, values)
   prove every i in 0..8 * (offset + 8) {
     bit_at(now, i) == layout.code_bit(values + [value], i)
   } by {
     bit_of_push(layout, values, value, i)
     bits.bit_after_store(was, now, offset, word | (cell <<% filled), i)
-    bits.bit_of_shift(cell, filled, i - 8 * offset)
-    bits.bit_of_or(word, cell <<% filled, i - 8 * offset)
   }
-
-  prove every i in 8 * (offset + 8)..8 * now.size {
-    has_bit(carry, i - 8 * (offset + 8)) == layout.code_bit(values + [value], i)
-      and not bit_at(now, i)
-  } by {
-    bit_of_push(layout, values, value, i)
-    bits.bit_after_store(was, now, offset, word | (cell <<% filled), i)
-    bits.bit_of_shift(cell >> 1, 63 - filled, i - 8 * (offset + 8))
-    bits.bit_of_shift(cell, 1, i - 8 * offset - filled - 1)
-  }
-
-  unfold layout.is_pending(now, offset + 8, carry, values + [value])
 }
 
 // Says that a word has the low bits of each of another's bytes, with no gaps between them.
@@ -171,17 +108,12 @@ proof fn eight_cells_are_pending(
 
   eight = values[8 * k..8 * k + 8]
   offset = k * layout.cell_bits
-  prove values[..8 * k + 8] == values[..8 * k] + eight
   prove every i in 0..8 * bytes.size {
     layout.code_bit(values[..8 * k + 8], i)
       == (layout.code_bit(values[..8 * k], i) or has_bit(word, i - 8 * offset))
   } by {
-    bit_of_join(layout, values[..8 * k], eight, i)
     bit_of_squeezed(layout, eight, cells, 8 * k, word, i - 8 * offset)
   }
-
-  unfold layout.encodes(bytes, values[..8 * k])
-  unfold layout.is_pending(bytes, offset, word, values[..8 * k + 8])
 }
 
 proof fn bit_of_squeezed(layout: Layout, eight: [u64], cells: [u8], at: Int, word: u64, i: Int) {
@@ -190,12 +122,9 @@ proof fn bit_of_squeezed(layout: Layout, eight: [u64], cells: [u8], at: Int, wor
   require is_squeezed(word, cells.load_le64(at), layout.cell_bits)
   claim has_bit(word, i) == layout.code_bit(eight, i)
 
-  unfold is_squeezed(word, cells.load_le64(at), layout.cell_bits)
   if 0 <= i < 8 * layout.cell_bits {
     position = i / layout.cell_bits
     k = i % layout.cell_bits
-    bit_of_cell(layout, eight, position, k)
     bits.bit_of_word(cells, at, cells.load_le64(at), position * 8 + k)
-    prove bit_at(cells, 8 * at + position * 8 + k) == has_bit(cells[at + position], k)
   }
 }

@@ -53,15 +53,27 @@ While it works, `pack` needs 16 more bytes for each count that continues from th
 Counts that are all large gain nothing: as many random 64-bit values take 393 MB, and 1.1 s to read by `get`. A Builder is slowest on a run that keeps brightening, since it changes its width again and again, and takes 0.8 s on the benchmark's.
 
 ## What's proved
-These hold for every call that doesn't panic.
-- `get` fails exactly when a channel is negative or beyond the end, and `pack` gives as many channels as it was given counts.
-- `get` ends, and makes at most one rank query per level. The compiler also checks that it doesn't allocate.
-- If `get_many` succeeds, it returns as many counts as it was given channels.
+These hold for all counts and channels, whichever widths are chosen.
+- **Every channel returns the count that was stored,** by `get` or by `get_many`. A run from `pack` has just the counts that it was given, and a Builder's has just those that were added, in order, however they were cut into spectra (proved.stet).
+- **A read fails exactly when a channel is negative or beyond the end.** The error has that channel and the run's size. For `get_many`, it's the first such channel.
+- **Rank agrees with counting the continuation bits one by one,** at each position of each level that has them (`ranks_are_counts` in codes/level.stet).
+- **`get` makes no more rank queries than there are levels after the first,** and reads no more cells than there are levels. A rank query makes at most 64 loads of cells, and none from before its own group of 64. The compiler also checks that `get` doesn't allocate.
+- **Each of `get_many`'s batches makes no more rank queries than that for each of its channels,** and there are none outside the batches. That it reads each batch just once is only tested.
+- **Nothing in the package can panic,** and `pack`, `add`, `finish`, `get` and `get_many` always end.
+
+Your own claims can use these. `run.stored()` and `builder.added()` give the counts as a plain list, which only exists in proofs. Each level has such a list, and claims that its bytes and its directory encode it. The lemmas are in codes/proofs/ and codes/bits.stet.
+
+### Where the proofs stop
+- They assume that memory doesn't run out, that std keeps its claims, and that work on several cores gives what a plain loop would.
+- They're about the source, and not the machine code. They don't cover demo/, bench/ or test/.
+- A few dozen indexes, sums and other checks are proved never to fail, but are still tested at run time. So a program that says `must not panic` is told that this package may. Write `claim never panics` on the function that calls it instead.
+- The first `stet add` on a machine takes about two minutes, since it proves again that nothing can panic.
 
 ## What's only tested
-- **That every channel returns the count that was stored,** which includes setting the right continuation bits. It's compared with a plain list on generated counts and widths, at every power of two, at the edges of words and blocks, and on 50 million counts. The scripts in test/ do so with threads and vectors.
-- **That rank equals the number of set bits before a position,** counted one by one. It's compared with a running count at every width.
-- That `get_many` fails exactly when a channel is negative or beyond the end, and names the first. When each batch of 256 fails is proved, but joining the batches is only tested.
-- That a Builder gives the same run as `pack`, and that the widths are the cheapest by the costs in codes/widths.stet.
+- The limit on rank queries for a whole call of `get_many`, since a proof can't count a parallel loop's calls. It's checked on each call in gammacounts.tests, including some that have no query to spare.
+- That a Builder chooses the same widths as `pack`, and that those are the cheapest by the costs in codes/widths.stet.
+- What `size_in_bytes()` and `chunk_widths()` return, and the error's wording.
+- That a built program, with threads and vectors, gives a plain list's answers. The scripts in test/ compare them on runs of unusual shapes, and on 50 million counts.
 - Memory and speed.
-- That nothing panics. Indexes and arithmetic that aren't proved safe are checked at run time.
+
+No claim or test says that a packed run never changes. That holds because no method edits a `Counts`, and the compiler doesn't let other code write its fields.

@@ -8,6 +8,10 @@ import ./bits { all_fit, low_mask, one_more_is_counted }
 // A tally is the first to read its values, so it starts to load each this many values early.
 const lookahead = 512
 
+// A sample has at most this many stretches, each of this many values in a row.
+const max_stretches = 4096
+const stretch_size = 64
+
 // More counts than memory can hold. A list has at most 2^48 items, so a level has at most eight
 // times as many cells, and a Builder may then be given one more list.
 pub const max_counts = 9 << 48
@@ -55,14 +59,19 @@ pub fn Tally.of(values: [u64]) -> Tally {
   tally
 }
 
-// Tallies up to 4,096 stretches of 64 values, which are spread evenly over the list.
+// Tallies stretches from all over the list.
 pub fn Tally.of_sample(values: [u64]) -> Tally {
   var tally = Tally.new()
-  for start in 0..values.size by 64 + values.size / 4096 {
-    tally.add(values[start..].first_items(64))
-  }
+  for start in sample_starts(values.size) { tally.add(values[start..].first_items(stretch_size)) }
 
   tally
+}
+
+// Returns where each of a sample's stretches starts.
+fn sample_starts(size: Size) -> List<Size> {
+  var starts = List<Size>()
+  for start in 0..size by stretch_size + size / max_stretches { starts.push(start) }
+  starts
 }
 
 // Takes 64 values at a time. Vectors count those below 255, and the others are visited one by one.

@@ -24,3 +24,27 @@ test "whole groups of 64 values, of every length and on both sides of 255" {
   mixed = List.filled_by(each(63, 64, 65, 700), _ => rng.next() >> rng.below(64))
   expect_plain_tally(mixed, List.filled_by(520, value => u64(value)))
 }
+
+// Cuts a spectrum into eight bands, and expects each to have about an eighth of the sample.
+fn expect_fair_sample(starts: [Size], channels: Int) {
+  var seen = [0; 8]
+  for start in starts { seen[start % channels * 8 / channels] += 1 }
+  expect seen.all(count => starts.size / 12 <= count <= starts.size / 6)
+}
+
+test "a sample sees each part of a spectrum as often, however long the spectra are" (
+  extra_size: u32,
+  extra_channels: u16,
+) {
+  size = 4_000_000 + Int(extra_size)
+  starts = sample_starts(size)
+  expect max_stretches / 2 <= starts.size <= max_stretches
+
+  // The hardest spectra are those that are as long as the sample's own steps.
+  first_step = starts[1] - starts[0]
+  mean_step = (size / starts.size).round_up(stretch_size)
+  for channels in [first_step, mean_step, 4096, 16_384, Int(extra_channels), size] {
+    // A band has to be several stretches wide, since only their starts are counted.
+    if channels >= 64 * stretch_size { expect_fair_sample(starts, channels) }
+  }
+}

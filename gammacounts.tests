@@ -71,7 +71,7 @@ test "runs that end at the edge of a word, a batch or a block" {
 
 test "counts that the sample misses are kept, and still decide the widths" {
   var counts = List.filled(8192, u64(each(0, 5)))
-  counts[64] = u64.max_value()
+  counts[0] = u64.max_value()
   expect Tally.of_sample(counts).longest() < 64
   expect_same(pack(counts), counts)
   expect pack(counts) == pack_with(counts, best_widths(Tally.of(counts)))

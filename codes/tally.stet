@@ -3,6 +3,7 @@
 part proofs/tallying
 
 import masks
+import random
 import ./bits { all_fit, low_mask, one_more_is_counted }
 
 // A tally is the first to read its values, so it starts to load each this many values early.
@@ -62,15 +63,29 @@ pub fn Tally.of(values: [u64]) -> Tally {
 // Tallies stretches from all over the list.
 pub fn Tally.of_sample(values: [u64]) -> Tally {
   var tally = Tally.new()
-  for start in sample_starts(values.size) { tally.add(values[start..].first_items(stretch_size)) }
+  for k, start in sample_starts(values.size) {
+    invariant tally.size <= k * stretch_size
+
+    tally.add(values[start..].first_items(stretch_size))
+  }
 
   tally
 }
 
-// Returns where each of a sample's stretches starts.
+// Cuts a list into equal parts, and returns where a random one of each part's stretches starts. At
+// even steps, a sample could see the same few channels of every spectrum.
 fn sample_starts(size: Size) -> List<Size> {
-  var starts = List<Size>()
-  for start in 0..size by stretch_size + size / max_stretches { starts.push(start) }
+  claim result.size <= size.ceil_div(stretch_size) and every start in result { start < size }
+
+  stretches_in_part = 1 + (size / max_stretches).ceil_div(stretch_size)
+  var starts = List<Size>(), rng = random.new(1)
+  for part_start in 0..size by stretches_in_part * stretch_size {
+    invariant starts.size * stretch_size <= part_start
+
+    start = part_start + Int(rng.next() % u64(stretches_in_part)) * stretch_size
+    if start < size { starts.push(start) }  // The last part may be cut short.
+  }
+
   starts
 }
 

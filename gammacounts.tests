@@ -93,6 +93,17 @@ test "tiny counts take a few bits each, however large the peaks are" {
   expect 10_625 <= packed.size_in_bytes() <= 10_900
 }
 
+test "the widths and the size cover every level, worked by hand" {
+  packed = pack_with(List.filled_by(1024, i => u64(i)), [2, 7, 1])
+  expect packed.chunk_widths() == [2, 7, 1]
+
+  // Each level has its cells and 8 spare bytes. A directory has 2 for each group and 8 for a block.
+  first = 1024 * 3 / 8 + 8 + 17 * 2 + 8
+  second = 1020 * 8 / 8 + 8 + 16 * 2 + 8
+  last = 512 / 8 + 8
+  expect packed.size_in_bytes() == first + second + last
+}
+
 test "counts that can't be compressed grow by only a continuation bit and its directory" {
   packed = pack(List.filled(6400, u64.max_value()))
   expect packed.size_in_bytes() <= 6400 * 8 + 1000 + 50

@@ -187,3 +187,13 @@ test "a Builder keeps the order of short and long spectra" {
 
   expect builder.finish() == pack(counts)
 }
+
+test "a Builder holds tiny counts in under a byte each, however long its spectra are" {
+  counts = List.filled_by(40_000, i => u64(i % 8))
+  var builder = Builder.new()
+  for spectrum in counts.chunks(each(1, short_spectrum - 1, short_spectrum, counts.size)) {
+    builder.add(spectrum)
+  }
+
+  expect builder.draft.size_in_bytes() + 8 * builder.gathered.size < counts.size
+}

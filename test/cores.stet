@@ -34,6 +34,19 @@ fn check(shape: Str, plain: [u64]) {
 
   check_reads("{shape}, packed", packed, plain)
   check_reads("{shape}, built", built, plain)
+  check_readers_at_once(shape, packed, plain)
+}
+
+// Each core reads its own part of one run, by calls that would each use every core.
+fn check_readers_at_once(shape: Str, run: gammacounts.Counts, plain: [u64]) {
+  var counts = List.filled(plain.size, u64(0))
+  counts.parallel_chunks(50_000, (start, edit part) => {
+    part.copy_from(run.get_many(List.filled_by(part.size, k => start + k)))
+  })
+
+  if counts != plain {
+    fail Failed { reason: "{shape}: readers at once got a wrong count" }
+  }
 }
 
 fn check_reads(name: Str, run: gammacounts.Counts, plain: [u64]) {

@@ -58,7 +58,7 @@ These hold for all counts and channels, whichever widths are chosen.
 - **A read fails exactly when a channel is negative or beyond the end.** The error has that channel and the run's size. For `get_many`, it's the first such channel.
 - **Rank agrees with counting the continuation bits one by one,** at each position of each level that has them (`ranks_are_counts` in codes/level.stet).
 - **`get` makes no more rank queries than there are levels after the first,** and reads no more cells than there are levels. A rank query makes at most 64 loads of cells, and none from before its own group of 64. The compiler also checks that `get` doesn't allocate.
-- **Each of `get_many`'s batches makes no more rank queries than that for each of its channels,** and there are none outside the batches. That it reads each batch just once is only tested.
+- **Each of `get_many`'s batches makes no more rank queries, and reads no more cells, than those limits add up to for its channels.** It does neither outside the batches. That it reads each batch just once is only tested.
 - **Nothing in the package can panic,** and `pack`, `add`, `finish`, `get` and `get_many` always end.
 
 Your own claims can use these. `run.stored()` and `builder.added()` give the counts as a plain list, which only exists in proofs. Each level has such a list, and claims that its bytes and its directory encode it. The lemmas are in codes/proofs/ and codes/bits.stet.

@@ -166,6 +166,8 @@ pub fn Counts.get_many(self, channels: [Int]) -> List<u64> fails NoSuchChannel {
 
   // A proof can't count the calls that a parallel loop makes, so each pass has its own limit.
   claim never uses Level.rank except [Counts.read_batch]
+  claim never uses Level.cell except [Counts.read_batch]
+  claim never uses Level.narrow_cell except [Counts.read_batch]
   tested claim Level.rank.calls.size <= channels.size * @later.size
 
   var counts = List.filled(channels.size, u64(0))
@@ -290,12 +292,15 @@ simd fn Counts.read_batch(self, channels: [Int], edit counts: [u64]) {
   claim if succeeds { @has_counts(channels, counts) }
   claim if fails error { @is_first_error(error, channels) }
   claim Level.rank.calls.size <= channels.size * @later.size
+  claim Level.cell.calls.size + Level.narrow_cell.calls.size
+    <= channels.size + channels.size * @later.size
 
   var reads = @start_reads(channels, edit counts)
   spec (started, chunks) = (reads, counts)
   prove reads.size * @later.size <= channels.size * @later.size
   for k in 0..reads.size {
     invariant Level.rank.calls.size == k
+    invariant Level.cell.calls.size + Level.narrow_cell.calls.size <= channels.size
     invariant reads.size == started.size and every j in k..reads.size { reads[j] == started[j] }
     invariant every j in 0..k {
       reads[j].slot == started[j].slot
@@ -310,6 +315,8 @@ simd fn Counts.read_batch(self, channels: [Int], edit counts: [u64]) {
 
   for k, pending in reads {
     invariant Level.rank.calls.size <= reads.size - k + k * @later.size
+    invariant Level.cell.calls.size + Level.narrow_cell.calls.size
+      <= channels.size + k * @later.size
     invariant every j in 0..k { counts[started[j].slot] == @stored()[started[j].place] }
     invariant every slot in 0..counts.size {
       counts[slot] == chunks[slot] or counts[slot] == @stored()[channels[slot]]
@@ -327,11 +334,13 @@ inline fn Counts.start_reads(self, channels: [Int], edit counts: [u64]) -> List<
   claim fails == channels.any(channel => not (0 <= channel < @size))
   claim if succeeds { @are_started(channels, counts, result, channels.size) }
   claim if fails error { @is_first_error(error, channels) }
+  claim Level.cell.calls.size + Level.narrow_cell.calls.size <= channels.size
 
   for channel in channels.first_items(lookahead) { @first.prefetch(channel) }
   var reads = List<Read>()
   for slot, channel in channels {
     invariant @are_started(channels, counts, reads, slot)
+    invariant Level.cell.calls.size + Level.narrow_cell.calls.size <= slot
 
     if channels.get(slot + lookahead) is some(coming) { @first.prefetch(coming) }
     cell = @first_cell(channel)

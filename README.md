@@ -35,7 +35,7 @@ demo/main.stet packs made-up spectra and reads their peaks. Build it with `stet 
 ## How it works
 The counts are stored as directly addressable codes. Each is split into chunks, lowest first, with one chunk in each level that it reaches. A continuation bit says whether another follows, and the rank of that bit is its place in the next level. The top of gammacounts.stet has a worked example. A chunk and its bit are stored side by side (codes/layout.stet), so a small count takes one load. The rank directory adds a quarter of a bit to each continuation bit (codes/level.stet).
 
-The widths are chosen for each run, to be quick to read first and small second (codes/widths.stet). The first level is written in a width that's guessed from a sample, or from the spectra so far, and is written again if the guess was wrong (codes/draft.stet).
+The widths are chosen for each run, to be quick to read first and small second (codes/widths.stet). The first level is written in a width that's guessed from a random sample, or from the spectra so far, and is written again if the guess was wrong (codes/draft.stet).
 
 ## Speed and memory
 These are median times from bench/main.stet, on a busy virtual Xeon server where they vary by a factor of two or more. It has 3,000 spectra of 16,384 channels, with twenty peaks in each. Those 49 million counts take 36.6 MB in place of 393 MB.
@@ -48,7 +48,7 @@ These are median times from bench/main.stet, on a busy virtual Xeon server where
 | The same by `get_many`, 4,096 at a time | 0.23 s | 0.56 s |
 | Every channel in order, by `get` | 0.1 s | 0.1 s |
 
-While it works, `pack` needs 16 more bytes for each count that continues from the first level, which is about 20 MB here. A program that only uses a Builder peaks at about 52 MB.
+While it works, `pack` needs 16 more bytes for each count that continues from the first level, which is about 20 MB here. A program that only uses a Builder peaks at about 52 MB. It takes more if the run changes partway, since a Builder holds two drafts while it changes its width: 25 million zeros and then as many counts below 8 take about 90 MB on the way to 18 MB.
 
 Counts that are all large gain nothing: as many random 64-bit values take 393 MB, and 1.1 s to read by `get`. A Builder is slowest on a run that keeps brightening, since it changes its width again and again, and takes 0.8 s on the benchmark's.
 
@@ -65,6 +65,7 @@ Your own claims can use these. `run.stored()` and `builder.added()` give the cou
 
 ### Where the proofs stop
 - They assume that memory doesn't run out, that std keeps its claims, and that work on several cores gives what a plain loop would.
+- The limits on a read count its calls of `rank`, `cell`, `narrow_cell` and `load` in codes/level.stet. They wouldn't see new code there that read a level's bytes in another way.
 - They're about the source, and not the machine code. They don't cover demo/, bench/ or test/.
 - A few dozen indexes, sums and other checks are proved never to fail, but are still tested at run time. So a program that says `must not panic` is told that this package may. Write `claim never panics` on the function that calls it instead.
 - The first `stet add` on a machine takes about two minutes, since it proves again that nothing can panic.
@@ -74,6 +75,7 @@ Your own claims can use these. `run.stored()` and `builder.added()` give the cou
 - That a Builder chooses the same widths as `pack`, and that those are the cheapest by the costs in codes/widths.stet.
 - What `size_in_bytes()` and `chunk_widths()` return, and the error's wording.
 - That a built program, with threads and vectors, gives a plain list's answers. The scripts in test/ compare them on runs of unusual shapes, and on 50 million counts.
-- Memory and speed.
+- That `pack`'s sample sees each part of a spectrum about as often. Its seed is fixed, so counts that were made up to mislead it could still cost `pack` 16 bytes each while it works. The packed run would be the same.
+- Memory and speed. test/memory.stet measures `pack`'s peak. A Builder's draft is tested, but its peak is only measured by hand.
 
 No claim or test says that a packed run never changes. That holds because no method edits a `Counts`, and the compiler doesn't let other code write its fields.

@@ -339,6 +339,7 @@ inline fn Counts.start_reads(self, channels: [Int], edit counts: [u64]) -> List<
   for channel in channels.first_items(lookahead) { @first.prefetch(channel) }
   var reads = List<Read>()
   for slot, channel in channels {
+    // Each slot so far has its whole count, or a read that will finish it.
     invariant @are_started(channels, counts, reads, slot)
     invariant Level.cell.calls.size + Level.narrow_cell.calls.size <= slot
 

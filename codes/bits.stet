@@ -127,6 +127,8 @@ pub proof fn next_chunk(value: u64, low: Int, shift: Int, width: Int) {
   }
 
   chunk_joins(value, low, shift, width)
+
+  // Either this chunk is the last, or the next level has the rest.
   if value >> shift <= low_mask(width) {
     chunk_is_last(value, low, shift, width)
   } else {

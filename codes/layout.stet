@@ -267,9 +267,7 @@ inline fn Layout.write_one_by_one(
     word_was_stored(self, unfinished, bytes, offset, word, earlier + values)
   }
 
-  prove every k in 0..values.size { (cells[k] > @largest) == @goes_on(values[k]) } by {
-    cell_parts(self, values[k])
-  }
+  prove every k in 0..values.size { (cells[k] > @largest) == @goes_on(values[k]) }
 
   masks.bitmask_x64(k => cells[k] > @largest)
 }

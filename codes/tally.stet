@@ -63,11 +63,7 @@ pub fn Tally.of(values: [u64]) -> Tally {
 // Tallies stretches from all over the list.
 pub fn Tally.of_sample(values: [u64]) -> Tally {
   var tally = Tally.new()
-  for k, start in sample_starts(values.size) {
-    invariant tally.size <= k * stretch_size
-
-    tally.add(values[start..].first_items(stretch_size))
-  }
+  for start in sample_starts(values.size) { tally.add(values[start..].first_items(stretch_size)) }
 
   tally
 }
@@ -115,13 +111,7 @@ pub simd fn Tally.add(edit self, values: [u64]) {
 
   proof small_or_large(values[..at], 0)
   @by_length[0] += within[0]
-  for bits in 1..9 {
-    invariant every length in 0..bits {
-      @by_length[length] == was[length] + with_length(values[..at], length)
-    }
-
-    @by_length[bits] += within[bits] - within[bits - 1]
-  }
+  for bits in 1..9 { @by_length[bits] += within[bits] - within[bits - 1] }
 
   for k in at..values.size {
     invariant every length in 0..65 {
@@ -195,13 +185,7 @@ pub fn Tally.merge(edit self, other: Tally) {
   proved require @size + other.size <= max_counts
   claim @values == old @values + other.values
 
-  for length, count in other.by_length {
-    invariant every k in 0..65 {
-      @by_length[k] == (old @by_length)[k] + if k < length { other.by_length[k] } else { 0 }
-    }
-
-    @by_length[length] += count
-  }
+  for length, count in other.by_length { @by_length[length] += count }
 
   @size += other.size
   @values = proof_only(@values + other.values)

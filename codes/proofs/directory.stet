@@ -159,7 +159,6 @@ proof fn block_has_cells(
   done = values[..k * block_size]
   coding.slice_encodes(layout, was, start, end, done, [])
   coding.slice_was_extended(layout, was, now, start, end, done, [], block_of(values, k))
-  prove values[..(k + 1) * block_size] == done + block_of(values, k)
 }
 
 // It adds the block's entries too.

@@ -1,15 +1,21 @@
 # Notes
 
 ## Open questions
-- **Is "the end" the end of a spectrum, or of the run?** SPEC.md doesn't say that the spectra in a run have the same length. So a run is one sequence of channels, numbered from 0 across all of its spectra, and only a channel beyond the whole run is an error.
+None.
 
 ## Rules that must always hold
 1. Every channel returns exactly the count that I stored, from zero to the largest 64-bit value.
-2. A channel beyond the end is an error, never a count or a crash, and no channel that I stored is refused.
+2. A channel beyond the end is an error, never a count or a crash, and no channel that I stored is refused. For `get` and `get_many` that's the end of the run, and for a read by spectrum it's the end of the spectrum.
 3. Rank always agrees with counting the bits one by one.
-4. A read never scans: it costs at most one rank query per level.
+4. A read never scans: it costs at most one rank query per level. Reading or summing a region or a whole spectrum costs no more than that for each spectrum, and finding a spectrum never walks through the earlier ones.
 5. Once my counts are packed, nothing changes them.
 6. Tens of millions of mostly tiny counts take little memory, and seconds to pack and to read at random.
+7. Each spectrum comes back exactly as I added it. A read by spectrum never strays into another, and fails only for a spectrum, span, channel or region that doesn't fit, or for unequal lengths in a summed spectrum.
+8. Every sum is exactly what adding the stored counts one by one gives. It is never wrapped, capped, rounded, or refused for being large.
+9. Nothing is trimmed or padded to fit, and a failed call gives no partial answer.
+10. Either kind of sum over 3,000 whole spectra of 16,384 channels takes under a second, without unpacking the whole run.
+11. Remembering the spectra costs a packed run at most 1 KB if they all have one length, and otherwise at most 16 more bytes a spectrum. Its reported size includes that.
+12. The counts and the chunk widths don't depend on how I cut the run into spectra.
 
 ## Other rules
 - A negative channel is the same error as one beyond the end. An empty run can be packed, and has no channels.

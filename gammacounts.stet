@@ -14,11 +14,14 @@ pub module
 // Every index, shift, sum and `require` in the package has to be proved safe.
 must not panic
 
+part by_spectrum
+
 import parallel
 import ./codes/bits { all_chunks, bits_between, next_chunk }
 import ./codes/draft { Draft }
 import ./codes/layout as coding { Layout, Width, can_hold, max_levels, max_width }
 import ./codes/level { Level, are_linked }
+import ./codes/offsets { Offsets }
 import ./codes/tally { Tally }
 import ./codes/widths { best_widths }
 
@@ -34,6 +37,7 @@ pub type Counts {
   narrow_size: Size,  // The first level's, so that a read needn't work it out.
   first: Level,
   later: List<Level>,
+  edges: Offsets,  // Where each spectrum starts, and then where the run ends.
 } where size == first.size and narrow_size == first.narrow_size()
   claim are_linked(@first, @later) and @later.size < max_levels
 
@@ -67,7 +71,7 @@ NoSuchChannel is Shown {
   }
 }
 
-// Packs counts, with chunk widths that are chosen to suit them.
+// Packs counts as one spectrum, with chunk widths that are chosen to suit them.
 pub fn pack(counts: [u64]) -> Counts {
   claim result.size == counts.size
   claim result.stored() == counts
@@ -77,7 +81,7 @@ pub fn pack(counts: [u64]) -> Counts {
   var draft = Draft.of(counts, best_layouts(Tally.of_sample(counts))[0])
   layouts = best_layouts(draft.tally)
   if draft.first.layout != layouts[0] { draft = Draft.of(counts, layouts[0]) }
-  Counts.of(draft, layouts)
+  Counts.of(draft, layouts, one_spectrum())
 }
 
 // A Builder first chooses a width when its draft is this large, and then whenever that has doubled.
@@ -90,7 +94,7 @@ const part_size = first_review_bytes / 8
 const short_spectrum = 256
 
 // Collects a run one spectrum at a time, for when it's too long to hold at eight bytes a count.
-pub type Builder { draft: Draft, gathered: List<u64>, review_bytes: Int }
+pub type Builder { draft: Draft, gathered: List<u64>, review_bytes: Int, starts: Offsets }
   // Its draft loses nothing, however long the counts that are still to come.
   claim @draft.first.layout.continues() or @draft.first.layout.width == 64
 
@@ -100,14 +104,20 @@ pub spec fn Builder.added(self) -> [u64] { @draft.first.values + @gathered }
 pub fn Builder.new() -> Builder {
   claim result.added().size == 0
 
-  Builder { draft: Draft.of([], lossless(64)), gathered: [], review_bytes: first_review_bytes }
+  Builder {
+    draft: Draft.of([], lossless(64)),
+    gathered: [],
+    review_bytes: first_review_bytes,
+    starts: Offsets.new(),
+  }
 }
 
-// Adds a spectrum, whose channels are numbered on from those that were added before it.
+// Adds the next spectrum. For get, its channels are numbered on from those added before it.
 pub fn Builder.add(edit self, spectrum: [u64]) {
   claim @added() == (old self).added() + spectrum
   claim terminates
 
+  @starts.push(@draft.first.size + @gathered.size)
   if spectrum.size < short_spectrum {
     @gathered.extend(spectrum)
     if @gathered.size >= 4 * short_spectrum { @flush() }
@@ -123,7 +133,7 @@ pub fn Builder.add(edit self, spectrum: [u64]) {
   }
 }
 
-// Returns what pack would for all the counts that have been added.
+// Returns a run of the spectra that have been added, with their counts stored as pack would.
 pub fn Builder.finish(take self) -> Counts {
   claim result.size == (old self).added().size
   claim result.stored() == (old self).added()
@@ -133,7 +143,7 @@ pub fn Builder.finish(take self) -> Counts {
   var draft = take @draft
   layouts = best_layouts(draft.tally)
   draft.change_layout(layouts[0])
-  Counts.of(draft, layouts)
+  Counts.of(draft, layouts, take @starts)
 }
 
 // Returns the count that was stored in a channel.
@@ -187,9 +197,10 @@ pub fn Counts.chunk_widths(self) -> List<Int> {
   [Int(@first.layout.width)] + @later.map(level => Int(level.layout.width))
 }
 
-// Returns the memory taken by the chunks, the continuation bits and their rank directories.
+// Returns the memory taken by the chunks, the continuation bits, their rank directories and the
+// spectra's edges.
 pub fn Counts.size_in_bytes(self) -> Int {
-  @first.size_in_bytes() + @later.sum(level => level.size_in_bytes())
+  @first.size_in_bytes() + @later.sum(level => level.size_in_bytes()) + @edges.size_in_bytes()
 }
 
 // Every channel has a cell in the first level, so its number is its place there. Each instruction
@@ -425,11 +436,21 @@ fn layouts_for(tally: Tally, widths: [Width]) -> List<Layout> {
 // Returns a layout that loses nothing, however long the counts that are still to come.
 fn lossless(width: Width) -> Layout { Layout.new(width, continues: width <= max_width) }
 
-fn Counts.of(take draft: Draft, layouts: [Layout]) -> Counts {
+// Returns the starts of a run that isn't cut into several spectra.
+fn one_spectrum() -> Offsets {
+  var starts = Offsets.new()
+  starts.push(0)
+  starts
+}
+
+fn Counts.of(take draft: Draft, layouts: [Layout], take starts: Offsets) -> Counts {
   proved require can_hold(layouts, draft.tally.longest()), layouts[0] == draft.first.layout
   claim result.size == old draft.first.size
   claim result.stored() == old draft.first.values
 
   (first, later) = draft.into_levels(layouts)
-  Counts { size: first.size, narrow_size: first.narrow_size(), first, later }
+  var edges = starts
+  edges.push(first.size)
+  edges.trim()
+  Counts { size: first.size, narrow_size: first.narrow_size(), first, later, edges }
 }

@@ -3,7 +3,7 @@ import random
 // Packs with widths of the test's choosing, to reach layouts that pack wouldn't pick.
 fn pack_with(counts: [u64], widths: [Width]) -> Counts {
   layouts = layouts_for(Tally.of(counts), widths)
-  Counts.of(Draft.of(counts, layouts[0]), layouts)
+  Counts.of(Draft.of(counts, layouts[0]), layouts, one_spectrum())
 }
 
 // The plain version of a run is the list that it was packed from.
@@ -101,7 +101,8 @@ test "the widths and the size cover every level, worked by hand" {
   first = 1024 * 3 / 8 + 8 + 17 * 2 + 8
   second = 1020 * 8 / 8 + 8 + 16 * 2 + 8
   last = 512 / 8 + 8
-  expect packed.size_in_bytes() == first + second + last
+  edges = 16
+  expect packed.size_in_bytes() == first + second + last + edges
 }
 
 test "counts that can't be compressed grow by only a continuation bit and its directory" {
@@ -145,10 +146,15 @@ fn build(spectra: [List<u64>]) -> Counts {
   builder.finish()
 }
 
+// Compares all but where the spectra start.
+fn expect_same_codes(built: Counts, packed: Counts) {
+  expect Counts { ..built, edges: packed.edges } == packed
+}
+
 test "a Builder gives what pack does for its spectra joined" (spectra: List<List<u64>>) {
   joined = spectra.flat_map(spectrum => spectrum)
   expect_same(build(spectra), joined)
-  expect build(spectra) == pack(joined)
+  expect_same_codes(build(spectra), pack(joined))
 }
 
 test "a Builder keeps counts of every size, in spectra of uneven lengths" {
@@ -170,7 +176,7 @@ test "a Builder changes its width as a run brightens or dims, and stays small me
   expect builder.draft.size_in_bytes() <= 2 * with_hindsight.size_in_bytes()
   run = builder.finish()
   expect_same(run, plain)
-  expect run == pack(plain)
+  expect_same_codes(run, pack(plain))
 }
 
 test "a Builder keeps the order of short and long spectra" {
@@ -185,7 +191,7 @@ test "a Builder keeps the order of short and long spectra" {
     }
   }
 
-  expect builder.finish() == pack(counts)
+  expect_same_codes(builder.finish(), pack(counts))
 }
 
 test "a Builder holds tiny counts in under a byte each, however long its spectra are" {
@@ -195,5 +201,6 @@ test "a Builder holds tiny counts in under a byte each, however long its spectra
     builder.add(spectrum)
   }
 
-  expect builder.draft.size_in_bytes() + 8 * builder.gathered.size < counts.size
+  expect builder.draft.size_in_bytes() + 8 * builder.gathered.size + builder.starts.size_in_bytes()
+    < counts.size
 }

@@ -1,0 +1,66 @@
+// Tests reading and summing by spectrum, with only what a user can call.
+
+import gammacounts { Builder, Counts, NoSuchSpectrum, pack }
+
+fn build(spectra: [List<u64>]) -> Counts {
+  var builder = Builder.new()
+  for spectrum in spectra { builder.add(spectrum) }
+  builder.finish()
+}
+
+fn even_run() -> Counts {
+  build([[1, 0, 2, 5], [0, 70_000, 1, 3], [4, 4, 9_000_000_000, 0]])
+}
+
+fn uneven_run() -> Counts { build([[7, 8, 9], [1, 2, 3], [], [5, 6]]) }
+
+fn lengths(run: Counts) -> List<Int> {
+  List.filled_by(run.spectrum_count(), spectrum => Int(run.spectrum_length(spectrum)))
+}
+
+test "each spectrum that's added has its number and its length" {
+  expect lengths(even_run()) == [4, 4, 4]
+  expect lengths(uneven_run()) == [3, 3, 0, 2]
+  expect uneven_run().size == 8
+  expect lengths(build([[], [], [1], []])) == [0, 0, 1, 0]
+}
+
+test "a plain list is one spectrum, even if it's empty" {
+  expect lengths(pack([3, 0, 1])) == [3]
+  expect lengths(pack([])) == [0]
+}
+
+test "a run with nothing added has no spectra" {
+  run = build([])
+  expect run.spectrum_count() == 0
+  expect run.spectrum_length(0) fails NoSuchSpectrum { spectrum: 0, spectrum_count: 0 }
+}
+
+test "every spectrum comes back as it was added" (spectra: List<List<u64>>) {
+  run = build(spectra)
+  expect run.spectrum_count() == spectra.size
+  for spectrum, counts in spectra { expect run.spectrum_length(spectrum) == counts.size }
+}
+
+test "a spectrum outside the run is an error that names it, whatever else is wrong" {
+  run = even_run()
+  spectrum = each(3, -1, Int.max_value(), Int.min_value())
+  expect run.spectrum_length(spectrum) fails NoSuchSpectrum { spectrum, spectrum_count: 3 }
+}
+
+test "spectra of one length add nothing to a run's size" {
+  spectra = List.filled(2000, List.filled(each(0, 1, 3), u64(5)))
+  joined = pack(spectra.flat_map(counts => counts))
+  expect build(spectra).size_in_bytes() == joined.size_in_bytes()
+}
+
+test "the size has eight bytes for each spectrum, from the first of another length on" {
+  spectra = List.filled_by(2000, k => List.filled(k % 3, u64(5)))
+  joined = pack(spectra.flat_map(counts => counts))
+  expect build(spectra).size_in_bytes() == joined.size_in_bytes() + 8 * 1999
+}
+
+test "each error prints as a sentence" {
+  expect "{NoSuchSpectrum { spectrum: 3, spectrum_count: 3 }}"
+    == "there's no spectrum 3 in a run of 3 spectra"
+}

@@ -11,8 +11,21 @@ NoSuchSpectrum is Shown {
   }
 }
 
+// The channel that was asked for, and the spectrum that doesn't have it.
+pub data ChannelDoesNotFit { channel: Int, spectrum: Size, length: Size }
+
+ChannelDoesNotFit is Shown {
+  fn text(self) -> Text {
+    "there's no channel {@channel} in {spectrum_text(@spectrum, @length)}"
+  }
+}
+
 fn run_text(spectrum_count: Size) -> Text {
   "a run of {spectrum_count.with_noun("spectrum", "spectra")}"
+}
+
+fn spectrum_text(spectrum: Size, length: Size) -> Text {
+  "spectrum {spectrum}, which has {length.with_noun("channel", "channels")}"
 }
 
 // Returns the number of spectra, including any empty ones.
@@ -25,6 +38,14 @@ pub fn Counts.spectrum_length(self, spectrum: Int) -> Size fails NoSuchSpectrum 
   }
 
   @length_of(spectrum)
+}
+
+// Returns the count in one channel of a spectrum.
+pub fn Counts.get_in(self, spectrum: Int, channel: Int) -> u64
+    fails NoSuchSpectrum | ChannelDoesNotFit {
+  length = @spectrum_length(spectrum)
+  if not (0 <= channel < length) { fail ChannelDoesNotFit { channel, spectrum, length } }
+  @get(@edges.at(spectrum) + channel) catch _ { never }
 }
 
 fn Counts.length_of(self, spectrum: Size) -> Size {

@@ -1,6 +1,6 @@
 // Tests reading and summing by spectrum, with only what a user can call.
 
-import gammacounts { Builder, Counts, NoSuchSpectrum, pack }
+import gammacounts { Builder, ChannelDoesNotFit, Counts, NoSuchSpectrum, pack }
 
 fn build(spectra: [List<u64>]) -> Counts {
   var builder = Builder.new()
@@ -39,13 +39,27 @@ test "a run with nothing added has no spectra" {
 test "every spectrum comes back as it was added" (spectra: List<List<u64>>) {
   run = build(spectra)
   expect run.spectrum_count() == spectra.size
-  for spectrum, counts in spectra { expect run.spectrum_length(spectrum) == counts.size }
+  for spectrum, counts in spectra {
+    expect run.spectrum_length(spectrum) == counts.size
+    for channel, count in counts { expect run.get_in(spectrum, channel) == count }
+    expect run.get_in(spectrum, counts.size) fails ChannelDoesNotFit { .. }
+  }
 }
 
 test "a spectrum outside the run is an error that names it, whatever else is wrong" {
   run = even_run()
   spectrum = each(3, -1, Int.max_value(), Int.min_value())
   expect run.spectrum_length(spectrum) fails NoSuchSpectrum { spectrum, spectrum_count: 3 }
+  expect run.get_in(spectrum, 9) fails NoSuchSpectrum { spectrum, spectrum_count: 3 }
+}
+
+expect even_run().get_in(2, 2) == 9_000_000_000
+
+test "a channel outside its spectrum is an error, though get reads straight through" {
+  run = even_run()
+  channel = each(4, -1, Int.max_value(), Int.min_value())
+  expect run.get_in(1, channel) fails ChannelDoesNotFit { channel, spectrum: 1, length: 4 }
+  expect run.get(8) == 4
 }
 
 test "spectra of one length add nothing to a run's size" {
@@ -63,4 +77,6 @@ test "the size has eight bytes for each spectrum, from the first of another leng
 test "each error prints as a sentence" {
   expect "{NoSuchSpectrum { spectrum: 3, spectrum_count: 3 }}"
     == "there's no spectrum 3 in a run of 3 spectra"
+  expect "{ChannelDoesNotFit { channel: 5, spectrum: 1, length: 4 }}"
+    == "there's no channel 5 in spectrum 1, which has 4 channels"
 }

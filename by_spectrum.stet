@@ -2,6 +2,11 @@
 
 part of gammacounts
 
+// A stretch of a spectrum's channels, which includes its start and excludes its end.
+pub data Region { start: Int, end: Int }
+
+pub fn Region.new(start: Int, end: Int) -> Region { Region { start, end } }
+
 // The spectrum that was asked for, and how many there are.
 pub data NoSuchSpectrum { spectrum: Int, spectrum_count: Size }
 
@@ -20,6 +25,15 @@ ChannelDoesNotFit is Shown {
   }
 }
 
+// The region that was asked for, and the first spectrum that it doesn't fit.
+pub data RegionDoesNotFit { region: Region, spectrum: Size, length: Size }
+
+RegionDoesNotFit is Shown {
+  fn text(self) -> Text {
+    "region {@region.start} to {@region.end} doesn't fit {spectrum_text(@spectrum, @length)}"
+  }
+}
+
 fn run_text(spectrum_count: Size) -> Text {
   "a run of {spectrum_count.with_noun("spectrum", "spectra")}"
 }
@@ -33,10 +47,7 @@ pub fn Counts.spectrum_count(self) -> Size { @edges.count() - 1 }
 
 // Returns the number of channels in a spectrum.
 pub fn Counts.spectrum_length(self, spectrum: Int) -> Size fails NoSuchSpectrum {
-  if not (0 <= spectrum < @spectrum_count()) {
-    fail NoSuchSpectrum { spectrum, spectrum_count: @spectrum_count() }
-  }
-
+  @check_spectrum(spectrum)
   @length_of(spectrum)
 }
 
@@ -48,8 +59,47 @@ pub fn Counts.get_in(self, spectrum: Int, channel: Int) -> u64
   @get(@edges.at(spectrum) + channel) catch _ { never }
 }
 
+// Returns all of a spectrum's counts, in order.
+pub fn Counts.get_spectrum(self, spectrum: Int) -> List<u64> fails NoSuchSpectrum {
+  length = @spectrum_length(spectrum)
+  @read_stretch(@edges.at(spectrum), length)
+}
+
+// Returns the counts in one region of a spectrum, in order.
+pub fn Counts.get_region(self, spectrum: Int, region: Region) -> List<u64>
+    fails NoSuchSpectrum | RegionDoesNotFit {
+  @check_spectrum(spectrum)
+  @check_region(spectrum, region)
+  @read_stretch(@edges.at(spectrum) + region.start, region.end - region.start)
+}
+
+fn Counts.check_spectrum(self, spectrum: Int) {
+  if not (0 <= spectrum < @spectrum_count()) {
+    fail NoSuchSpectrum { spectrum, spectrum_count: @spectrum_count() }
+  }
+}
+
+fn Counts.check_region(self, spectrum: Size, region: Region) {
+  proved require spectrum < @spectrum_count()
+
+  length = @length_of(spectrum)
+  if not (0 <= region.start <= region.end <= length) {
+    fail RegionDoesNotFit { region, spectrum, length }
+  }
+}
+
 fn Counts.length_of(self, spectrum: Size) -> Size {
   proved require spectrum < @spectrum_count()
 
   @edges.at(spectrum + 1) - @edges.at(spectrum)
+}
+
+// Returns some counts in a row, from a place in the whole run.
+fn Counts.read_stretch(self, start: Size, length: Size) -> List<u64> {
+  proved require start + length <= @size
+
+  var cursor = Cursor.new(@first, @later), counts = List.filled(length, u64(0))
+  cursor.move_to(start)
+  for k in 0..length { counts[k] = cursor.next() }
+  counts
 }

@@ -18,6 +18,7 @@ part by_spectrum
 
 import parallel
 import ./codes/bits { all_chunks, bits_between, next_chunk }
+import ./codes/cursor { Cursor }
 import ./codes/draft { Draft }
 import ./codes/layout as coding { Layout, Width, can_hold, max_levels, max_width }
 import ./codes/level { Level, are_linked }

@@ -12,6 +12,8 @@ fn expect_same(packed: Counts, plain: [u64]) {
   for channel, count in plain { expect packed.get(channel) == count }
   expect packed.get(plain.size) fails NoSuchChannel { .. }
   expect packed.get_many(List.filled_by(plain.size, channel => channel)) == plain
+  spectra = List.filled_by(packed.spectrum_count(), spectrum => packed.get_spectrum(spectrum))
+  expect spectra.flat_map(spectrum => spectrum) == plain
 }
 
 // Every power of two and its neighbors, which are where a count takes one more chunk.
@@ -138,6 +140,22 @@ test "get_many fails with the first channel that's outside the run" {
 test "get_many names the first bad channel, even if a later batch has another" {
   channels = List.filled(2 * batch_size - 1, 2) + [7] + List.filled(2 * batch_size, -1)
   expect pack([5, 0, 7]).get_many(channels) fails NoSuchChannel { channel: 7, size: 3 }
+}
+
+test "a region can start at any channel, with any widths" (counts: List<u64>, widths: List<Width>) {
+  packed = pack_with(counts, widths + [32, 32])
+  for start in 0..=counts.size {
+    end = min(start + 5, counts.size)
+    expect packed.get_region(0, Region(start, end)) == counts[start..end]
+  }
+}
+
+test "a region can cross a block of the rank directory, or be at its very end" {
+  counts = mixed_counts(each(65_536, 70_000), 1, 1)
+  packed = pack_with(counts, [0, 2, 30, 32])
+  for start in [65_500, 65_536, counts.size] {
+    expect packed.get_region(0, Region(start, counts.size)) == counts[start..]
+  }
 }
 
 fn build(spectra: [List<u64>]) -> Counts {

@@ -1,6 +1,8 @@
 // Tests reading and summing by spectrum, with only what a user can call.
 
-import gammacounts { Builder, ChannelDoesNotFit, Counts, NoSuchSpectrum, pack }
+import gammacounts {
+  Builder, ChannelDoesNotFit, Counts, NoSuchSpectrum, Region, RegionDoesNotFit, pack,
+}
 
 fn build(spectra: [List<u64>]) -> Counts {
   var builder = Builder.new()
@@ -41,6 +43,7 @@ test "every spectrum comes back as it was added" (spectra: List<List<u64>>) {
   expect run.spectrum_count() == spectra.size
   for spectrum, counts in spectra {
     expect run.spectrum_length(spectrum) == counts.size
+    expect run.get_spectrum(spectrum) == counts
     for channel, count in counts { expect run.get_in(spectrum, channel) == count }
     expect run.get_in(spectrum, counts.size) fails ChannelDoesNotFit { .. }
   }
@@ -51,6 +54,8 @@ test "a spectrum outside the run is an error that names it, whatever else is wro
   spectrum = each(3, -1, Int.max_value(), Int.min_value())
   expect run.spectrum_length(spectrum) fails NoSuchSpectrum { spectrum, spectrum_count: 3 }
   expect run.get_in(spectrum, 9) fails NoSuchSpectrum { spectrum, spectrum_count: 3 }
+  expect run.get_spectrum(spectrum) fails NoSuchSpectrum { spectrum, spectrum_count: 3 }
+  expect run.get_region(spectrum, Region(3, 2)) fails NoSuchSpectrum { spectrum, spectrum_count: 3 }
 }
 
 expect even_run().get_in(2, 2) == 9_000_000_000
@@ -60,6 +65,20 @@ test "a channel outside its spectrum is an error, though get reads straight thro
   channel = each(4, -1, Int.max_value(), Int.min_value())
   expect run.get_in(1, channel) fails ChannelDoesNotFit { channel, spectrum: 1, length: 4 }
   expect run.get(8) == 4
+}
+
+test "a whole spectrum, or a region of one, comes back in order" {
+  expect even_run().get_spectrum(1) == [0, 70_000, 1, 3]
+  expect even_run().get_region(1, Region(1, 3)) == [70_000, 1]
+  expect even_run().get_region(1, Region(4, 4)) == []
+  expect uneven_run().get_spectrum(2) == []
+  expect uneven_run().get_spectrum(3) == [5, 6]
+}
+
+test "a region that doesn't fit is an error, even if it's empty" {
+  (start, end) = each((2, 5), (3, 2), (5, 5), (-1, 2), (-1, -1), (Int.min_value(), Int.max_value()))
+  region = Region(start, end)
+  expect even_run().get_region(1, region) fails RegionDoesNotFit { region, spectrum: 1, length: 4 }
 }
 
 test "spectra of one length add nothing to a run's size" {
@@ -79,4 +98,6 @@ test "each error prints as a sentence" {
     == "there's no spectrum 3 in a run of 3 spectra"
   expect "{ChannelDoesNotFit { channel: 5, spectrum: 1, length: 4 }}"
     == "there's no channel 5 in spectrum 1, which has 4 channels"
+  expect "{RegionDoesNotFit { region: Region(2, 5), spectrum: 3, length: 1 }}"
+    == "region 2 to 5 doesn't fit spectrum 3, which has 1 channel"
 }

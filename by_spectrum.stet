@@ -7,12 +7,26 @@ pub data Region { start: Int, end: Int }
 
 pub fn Region.new(start: Int, end: Int) -> Region { Region { start, end } }
 
+// A stretch of a run's spectra, which includes its start and excludes its end.
+pub data Span { start: Int, end: Int }
+
+pub fn Span.new(start: Int, end: Int) -> Span { Span { start, end } }
+
 // The spectrum that was asked for, and how many there are.
 pub data NoSuchSpectrum { spectrum: Int, spectrum_count: Size }
 
 NoSuchSpectrum is Shown {
   fn text(self) -> Text {
     "there's no spectrum {@spectrum} in {run_text(@spectrum_count)}"
+  }
+}
+
+// The span that was asked for, and how many spectra there are.
+pub data SpanDoesNotFit { span: Span, spectrum_count: Size }
+
+SpanDoesNotFit is Shown {
+  fn text(self) -> Text {
+    "span {@span.start} to {@span.end} doesn't fit {run_text(@spectrum_count)}"
   }
 }
 
@@ -73,9 +87,31 @@ pub fn Counts.get_region(self, spectrum: Int, region: Region) -> List<u64>
   @read_stretch(@edges.at(spectrum) + region.start, region.end - region.start)
 }
 
+// Returns the sum of a region's counts in each spectrum of a span, in order. A run has at most 2^56
+// counts, so any sum of them fits in an i128.
+pub fn Counts.areas(self, region: Region, span: Span) -> List<i128>
+    fails SpanDoesNotFit | RegionDoesNotFit {
+  @check_span(span)
+  for spectrum in span.start..span.end { @check_region(spectrum, region) }
+
+  var cursor = Cursor.new(@first, @later), areas = List.filled(span.end - span.start, i128(0))
+  for k in 0..areas.size {
+    cursor.move_to(@edges.at(span.start + k) + region.start)
+    areas[k] = cursor.sum_next(region.end - region.start)
+  }
+
+  areas
+}
+
 fn Counts.check_spectrum(self, spectrum: Int) {
   if not (0 <= spectrum < @spectrum_count()) {
     fail NoSuchSpectrum { spectrum, spectrum_count: @spectrum_count() }
+  }
+}
+
+fn Counts.check_span(self, span: Span) {
+  if not (0 <= span.start <= span.end <= @spectrum_count()) {
+    fail SpanDoesNotFit { span, spectrum_count: @spectrum_count() }
   }
 }
 

@@ -43,3 +43,12 @@ pub inline fn Cursor.next(edit self) -> u64 {
 
   count
 }
+
+// Returns the sum of the next counts, and steps past them.
+pub fn Cursor.sum_next(edit self, length: Size) -> i128 {
+  proved require @position + length <= @first.size
+
+  var sum = i128(0)
+  for _ in 0..length { sum += @next() }
+  sum
+}

@@ -1,7 +1,9 @@
 // Tests reading and summing by spectrum, with only what a user can call.
 
+import big
 import gammacounts {
-  Builder, ChannelDoesNotFit, Counts, NoSuchSpectrum, Region, RegionDoesNotFit, pack,
+  Builder, ChannelDoesNotFit, Counts, NoSuchSpectrum, Region, RegionDoesNotFit, Span,
+  SpanDoesNotFit, pack,
 }
 
 fn build(spectra: [List<u64>]) -> Counts {
@@ -15,6 +17,10 @@ fn even_run() -> Counts {
 }
 
 fn uneven_run() -> Counts { build([[7, 8, 9], [1, 2, 3], [], [5, 6]]) }
+
+fn huge_run() -> Counts {
+  build([[u64.max_value(), u64.max_value(), 2], [u64.max_value(), 1, 0]])
+}
 
 fn lengths(run: Counts) -> List<Int> {
   List.filled_by(run.spectrum_count(), spectrum => Int(run.spectrum_length(spectrum)))
@@ -81,6 +87,60 @@ test "a region that doesn't fit is an error, even if it's empty" {
   expect even_run().get_region(1, region) fails RegionDoesNotFit { region, spectrum: 1, length: 4 }
 }
 
+test "a region has an area in each spectrum of a span" {
+  expect even_run().areas(Region(1, 3), Span(0, 3)) == [2, 70_001, 9_000_000_004]
+  expect even_run().areas(Region(2, 2), Span(0, 3)) == [0, 0, 0]
+  expect uneven_run().areas(Region(0, 2), Span(0, 2)) == [15, 3]
+}
+
+test "an empty span has no areas, whatever the region" {
+  region = each(Region(0, 99), Region(3, 2), Region(Int.min_value(), Int.max_value()))
+  expect even_run().areas(region, Span(3, 3)) == []
+}
+
+test "a span that doesn't fit is an error, whatever else is wrong" {
+  (start, end) = each((1, 4), (2, 1), (4, 4), (-1, 2), (-1, -1), (Int.min_value(), Int.max_value()))
+  span = Span(start, end)
+  run = each(even_run(), build([[1], [2, 3], []]))
+  expect run.areas(Region(0, 99), span) fails SpanDoesNotFit { span, spectrum_count: 3 }
+}
+
+test "areas fail with the first spectrum that the region doesn't fit" {
+  region = each(Region(0, 2), Region(0, 3), Region(3, 3))
+  expect uneven_run().areas(region, Span(0, 4)) fails RegionDoesNotFit {
+    region,
+    spectrum: 2,
+    length: 0,
+  }
+}
+
+test "areas past 64 bits can be printed, compared and subtracted" {
+  areas = huge_run().areas(Region(0, 3), Span(0, 2))
+  expect "{areas}" == "[36893488147419103232, 18446744073709551616]"
+  expect areas[0] > areas[1]
+  expect "{areas[1] - areas[0]}" == "-18446744073709551616"
+}
+
+// The plain version of a sum uses integers of any size.
+fn plain_sum(counts: [u64]) -> Text {
+  var sum = big.Integer.from_int(0)
+  for count in counts { sum = sum.add(big.Integer.from_i128(count)) }
+  "{sum}"
+}
+
+// Cuts counts into whole spectra of one length.
+fn cut_evenly(counts: [u64], length: Int) -> List<List<u64>> {
+  List.filled_by(counts.size / length, k => copy counts.chunk(k, length))
+}
+
+test "areas are the plain spectra's" (counts: List<u64>) {
+  spectra = cut_evenly(counts, 4) + cut_evenly(counts, 3)
+  region = each(Region(0, 3), Region(1, 2))
+  span = Span(spectra.size / 3, spectra.size)
+  plain = spectra[span.start..].map(spectrum => plain_sum(spectrum[region.start..region.end]))
+  expect build(spectra).areas(region, span).map(area => "{area}") == plain
+}
+
 test "spectra of one length add nothing to a run's size" {
   spectra = List.filled(2000, List.filled(each(0, 1, 3), u64(5)))
   joined = pack(spectra.flat_map(counts => counts))
@@ -96,6 +156,8 @@ test "the size has eight bytes for each spectrum, from the first of another leng
 test "each error prints as a sentence" {
   expect "{NoSuchSpectrum { spectrum: 3, spectrum_count: 3 }}"
     == "there's no spectrum 3 in a run of 3 spectra"
+  expect "{SpanDoesNotFit { span: Span(2, 4), spectrum_count: 1 }}"
+    == "span 2 to 4 doesn't fit a run of 1 spectrum"
   expect "{ChannelDoesNotFit { channel: 5, spectrum: 1, length: 4 }}"
     == "there's no channel 5 in spectrum 1, which has 4 channels"
   expect "{RegionDoesNotFit { region: Region(2, 5), spectrum: 3, length: 1 }}"

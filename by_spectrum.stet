@@ -48,6 +48,16 @@ RegionDoesNotFit is Shown {
   }
 }
 
+// The first spectrum whose length differs from that of a span's first, and both lengths.
+pub data UnequalLengths { spectrum: Size, length: Size, first_length: Size }
+
+UnequalLengths is Shown {
+  fn text(self) -> Text {
+    first = @first_length.with_commas()
+    "can't sum {spectrum_text(@spectrum, @length)}, since the span's first has {first}"
+  }
+}
+
 fn run_text(spectrum_count: Size) -> Text {
   "a run of {spectrum_count.with_noun("spectrum", "spectra")}"
 }
@@ -103,6 +113,20 @@ pub fn Counts.areas(self, region: Region, span: Span) -> List<i128>
   areas
 }
 
+// Returns each channel's sum over the spectra of a span, which must all have the same length.
+pub fn Counts.summed_spectrum(self, span: Span) -> List<i128>
+    fails SpanDoesNotFit | UnequalLengths {
+  @check_span(span)
+  if span.start == span.end { return [] }
+  length = @common_length(span)
+
+  // Each spectrum starts where the last ended, so the cursor only has to be moved once.
+  var cursor = Cursor.new(@first, @later), sums = List.filled(length, i128(0))
+  cursor.move_to(@edges.at(span.start))
+  for _ in span.start..span.end { cursor.add_next(edit sums) }
+  sums
+}
+
 fn Counts.check_spectrum(self, spectrum: Int) {
   if not (0 <= spectrum < @spectrum_count()) {
     fail NoSuchSpectrum { spectrum, spectrum_count: @spectrum_count() }
@@ -122,6 +146,18 @@ fn Counts.check_region(self, spectrum: Size, region: Region) {
   if not (0 <= region.start <= region.end <= length) {
     fail RegionDoesNotFit { region, spectrum, length }
   }
+}
+
+fn Counts.common_length(self, span: Span) -> Size {
+  proved require 0 <= span.start < span.end <= @spectrum_count()
+
+  first_length = @length_of(span.start)
+  for spectrum in span.start..span.end {
+    length = @length_of(spectrum)
+    if length != first_length { fail UnequalLengths { spectrum, length, first_length } }
+  }
+
+  first_length
 }
 
 fn Counts.length_of(self, spectrum: Size) -> Size {

@@ -52,3 +52,10 @@ pub fn Cursor.sum_next(edit self, length: Size) -> i128 {
   for _ in 0..length { sum += @next() }
   sum
 }
+
+// Adds one of the next counts to each sum, and steps past them.
+pub fn Cursor.add_next(edit self, edit sums: [i128]) {
+  proved require @position + sums.size <= @first.size
+
+  for k in 0..sums.size { sums[k] += @next() }
+}

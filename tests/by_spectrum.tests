@@ -3,7 +3,7 @@
 import big
 import gammacounts {
   Builder, ChannelDoesNotFit, Counts, NoSuchSpectrum, Region, RegionDoesNotFit, Span,
-  SpanDoesNotFit, pack,
+  SpanDoesNotFit, UnequalLengths, pack,
 }
 
 fn build(spectra: [List<u64>]) -> Counts {
@@ -42,6 +42,7 @@ test "a run with nothing added has no spectra" {
   run = build([])
   expect run.spectrum_count() == 0
   expect run.spectrum_length(0) fails NoSuchSpectrum { spectrum: 0, spectrum_count: 0 }
+  expect run.summed_spectrum(Span(0, 0)) == []
 }
 
 test "every spectrum comes back as it was added" (spectra: List<List<u64>>) {
@@ -103,6 +104,7 @@ test "a span that doesn't fit is an error, whatever else is wrong" {
   span = Span(start, end)
   run = each(even_run(), build([[1], [2, 3], []]))
   expect run.areas(Region(0, 99), span) fails SpanDoesNotFit { span, spectrum_count: 3 }
+  expect run.summed_spectrum(span) fails SpanDoesNotFit { span, spectrum_count: 3 }
 }
 
 test "areas fail with the first spectrum that the region doesn't fit" {
@@ -141,6 +143,50 @@ test "areas are the plain spectra's" (counts: List<u64>) {
   expect build(spectra).areas(region, span).map(area => "{area}") == plain
 }
 
+test "a summed spectrum has each channel's sum over a span" {
+  expect even_run().summed_spectrum(Span(0, 3)) == [5, 70_004, 9_000_000_003, 8]
+  expect even_run().summed_spectrum(Span(1, 3)) == [4, 70_004, 9_000_000_001, 3]
+  expect even_run().summed_spectrum(Span(1, 1)) == []
+  expect uneven_run().summed_spectrum(Span(0, 2)) == [8, 10, 12]
+  expect uneven_run().summed_spectrum(Span(2, 3)) == []
+  expect "{huge_run().summed_spectrum(Span(0, 2))}"
+    == "[36893488147419103230, 18446744073709551616, 2]"
+}
+
+test "a summed spectrum fails with the first spectrum of another length" {
+  run = uneven_run()
+  expect run.summed_spectrum(Span(0, 4)) fails UnequalLengths {
+    spectrum: 2,
+    length: 0,
+    first_length: 3,
+  }
+
+  expect run.summed_spectrum(Span(2, 4)) fails UnequalLengths {
+    spectrum: 3,
+    length: 2,
+    first_length: 0,
+  }
+}
+
+test "unequal lengths are an error even if they even out" {
+  run = build([[1, 2], [3], [4, 5, 6], [7, 8]])
+  expect run.summed_spectrum(Span(0, 4)) fails UnequalLengths {
+    spectrum: 1,
+    length: 1,
+    first_length: 2,
+  }
+}
+
+test "a summed spectrum is the plain spectra's, whatever is around them" (
+  counts: List<u64>,
+  other: List<u64>,
+) {
+  spectra = cut_evenly(counts + [1, 2, 3], 3)
+  run = build([other] + spectra + [other])
+  plain = List.filled_by(3, channel => plain_sum(spectra.map(spectrum => spectrum[channel])))
+  expect run.summed_spectrum(Span(1, 1 + spectra.size)).map(sum => "{sum}") == plain
+}
+
 test "spectra of one length add nothing to a run's size" {
   spectra = List.filled(2000, List.filled(each(0, 1, 3), u64(5)))
   joined = pack(spectra.flat_map(counts => counts))
@@ -162,4 +208,6 @@ test "each error prints as a sentence" {
     == "there's no channel 5 in spectrum 1, which has 4 channels"
   expect "{RegionDoesNotFit { region: Region(2, 5), spectrum: 3, length: 1 }}"
     == "region 2 to 5 doesn't fit spectrum 3, which has 1 channel"
+  expect "{UnequalLengths { spectrum: 2, length: 0, first_length: 3 }}"
+    == "can't sum spectrum 2, which has 0 channels, since the span's first has 3"
 }

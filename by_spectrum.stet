@@ -172,6 +172,6 @@ fn Counts.read_stretch(self, start: Size, length: Size) -> List<u64> {
 
   var cursor = Cursor.new(@first, @later), counts = List.filled(length, u64(0))
   cursor.move_to(start)
-  for k in 0..length { counts[k] = cursor.next() }
+  cursor.read_next(edit counts)
   counts
 }

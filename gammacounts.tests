@@ -158,6 +158,17 @@ test "a region can cross a block of the rank directory, or be at its very end" {
   }
 }
 
+test "sums cover spectra that end at the edge of a cursor's batch, through several levels" {
+  length = each(255, 256, 257, 600)
+  counts = mixed_counts(3 * length, 3, length)
+  edges = build(List.filled_by(3, k => copy counts.chunk(k, length))).edges
+  run = Counts { ..pack_with(counts, [0, 2, 30, 32]), edges }
+  expect run.areas(Region(0, length), Span(1, 3))
+    == [1, 2].map(k => counts.chunk(k, length).sum(count => i128(count)))
+  expect run.summed_spectrum(Span(1, 3))
+    == List.filled_by(length, k => i128(counts[length + k]) + counts[2 * length + k])
+}
+
 fn build(spectra: [List<u64>]) -> Counts {
   var builder = Builder.new()
   for spectrum in spectra { builder.add(spectrum) }

@@ -1,7 +1,7 @@
 // Times packing a run of about 50 million counts and reading it back, as an ordinary caller would.
 // Build it with `stet build bench/main.stet -o tmp/bench`, and run `tmp/bench [LOAD]`.
 
-import gammacounts { Builder, Counts }
+import gammacounts { Builder, Counts, Region, Span }
 import random
 import /demo/spectra
 
@@ -63,6 +63,11 @@ fn time_run(plain: [u64]) {
   in_batches = timed("get_many", () => sum_in_batches(run, scattered))
   in_order = timed("get in order", () => sum_in_order(built))
   Console.print("sums: {one_by_one} {in_batches} {in_order}")
+
+  whole = Span(0, spectra_in_run)
+  areas = timed("areas", () => built.areas(Region(0, channels), whole))
+  summed = timed("summed_spectrum", () => built.summed_spectrum(whole))
+  Console.print("totals: {areas.sum()} {summed.sum()}")
 }
 
 fn time_tiny_runs() {

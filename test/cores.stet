@@ -1,9 +1,10 @@
 // Checks runs of unusual shapes in a built program, since `stet test` uses no threads or vectors.
 
-import gammacounts
+import gammacounts { Region }
 import random
 
 const size = 1_500_001
+const spectrum_length = 10_007
 
 data Failed { reason: Text }
 
@@ -25,7 +26,7 @@ fn main() {
 
 fn check(shape: Str, plain: [u64]) {
   var builder = gammacounts.Builder.new()
-  for spectrum in plain.chunks(10_007) { builder.add(spectrum) }
+  for spectrum in plain.chunks(spectrum_length) { builder.add(spectrum) }
   built = builder.finish()
   packed = gammacounts.pack(plain)
   if built.chunk_widths() != packed.chunk_widths() {
@@ -35,6 +36,7 @@ fn check(shape: Str, plain: [u64]) {
   check_reads("{shape}, packed", packed, plain)
   check_reads("{shape}, built", built, plain)
   check_readers_at_once(shape, packed, plain)
+  check_spectra_at_once(shape, built, plain)
 }
 
 // Each core reads its own part of one run, by calls that would each use every core.
@@ -46,6 +48,18 @@ fn check_readers_at_once(shape: Str, run: gammacounts.Counts, plain: [u64]) {
 
   if counts != plain {
     fail Failed { reason: "{shape}: readers at once got a wrong count" }
+  }
+}
+
+// Each core reads its own spectra of one run, whose last is shorter than the others.
+fn check_spectra_at_once(shape: Str, run: gammacounts.Counts, plain: [u64]) {
+  var counts = List.filled(plain.size, u64(0))
+  counts.parallel_chunks(spectrum_length, (start, edit part) => {
+    part.copy_from(run.get_region(start / spectrum_length, Region(0, part.size)))
+  })
+
+  if counts != plain {
+    fail Failed { reason: "{shape}: a spectrum came back wrong" }
   }
 }
 

@@ -1,0 +1,97 @@
+// Checks sums at full size in a built program: their answers, their time and their memory.
+
+import gammacounts { Builder, Region, Span }
+import random
+import unix
+
+const spectra_in_run = 3000
+const channels = 16_384
+const time_limit = 1s
+
+// The summed spectrum takes a quarter of a megabyte, and the unpacked run would take 393.
+const limit_in_bytes = 8 << 20
+
+data Failed { reason: Text }
+
+Failed is Shown {
+  fn text(self) -> Text { @reason }
+}
+
+// Smaller runs come first, since only memory beyond the peak so far can be measured.
+fn main() {
+  check_a_million_spectra()
+  check_sums(40)
+  check_sums(2)
+  check_one_long_spectrum()
+}
+
+// One count in `rarity` is huge.
+fn check_sums(rarity: Int) {
+  var rng = random.new(1), builder = Builder.new()
+  var areas = List<i128>(), sums = List.filled(channels, i128(0))
+  for _ in 0..spectra_in_run {
+    spectrum =
+      List.filled_by(channels, _ => rng.next() >> if rng.below(rarity) == 0 { 0 } else { 61 })
+    builder.add(spectrum)
+    areas.push(spectrum.sum(count => i128(count)))
+    for channel, count in spectrum { sums[channel] += count }
+  }
+
+  run = builder.finish()
+  whole = Span(0, spectra_in_run)
+  check_job("areas, 1 in {rarity} huge", areas, () => run.areas(Region(0, channels), whole))
+  check_job("summed spectrum, 1 in {rarity} huge", sums, () => run.summed_spectrum(whole))
+}
+
+// A plain list is one spectrum, so unpacking a spectrum would unpack the whole run.
+fn check_one_long_spectrum() {
+  plain = List.filled_by(spectra_in_run * channels, i => u64(i % 8))
+  run = gammacounts.pack(plain)
+  area = i128(plain.size / 8 * 28)
+  check_job("one long area", [area], () => run.areas(Region(0, plain.size), Span(0, 1)))
+}
+
+fn check_a_million_spectra() {
+  var builder = Builder.new(), plain = List<u64>()
+  for k in 0..1_000_000 {
+    builder.add([u64(k % 8), 1])
+    plain.extend([u64(k % 8), 1])
+  }
+
+  run = builder.finish()
+  packed = gammacounts.pack(plain)
+  check(run.get_spectrum(999_999) == [7, 1], "the last of a million spectra is wrong")
+  check(run.chunk_widths() == packed.chunk_widths(), "the spectra changed the widths")
+  check(run.size_in_bytes() <= packed.size_in_bytes() + 1000, "the spectra take over 1 KB")
+  check_job(
+    "a million spectra",
+    [3_500_000, 1_000_000],
+    () => run.summed_spectrum(Span(0, 1_000_000)),
+  )
+}
+
+// The time is the best of a few tries, since other scripts may be running.
+fn check_job<E>(job: Str, plain: [i128], work: fn() -> List<i128> fails E) {
+  before = peak_memory()
+  var best = 1h
+  for _ in 0..5 {
+    start = Clock.monotonic()
+    answer = work()
+    best = min(best, Clock.monotonic() - start)
+    check(answer == plain, "{job}: a sum is wrong")
+  }
+
+  bytes = peak_memory() - before
+  usage = "{job}: {best.ms()} ms, and {bytes.with_commas()} more bytes"
+  check(best < time_limit and bytes <= limit_in_bytes, usage)
+  Console.print(usage)
+}
+
+fn peak_memory() -> Int {
+  :ok(_, _, bytes) = Process.resource_usage() else fail Failed { reason: "can't measure memory" }
+  bytes
+}
+
+fn check(holds: Bool, reason: Str) {
+  if not holds { fail Failed { reason } }
+}

@@ -96,6 +96,11 @@ fn count_continuing(level: Level, start: Size, end: Size) -> Size {
 fn join_chunks(level: Level, start: Size, continuing: Size, edit values: [u64]) {
   require start + values.size <= level.size
 
+  if continuing == 0 {
+    for k in 0..values.size { values[k] = level.cell(start + k) }
+    return
+  }
+
   var left = continuing
   for k in reverse 0..values.size {
     cell = level.cell(start + k)

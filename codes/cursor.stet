@@ -4,7 +4,8 @@
 // It reads a level at a time, and doesn't branch on the cells. Following each count through the
 // levels is several times slower on a run where it's hard to predict which of them continue.
 
-import ./level { Level }
+import ./layout as coding
+import ./level { Level, are_linked }
 
 // Sums read this many counts at a time, however long a spectrum is.
 const batch_size = 256
@@ -15,36 +16,85 @@ pub type Cursor {
   places: List<Size>,  // Where the next chunk is in each level.
   ends: List<Size>,    // Room for a read to work out where it ends in each.
 }
+  claim are_linked(@first, @later) and @ends.size == @places.size
+  claim are_places(@first, @later, @places, @later.size)
+
+pub spec fn Cursor.counts(self) -> [u64] { @first.values }
+
+pub spec fn Cursor.position(self) -> Int { @places[0] }
+
+// Says that each level's place is the rank of the place before it, as far as some level.
+spec fn are_places(first: Level, later: [Level], places: [Size], last: Int) -> Bool {
+  places.size == later.size + 1
+    and 0 <= last <= later.size
+    and (every k in 0..last + 1 { places[k] <= level_at(first, later, k).size })
+    and every k in 0..last {
+      places[k + 1] == rank_at(level_at(first, later, k), places[k])
+    }
+}
+
+spec fn rank_at(level: Level, place: Int) -> Int { level.layout.rank_in(level.values, place) }
 
 // Returns a cursor at the start of a run.
 pub fn Cursor.new(first: Level, later: [Level]) -> Cursor {
+  proved require are_linked(first, later)
+  claim result.counts() == first.values
+
   places = List<Size>.filled(later.size + 1, 0)
   Cursor { first, later, places, ends: places }
 }
 
 pub fn Cursor.move_to(edit self, position: Size) {
-  proved require position <= @first.size
+  proved require position <= @counts().size
+  claim @counts() == (old self).counts() and @position() == position
+  claim Level.rank.calls.size <= @later.size
 
   @places[0] = position
   for k in 0..@later.size {
-    @places[k + 1] = level_at(@first, @later, k).rank(@places[k])
+    invariant are_places(@first, @later, @places, k) and @places[0] == position
+    invariant Level.rank.calls.size == k
+
+    level = level_at(@first, @later, k)
+    proof level_is_linked(@first, @later, k)
+    proof coding.rank_is_in_rest(level.layout, level.values, @places[k])
+    @places[k + 1] = level.rank(@places[k])
   }
 }
 
 // Fills in the next counts, and steps past them.
 pub fn Cursor.read_next(edit self, edit counts: [u64]) {
-  proved require @places[0] + counts.size <= @first.size
+  proved require @position() + counts.size <= @counts().size
+  spec start = (old self).position()
+  claim @counts() == (old self).counts() and @position() == start + counts.size
+  claim counts == @counts()[start..start + counts.size]
 
   @ends[0] = @places[0] + counts.size
   for k in 0..@later.size {
-    @ends[k + 1] =
-      @places[k + 1] + count_continuing(level_at(@first, @later, k), @places[k], @ends[k])
+    invariant are_places(@first, @later, @ends, k) and @ends[0] == start + counts.size
+    invariant every j in 0..k + 1 { 0 <= @ends[j] - @places[j] <= counts.size }
+
+    level = level_at(@first, @later, k)
+    proof level_is_linked(@first, @later, k)
+    proof coding.rank_is_in_rest(level.layout, level.values, @ends[k])
+    @ends[k + 1] = @places[k + 1] + count_continuing(level, @places[k], @ends[k])
   }
 
   var continuing: Size = 0
   for k in reverse 0..@places.size {
+    // The counts begin with the values of the level that was last read.
+    invariant continuing == if k <= @later.size { @ends[k] - @places[k] } else { 0 }
+    invariant if k <= @later.size {
+      every i in 0..continuing {
+        counts[i] == level_at(@first, @later, k).values[@places[k] + i]
+      }
+    }
+
+    level = level_at(@first, @later, k)
     length = @ends[k] - @places[k]
-    join_chunks(level_at(@first, @later, k), @places[k], continuing, edit counts[..length])
+    proof level_is_linked(@first, @later, k)
+    proof coding.rank_is_in_rest(level.layout, level.values, @ends[k])
+    proof coding.rank_rises(level.layout, level.values, @places[k], @ends[k])
+    join_chunks(level, @places[k], continuing, edit counts[..length])
     continuing = length
   }
 
@@ -53,13 +103,26 @@ pub fn Cursor.read_next(edit self, edit counts: [u64]) {
 
 // Returns the sum of the next counts, and steps past them.
 pub fn Cursor.sum_next(edit self, length: Size) -> i128 {
-  proved require @places[0] + length <= @first.size
+  proved require @position() + length <= @counts().size
+  spec start = (old self).position()
+  claim @counts() == (old self).counts() and @position() == start + length
+  claim result == @counts()[start..start + length].sum()
 
-  var sum = i128(0), batch = [u64(0); batch_size]
-  for done in 0..length by batch_size {
+  var sum = i128(0), batch = [u64(0); batch_size], done: Size = 0
+  while done < length {
+    invariant done <= length and @counts() == (old self).counts() and @position() == start + done
+    invariant sum == @counts()[start..start + done].sum() and 0 <= sum <= done * u64.max_value()
+
     size = min(batch_size, length - done)
     @read_next(edit batch[..size])
-    for k in 0..size { sum += batch[k] }
+    for k in 0..size {
+      invariant sum == @counts()[start..start + done + k].sum()
+      invariant 0 <= sum <= (done + k) * u64.max_value()
+
+      sum += batch[k]
+    }
+
+    done += size
   }
 
   sum
@@ -67,13 +130,30 @@ pub fn Cursor.sum_next(edit self, length: Size) -> i128 {
 
 // Adds one of the next counts to each sum, and steps past them.
 pub fn Cursor.add_next(edit self, edit sums: [i128]) {
-  proved require @places[0] + sums.size <= @first.size
+  proved require @position() + sums.size <= @counts().size
+  proved require every k in 0..sums.size { sums[k] + u64.max_value() <= i128.max_value() }
+  spec start = (old self).position()
+  claim @counts() == (old self).counts() and @position() == start + sums.size
+  claim every k in 0..sums.size { sums[k] == (old sums)[k] + @counts()[start + k] }
 
-  var batch = [u64(0); batch_size]
-  for done in 0..sums.size by batch_size {
+  var batch = [u64(0); batch_size], done: Size = 0
+  while done < sums.size {
+    invariant done <= sums.size and @counts() == (old self).counts() and @position() == start + done
+    invariant every j in 0..sums.size {
+      sums[j] == (old sums)[j] + if j < done { @counts()[start + j] } else { 0 }
+    }
+
     size = min(batch_size, sums.size - done)
     @read_next(edit batch[..size])
-    for k in 0..size { sums[done + k] += batch[k] }
+    for k in 0..size {
+      invariant every j in 0..sums.size {
+        sums[j] == (old sums)[j] + if j < done + k { @counts()[start + j] } else { 0 }
+      }
+
+      sums[done + k] += batch[k]
+    }
+
+    done += size
   }
 }
 
@@ -85,9 +165,17 @@ fn level_at(first: Level, later: [Level], k: Size) -> read Level {
 
 fn count_continuing(level: Level, start: Size, end: Size) -> Size {
   require start <= end <= level.size
+  claim result == rank_at(level, end) - rank_at(level, start) and result <= end - start
 
   var continuing: Size = 0
-  for place in start..end { continuing += Int(level.cell(place) > level.layout.largest) }
+  for place in start..end {
+    invariant continuing == rank_at(level, place) - rank_at(level, start)
+    invariant continuing <= place - start
+
+    proof coding.one_step(level.layout, level.values, place)
+    continuing += Int(level.cell(place) > level.layout.largest)
+  }
+
   continuing
 }
 
@@ -95,19 +183,46 @@ fn count_continuing(level: Level, start: Size, end: Size) -> Size {
 // so it works backward, to use each of those before it's overwritten.
 fn join_chunks(level: Level, start: Size, continuing: Size, edit values: [u64]) {
   require start + values.size <= level.size
+  spec before = rank_at(level, start)
+  proved require level.is_lossless(), before + continuing == rank_at(level, start + values.size)
+  proved require continuing <= values.size, before + continuing <= level.rest().size
+  proved require every i in 0..continuing { values[i] == level.rest()[before + i] }
+  claim every i in 0..values.size { values[i] == level.values[start + i] }
 
   if continuing == 0 {
-    for k in 0..values.size { values[k] = level.cell(start + k) }
+    for k in 0..values.size {
+      invariant every i in 0..k { values[i] == level.values[start + i] }
+
+      proof coding.rank_rises(level.layout, level.values, start, start + k)
+      proof coding.rank_rises(level.layout, level.values, start + k + 1, start + values.size)
+      proof coding.one_step(level.layout, level.values, start + k)
+      values[k] = level.cell(start + k)
+    }
+
     return
   }
 
   var left = continuing
   for k in reverse 0..values.size {
+    invariant before + left == rank_at(level, start + k) and left <= min(k, continuing)
+    invariant every i in 0..left { values[i] == level.rest()[before + i] }
+    invariant every i in k..values.size { values[i] == level.values[start + i] }
+
     cell = level.cell(start + k)
+    proof coding.rank_rises(level.layout, level.values, start, start + k)
+    proof coding.one_step(level.layout, level.values, start + k)
+    proof coding.bit_scales_rest(level.layout, level.values[start + k])
     left -= Int(cell > level.layout.largest)
 
-    // The continuation bit is just above the chunk, so multiplying by it shifts the rest or drops
-    // it.
+    // The continuation bit is just above the chunk, so it either shifts the rest or drops it.
     values[k] = (cell & level.layout.largest) + values[left] * (cell & ~level.layout.largest)
   }
+}
+
+proof fn level_is_linked(first: Level, later: [Level], k: Size) {
+  require are_linked(first, later), k <= later.size
+
+  spec level = level_at(first, later, k)
+  claim level.is_lossless() and level.layout.continues() == (k < later.size)
+  claim level.rest() == if k < later.size { level_at(first, later, k + 1).values } else { [] }
 }

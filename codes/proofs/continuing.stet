@@ -46,6 +46,22 @@ pub proof fn rank_is_rest_size(layout: Layout, values: [u64], position: Int) {
   }
 }
 
+pub proof fn rank_rises(layout: Layout, values: [u64], from: Int, to: Int) {
+  require 0 <= from <= to
+  decreases to - from
+  claim 0 <= layout.rank_in(values, to) - layout.rank_in(values, from) <= to - from
+
+  if from < to { rank_rises(layout, values, from, to - 1) }
+}
+
+pub proof fn rank_is_in_rest(layout: Layout, values: [u64], position: Int) {
+  require 0 <= position <= values.size
+  claim layout.rank_in(values, position) <= layout.rest_of(values).size
+
+  rank_rises(layout, values, position, values.size)
+  rank_is_rest_size(layout, values, values.size)
+}
+
 // This is why the codes are directly addressable: a value's rank is the place of its next chunk.
 pub proof fn rank_is_place(layout: Layout, values: [u64], position: Int) {
   require 0 <= position < values.size, layout.goes_on(values[position])
@@ -115,6 +131,19 @@ pub proof fn chunk_and_rest(layout: Layout, value: u64) {
   claim if layout.goes_on(value) {
     (value >> layout.width) << layout.width <= value
       and (value & layout.largest) | ((value >> layout.width) << layout.width) == value
+  }
+}
+
+// Multiplying what's left of a value by its continuation bit puts it back above its chunk.
+pub proof fn bit_scales_rest(layout: Layout, value: u64) {
+  spec bit = layout.cell_of(value) & ~layout.largest
+  claim if layout.goes_on(value) {
+    (value & layout.largest) + (value >> layout.width) * bit == value
+  } else {
+    bit == 0
+  } by {
+    unfold layout.cell_of(value)
+    cases layout.width
   }
 }
 

@@ -66,11 +66,42 @@ fn spectrum_text(spectrum: Size, length: Size) -> Text {
   "spectrum {spectrum}, which has {length.with_noun("channel", "channels")}"
 }
 
+pub spec fn Counts.has_spectrum(self, spectrum: Int) -> Bool { 0 <= spectrum < @spectra().size }
+
+pub spec fn Counts.has_region(self, spectrum: Int, region: Region) -> Bool {
+  @has_spectrum(spectrum) and 0 <= region.start <= region.end <= @spectra()[spectrum].size
+}
+
+// These say that an error is true of the run.
+pub spec fn NoSuchSpectrum.is_true_of(self, run: Counts) -> Bool {
+  not run.has_spectrum(@spectrum) and @spectrum_count == run.spectra().size
+}
+
+pub spec fn ChannelDoesNotFit.is_true_of(self, run: Counts) -> Bool {
+  run.has_spectrum(@spectrum)
+    and @length == run.spectra()[@spectrum].size
+    and not (0 <= @channel < @length)
+}
+
+pub spec fn RegionDoesNotFit.is_true_of(self, run: Counts) -> Bool {
+  run.has_spectrum(@spectrum)
+    and @length == run.spectra()[@spectrum].size
+    and not run.has_region(@spectrum, @region)
+}
+
 // Returns the number of spectra, including any empty ones.
-pub fn Counts.spectrum_count(self) -> Size { @edges.count() - 1 }
+pub fn Counts.spectrum_count(self) -> Size {
+  claim result == @spectra().size
+
+  @edges.count() - 1
+}
 
 // Returns the number of channels in a spectrum.
 pub fn Counts.spectrum_length(self, spectrum: Int) -> Size fails NoSuchSpectrum {
+  claim succeeds == @has_spectrum(spectrum)
+  claim if succeeds { result == @spectra()[spectrum].size }
+  claim if fails error { error.spectrum == spectrum and error.is_true_of(self) }
+
   @check_spectrum(spectrum)
   @length_of(spectrum)
 }
@@ -78,6 +109,16 @@ pub fn Counts.spectrum_length(self, spectrum: Int) -> Size fails NoSuchSpectrum 
 // Returns the count in one channel of a spectrum.
 pub fn Counts.get_in(self, spectrum: Int, channel: Int) -> u64
     fails NoSuchSpectrum | ChannelDoesNotFit {
+  claim succeeds == (@has_spectrum(spectrum) and 0 <= channel < @spectra()[spectrum].size)
+  claim if succeeds { result == @spectra()[spectrum][channel] }
+  claim if fails NoSuchSpectrum(error) { error.spectrum == spectrum and error.is_true_of(self) }
+  claim if fails ChannelDoesNotFit(error) {
+    error.spectrum == spectrum and error.channel == channel and error.is_true_of(self)
+  }
+
+  claim Level.rank.calls.size <= @later.size
+  claim terminates
+
   length = @spectrum_length(spectrum)
   if not (0 <= channel < length) { fail ChannelDoesNotFit { channel, spectrum, length } }
   @get(@edges.at(spectrum) + channel) catch _ { never }
@@ -85,6 +126,12 @@ pub fn Counts.get_in(self, spectrum: Int, channel: Int) -> u64
 
 // Returns all of a spectrum's counts, in order.
 pub fn Counts.get_spectrum(self, spectrum: Int) -> List<u64> fails NoSuchSpectrum {
+  claim succeeds == @has_spectrum(spectrum)
+  claim if succeeds { result == @spectra()[spectrum] }
+  claim if fails error { error.spectrum == spectrum and error.is_true_of(self) }
+  claim Level.rank.calls.size <= @later.size
+  claim terminates
+
   length = @spectrum_length(spectrum)
   @read_stretch(@edges.at(spectrum), length)
 }
@@ -92,6 +139,16 @@ pub fn Counts.get_spectrum(self, spectrum: Int) -> List<u64> fails NoSuchSpectru
 // Returns the counts in one region of a spectrum, in order.
 pub fn Counts.get_region(self, spectrum: Int, region: Region) -> List<u64>
     fails NoSuchSpectrum | RegionDoesNotFit {
+  claim succeeds == @has_region(spectrum, region)
+  claim if succeeds { result == @spectra()[spectrum][region.start..region.end] }
+  claim if fails NoSuchSpectrum(error) { error.spectrum == spectrum and error.is_true_of(self) }
+  claim if fails RegionDoesNotFit(error) {
+    error.spectrum == spectrum and error.region == region and error.is_true_of(self)
+  }
+
+  claim Level.rank.calls.size <= @later.size
+  claim terminates
+
   @check_spectrum(spectrum)
   @check_region(spectrum, region)
   @read_stretch(@edges.at(spectrum) + region.start, region.end - region.start)
@@ -162,6 +219,7 @@ fn Counts.common_length(self, span: Span) -> Size {
 
 fn Counts.length_of(self, spectrum: Size) -> Size {
   proved require spectrum < @spectrum_count()
+  claim result == @spectra()[spectrum].size
 
   @edges.at(spectrum + 1) - @edges.at(spectrum)
 }
@@ -169,6 +227,8 @@ fn Counts.length_of(self, spectrum: Size) -> Size {
 // Returns some counts in a row, from a place in the whole run.
 fn Counts.read_stretch(self, start: Size, length: Size) -> List<u64> {
   proved require start + length <= @size
+  claim result == @stored()[start..start + length]
+  claim Level.rank.calls.size <= @later.size
 
   var cursor = Cursor.new(@first, @later), counts = List.filled(length, u64(0))
   cursor.move_to(start)

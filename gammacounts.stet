@@ -22,7 +22,7 @@ import ./codes/cursor { Cursor }
 import ./codes/draft { Draft }
 import ./codes/layout as coding { Layout, Width, can_hold, max_levels, max_width }
 import ./codes/level { Level, are_linked }
-import ./codes/offsets { Offsets }
+import ./codes/offsets { Offsets, cut, cut_one_more }
 import ./codes/tally { Tally }
 import ./codes/widths { best_widths }
 
@@ -41,6 +41,7 @@ pub type Counts {
   edges: Offsets,  // Where each spectrum starts, and then where the run ends.
 } where size == first.size and narrow_size == first.narrow_size()
   claim are_linked(@first, @later) and @later.size < max_levels
+  claim @edges.plain().size > 0 and every edge in @edges.plain() { edge <= @size }
 
 // The counts that a run was given, as a plain list, for claims to use.
 pub spec fn Counts.stored(self) -> [u64] {
@@ -48,6 +49,9 @@ pub spec fn Counts.stored(self) -> [u64] {
 
   @first.values
 }
+
+// The same counts, as a plain list for each spectrum.
+pub spec fn Counts.spectra(self) -> [List<u64>] { cut(@stored(), @edges.plain()) }
 
 // Says that each of the channels is in the run, and has the count at its index.
 pub spec fn Counts.has_counts(self, channels: [Int], counts: [u64]) -> Bool {
@@ -76,6 +80,7 @@ NoSuchChannel is Shown {
 pub fn pack(counts: [u64]) -> Counts {
   claim result.size == counts.size
   claim result.stored() == counts
+  claim result.spectra().size == 1 and result.spectra()[0] == counts
   claim every channel, count in counts { result.get(channel) == count }
   claim terminates
 
@@ -98,12 +103,19 @@ const short_spectrum = 256
 pub type Builder { draft: Draft, gathered: List<u64>, review_bytes: Int, starts: Offsets }
   // Its draft loses nothing, however long the counts that are still to come.
   claim @draft.first.layout.continues() or @draft.first.layout.width == 64
+  claim every start in @starts.plain() { start <= @draft.first.size + @gathered.size }
 
 // All the counts that have been added, as a plain list, for claims to use.
 pub spec fn Builder.added(self) -> [u64] { @draft.first.values + @gathered }
 
+// The same counts, as a plain list for each spectrum.
+pub spec fn Builder.spectra(self) -> [List<u64>] {
+  cut(@added(), @starts.plain() + [@added().size])
+}
+
 pub fn Builder.new() -> Builder {
   claim result.added().size == 0
+  claim result.spectra().size == 0
 
   Builder {
     draft: Draft.of([], lossless(64)),
@@ -116,8 +128,10 @@ pub fn Builder.new() -> Builder {
 // Adds the next spectrum. For get, its channels are numbered on from those added before it.
 pub fn Builder.add(edit self, spectrum: [u64]) {
   claim @added() == (old self).added() + spectrum
+  claim @spectra() == (old self).spectra() + [spectrum]
   claim terminates
 
+  proof cut_one_more(@added(), @starts.plain(), spectrum)
   @starts.push(@draft.first.size + @gathered.size)
   if spectrum.size < short_spectrum {
     @gathered.extend(spectrum)
@@ -138,6 +152,7 @@ pub fn Builder.add(edit self, spectrum: [u64]) {
 pub fn Builder.finish(take self) -> Counts {
   claim result.size == (old self).added().size
   claim result.stored() == (old self).added()
+  claim result.spectra() == (old self).spectra()
   claim terminates
 
   @flush()
@@ -446,8 +461,10 @@ fn one_spectrum() -> Offsets {
 
 fn Counts.of(take draft: Draft, layouts: [Layout], take starts: Offsets) -> Counts {
   proved require can_hold(layouts, draft.tally.longest()), layouts[0] == draft.first.layout
+  proved require every start in starts.plain() { start <= draft.first.size }
   claim result.size == old draft.first.size
   claim result.stored() == old draft.first.values
+  claim result.edges.plain() == (old starts).plain() + [Int(result.size)]
 
   (first, later) = draft.into_levels(layouts)
   var edges = starts

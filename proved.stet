@@ -2,15 +2,19 @@
 
 import ./gammacounts { Builder, Counts }
 
-// However a run is cut into spectra, each of its channels returns the count that was added.
+// However a run is cut into spectra, each of its channels returns the count that was added,
+// and each spectrum comes back as it was.
 pub fn build_from(spectra: [List<u64>]) -> Counts {
   spec counts = joined(spectra)
   claim result.size == counts.size
   claim every channel in 0..result.size { result.get(channel) == counts[channel] }
+  claim result.spectrum_count() == spectra.size
+  claim every k, spectrum in spectra { result.get_spectrum(k) == spectrum }
 
   var builder = Builder.new()
   for k, spectrum in spectra {
     invariant builder.added() == joined(spectra[..k])
+    invariant builder.spectra() == spectra[..k]
 
     builder.add(spectrum)
   }

@@ -141,9 +141,12 @@ pub proof fn bit_scales_rest(layout: Layout, value: u64) {
     (value & layout.largest) + (value >> layout.width) * bit == value
   } else {
     bit == 0
-  } by {
-    unfold layout.cell_of(value)
-    cases layout.width
+  }
+
+  unfold layout.cell_of(value)
+  if layout.goes_on(value) {
+    prove bit == u64(1) <<% layout.width
+    bits.chunk_plus_rest(value, layout.width)
   }
 }
 

@@ -72,9 +72,31 @@ pub spec fn Counts.has_region(self, spectrum: Int, region: Region) -> Bool {
   @has_spectrum(spectrum) and 0 <= region.start <= region.end <= @spectra()[spectrum].size
 }
 
+pub spec fn Counts.has_span(self, span: Span) -> Bool {
+  0 <= span.start <= span.end <= @spectra().size
+}
+
+// Says that there are spectra from start up to end, and that they all have this length.
+pub spec fn Counts.have_length(self, start: Int, end: Int, length: Int) -> Bool {
+  every k in start..end { @has_spectrum(k) and @spectra()[k].size == length }
+}
+
+// One channel's counts in the spectra from start up to end, added one by one.
+pub spec fn Counts.channel_sum(self, channel: Int, start: Int, end: Int) -> Int {
+  decreases end - start
+  claim 0 <= result <= max(end - start, 0) * u64.max_value()
+
+  if end <= start { return 0 }
+  @channel_sum(channel, start, end - 1) + (@spectra().get(end - 1)?.get(channel) else 0)
+}
+
 // These say that an error is true of the run.
 pub spec fn NoSuchSpectrum.is_true_of(self, run: Counts) -> Bool {
   not run.has_spectrum(@spectrum) and @spectrum_count == run.spectra().size
+}
+
+pub spec fn SpanDoesNotFit.is_true_of(self, run: Counts) -> Bool {
+  not run.has_span(@span) and @spectrum_count == run.spectra().size
 }
 
 pub spec fn ChannelDoesNotFit.is_true_of(self, run: Counts) -> Bool {
@@ -87,6 +109,14 @@ pub spec fn RegionDoesNotFit.is_true_of(self, run: Counts) -> Bool {
   run.has_spectrum(@spectrum)
     and @length == run.spectra()[@spectrum].size
     and not run.has_region(@spectrum, @region)
+}
+
+pub spec fn UnequalLengths.is_true_of(self, run: Counts, span: Span) -> Bool {
+  run.has_span(span)
+    and span.start < @spectrum < span.end
+    and run.have_length(span.start, @spectrum, @first_length)
+    and @length == run.spectra()[@spectrum].size
+    and @length != @first_length
 }
 
 // Returns the number of spectra, including any empty ones.
@@ -151,6 +181,7 @@ pub fn Counts.get_region(self, spectrum: Int, region: Region) -> List<u64>
 
   @check_spectrum(spectrum)
   @check_region(spectrum, region)
+  proof region_is_stored(self, spectrum, region)
   @read_stretch(@edges.at(spectrum) + region.start, region.end - region.start)
 }
 
@@ -158,11 +189,40 @@ pub fn Counts.get_region(self, spectrum: Int, region: Region) -> List<u64>
 // counts, so any sum of them fits in an i128.
 pub fn Counts.areas(self, region: Region, span: Span) -> List<i128>
     fails SpanDoesNotFit | RegionDoesNotFit {
+  claim succeeds == (@has_span(span) and every k in span.start..span.end { @has_region(k, region) })
+  claim if succeeds {
+    result.size == span.end - span.start and every k in 0..result.size {
+      result[k] == @spectra()[span.start + k][region.start..region.end].sum()
+    }
+  }
+
+  claim if fails SpanDoesNotFit(error) { error.span == span and error.is_true_of(self) }
+  claim if fails RegionDoesNotFit(error) {
+    @has_span(span)
+      and error.region == region
+      and error.is_true_of(self)
+      and span.start <= error.spectrum < span.end
+      and every k in span.start..error.spectrum { @has_region(k, region) }
+  }
+
+  claim Level.rank.calls.size <= max(span.end - span.start, 0) * @later.size
+  claim terminates
+
   @check_span(span)
-  for spectrum in span.start..span.end { @check_region(spectrum, region) }
+  for spectrum in span.start..span.end {
+    invariant every k in span.start..spectrum { @has_region(k, region) }
+
+    @check_region(spectrum, region)
+  }
 
   var cursor = Cursor.new(@first, @later), areas = List.filled(span.end - span.start, i128(0))
   for k in 0..areas.size {
+    invariant cursor.counts() == @stored() and Level.rank.calls.size <= k * @later.size
+    invariant every j in 0..k {
+      areas[j] == @spectra()[span.start + j][region.start..region.end].sum()
+    }
+
+    proof region_is_stored(self, span.start + k, region)
     cursor.move_to(@edges.at(span.start + k) + region.start)
     areas[k] = cursor.sum_next(region.end - region.start)
   }
@@ -173,6 +233,22 @@ pub fn Counts.areas(self, region: Region, span: Span) -> List<i128>
 // Returns each channel's sum over the spectra of a span, which must all have the same length.
 pub fn Counts.summed_spectrum(self, span: Span) -> List<i128>
     fails SpanDoesNotFit | UnequalLengths {
+  claim succeeds
+    == (@has_span(span)
+      and every k in span.start..span.end { @spectra()[k].size == @spectra()[span.start].size })
+  claim if succeeds {
+    @have_length(span.start, span.end, result.size)
+      and (span.start < span.end or result.size == 0)
+      and every channel in 0..result.size {
+        result[channel] == @channel_sum(channel, span.start, span.end)
+      }
+  }
+
+  claim if fails SpanDoesNotFit(error) { error.span == span and error.is_true_of(self) }
+  claim if fails UnequalLengths(error) { error.is_true_of(self, span) }
+  claim Level.rank.calls.size <= @later.size
+  claim terminates
+
   @check_span(span)
   if span.start == span.end { return [] }
   length = @common_length(span)
@@ -180,7 +256,16 @@ pub fn Counts.summed_spectrum(self, span: Span) -> List<i128>
   // Each spectrum starts where the last ended, so the cursor only has to be moved once.
   var cursor = Cursor.new(@first, @later), sums = List.filled(length, i128(0))
   cursor.move_to(@edges.at(span.start))
-  for _ in span.start..span.end { cursor.add_next(edit sums) }
+  for spectrum in span.start..span.end {
+    invariant cursor.counts() == @stored() and cursor.position() == @edges.plain()[spectrum]
+    invariant sums.size == length and every channel in 0..length {
+      sums[channel] == @channel_sum(channel, span.start, spectrum)
+    }
+
+    proof spectrum_is_stored(self, spectrum)
+    cursor.add_next(edit sums)
+  }
+
   sums
 }
 
@@ -207,9 +292,13 @@ fn Counts.check_region(self, spectrum: Size, region: Region) {
 
 fn Counts.common_length(self, span: Span) -> Size {
   proved require 0 <= span.start < span.end <= @spectrum_count()
+  claim if succeeds { @have_length(span.start, span.end, result) }
+  claim if fails error { error.is_true_of(self, span) }
 
   first_length = @length_of(span.start)
   for spectrum in span.start..span.end {
+    invariant @have_length(span.start, spectrum, first_length)
+
     length = @length_of(spectrum)
     if length != first_length { fail UnequalLengths { spectrum, length, first_length } }
   }
@@ -234,4 +323,23 @@ fn Counts.read_stretch(self, start: Size, length: Size) -> List<u64> {
   cursor.move_to(start)
   cursor.read_next(edit counts)
   counts
+}
+
+proof fn spectrum_is_stored(run: Counts, spectrum: Int) {
+  require run.has_spectrum(spectrum)
+
+  spec (start, end) = (run.edges.plain()[spectrum], run.edges.plain()[spectrum + 1])
+  claim 0 <= start <= end <= run.size and run.spectra()[spectrum] == run.stored()[start..end]
+}
+
+proof fn region_is_stored(run: Counts, spectrum: Int, region: Region) {
+  require run.has_region(spectrum, region)
+
+  spec start = run.edges.plain()[spectrum]
+  claim 0 <= start
+    and start + region.end <= run.size
+    and run.spectra()[spectrum][region.start..region.end]
+      == run.stored()[start + region.start..start + region.end]
+
+  spectrum_is_stored(run, spectrum)
 }

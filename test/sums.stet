@@ -21,6 +21,7 @@ Failed is Shown {
 fn main() {
   check_a_million_spectra()
   check_sums(40)
+  check_uneven_spectra()
   check_sums(2)
   check_one_long_spectrum()
 }
@@ -68,6 +69,19 @@ fn check_a_million_spectra() {
     [3_500_000, 1_000_000],
     () => run.summed_spectrum(Span(0, 1_000_000)),
   )
+}
+
+// If finding a spectrum walked through the earlier ones, or their counts, this would take minutes.
+fn check_uneven_spectra() {
+  var builder = Builder.new()
+  for k in 0..1_000_000 { builder.add(List.filled(k % 4, u64(k))) }
+  run = builder.finish()
+
+  start = Clock.monotonic()
+  for k in reverse 0..1_000_000 {
+    check(run.get_spectrum(k) == List.filled(k % 4, u64(k)), "an uneven spectrum is wrong")
+    check(Clock.monotonic() - start < 20s, "finding uneven spectra is slow")
+  }
 }
 
 // The time is the best of a few tries, since other scripts may be running.

@@ -181,7 +181,6 @@ pub fn Counts.get_region(self, spectrum: Int, region: Region) -> List<u64>
 
   @check_spectrum(spectrum)
   @check_region(spectrum, region)
-  proof region_is_stored(self, spectrum, region)
   @read_stretch(@edges.at(spectrum) + region.start, region.end - region.start)
 }
 
@@ -205,7 +204,7 @@ pub fn Counts.areas(self, region: Region, span: Span) -> List<i128>
       and every k in span.start..error.spectrum { @has_region(k, region) }
   }
 
-  claim Level.rank.calls.size <= max(span.end - span.start, 0) * @later.size
+  claim Level.rank.calls.size <= if succeeds { result.size * @later.size } else { 0 }
   claim terminates
 
   @check_span(span)
@@ -217,10 +216,12 @@ pub fn Counts.areas(self, region: Region, span: Span) -> List<i128>
 
   var cursor = Cursor.new(@first, @later), areas = List.filled(span.end - span.start, i128(0))
   for k in 0..areas.size {
-    invariant cursor.counts() == @stored() and Level.rank.calls.size <= k * @later.size
+    // Each spectrum so far has its area, for at most one rank query in each level.
     invariant every j in 0..k {
       areas[j] == @spectra()[span.start + j][region.start..region.end].sum()
     }
+
+    invariant cursor.counts() == @stored() and Level.rank.calls.size <= k * @later.size
 
     proof region_is_stored(self, span.start + k, region)
     cursor.move_to(@edges.at(span.start + k) + region.start)
@@ -297,8 +298,6 @@ fn Counts.common_length(self, span: Span) -> Size {
 
   first_length = @length_of(span.start)
   for spectrum in span.start..span.end {
-    invariant @have_length(span.start, spectrum, first_length)
-
     length = @length_of(spectrum)
     if length != first_length { fail UnequalLengths { spectrum, length, first_length } }
   }
@@ -340,6 +339,4 @@ proof fn region_is_stored(run: Counts, spectrum: Int, region: Region) {
     and start + region.end <= run.size
     and run.spectra()[spectrum][region.start..region.end]
       == run.stored()[start + region.start..start + region.end]
-
-  spectrum_is_stored(run, spectrum)
 }

@@ -145,13 +145,7 @@ pub fn Cursor.add_next(edit self, edit sums: [i128]) {
 
     size = min(batch_size, sums.size - done)
     @read_next(edit batch[..size])
-    for k in 0..size {
-      invariant every j in 0..sums.size {
-        sums[j] == (old sums)[j] + if j < done + k { @counts()[start + j] } else { 0 }
-      }
-
-      sums[done + k] += batch[k]
-    }
+    for k in 0..size { sums[done + k] += batch[k] }
 
     done += size
   }
@@ -170,9 +164,7 @@ fn count_continuing(level: Level, start: Size, end: Size) -> Size {
   var continuing: Size = 0
   for place in start..end {
     invariant continuing == rank_at(level, place) - rank_at(level, start)
-    invariant continuing <= place - start
 
-    proof coding.one_step(level.layout, level.values, place)
     continuing += Int(level.cell(place) > level.layout.largest)
   }
 

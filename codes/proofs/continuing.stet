@@ -58,7 +58,6 @@ pub proof fn rank_is_in_rest(layout: Layout, values: [u64], position: Int) {
   require 0 <= position <= values.size
   claim layout.rank_in(values, position) <= layout.rest_of(values).size
 
-  rank_rises(layout, values, position, values.size)
   rank_is_rest_size(layout, values, values.size)
 }
 
@@ -143,7 +142,6 @@ pub proof fn bit_scales_rest(layout: Layout, value: u64) {
     bit == 0
   }
 
-  unfold layout.cell_of(value)
   if layout.goes_on(value) {
     prove bit == u64(1) <<% layout.width
     bits.chunk_plus_rest(value, layout.width)

@@ -184,10 +184,3 @@ pub proof fn fit_in_more(values: [u64], width: Int, wider: Int) {
   require all_fit(values, width), width <= wider
   claim all_fit(values, wider)
 }
-
-pub proof fn chunk_plus_rest(value: u64, width: Int) {
-  require 0 <= width < 64
-  claim (value & low_mask(width)) + (value >> width) * (u64(1) <<% width) == value by {
-    cases width
-  }
-}

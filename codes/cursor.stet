@@ -1,10 +1,11 @@
 // Reads counts in a row, with one rank query in each level to start and none after that. Chunks are
 // in the order of their counts in every level, so the next one needed is just after the last read.
 //
-// It reads a level at a time, and doesn't branch on the cells. Following each count through the
-// levels is several times slower on a run where it's hard to predict which of them continue.
+// It reads a level at a time, and finds the cells that continue by a mask for each group. Following
+// each count through the levels is several times slower where it's hard to predict which continue.
 
-import ./layout as coding
+import masks
+import ./layout as coding { group_size }
 import ./level { Level, are_linked }
 
 // Sums read this many counts at a time, however long a spectrum is.
@@ -62,7 +63,7 @@ pub fn Cursor.move_to(edit self, position: Size) {
 }
 
 // Fills in the next counts, and steps past them.
-pub fn Cursor.read_next(edit self, edit counts: [u64]) {
+pub simd fn Cursor.read_next(edit self, edit counts: [u64]) {
   proved require @position() + counts.size <= @counts().size
   spec start = (old self).position()
   claim @counts() == (old self).counts() and @position() == start + counts.size
@@ -76,7 +77,7 @@ pub fn Cursor.read_next(edit self, edit counts: [u64]) {
     level = level_at(@first, @later, k)
     proof level_is_linked(@first, @later, k)
     proof coding.rank_is_in_rest(level.layout, level.values, @ends[k])
-    @ends[k + 1] = @places[k + 1] + count_continuing(level, @places[k], @ends[k])
+    @ends[k + 1] = @places[k + 1] + level.count_continuing(@places[k], @ends[k])
   }
 
   var continuing: Size = 0
@@ -157,23 +158,9 @@ fn level_at(first: Level, later: [Level], k: Size) -> read Level {
   if k == 0 { first } else { later[k - 1] }
 }
 
-fn count_continuing(level: Level, start: Size, end: Size) -> Size {
-  require start <= end <= level.size
-  claim result == rank_at(level, end) - rank_at(level, start) and result <= end - start
-
-  var continuing: Size = 0
-  for place in start..end {
-    invariant continuing == rank_at(level, place) - rank_at(level, start)
-
-    continuing += Int(level.cell(place) > level.layout.largest)
-  }
-
-  continuing
-}
-
 // Fills in a level's values from a place on. They begin with what's left of those that continue,
 // so it works backward, to use each of those before it's overwritten.
-fn join_chunks(level: Level, start: Size, continuing: Size, edit values: [u64]) {
+inline fn join_chunks(level: Level, start: Size, continuing: Size, edit values: [u64]) {
   require start + values.size <= level.size
   spec before = rank_at(level, start)
   proved require level.is_lossless(), before + continuing == rank_at(level, start + values.size)
@@ -182,32 +169,91 @@ fn join_chunks(level: Level, start: Size, continuing: Size, edit values: [u64]) 
   claim every i in 0..values.size { values[i] == level.values[start + i] }
 
   if continuing == 0 {
-    for k in 0..values.size {
-      invariant every i in 0..k { values[i] == level.values[start + i] }
-
-      proof coding.rank_rises(level.layout, level.values, start, start + k)
-      proof coding.rank_rises(level.layout, level.values, start + k + 1, start + values.size)
-      proof coding.one_step(level.layout, level.values, start + k)
-      values[k] = level.cell(start + k)
+    level.read_cells(start, edit values)
+    prove every i in 0..values.size { values[i] == level.values[start + i] } by {
+      coding.rank_rises(level.layout, level.values, start, start + i)
+      coding.rank_rises(level.layout, level.values, start + i + 1, start + values.size)
+      coding.one_step(level.layout, level.values, start + i)
     }
 
     return
   }
 
-  var left = continuing
-  for k in reverse 0..values.size {
-    invariant before + left == rank_at(level, start + k) and left <= min(k, continuing)
+  var group = [u64(0); group_size], left = continuing, end = values.size
+  while end > 0 {
+    invariant 0 <= end <= values.size and before + left == rank_at(level, start + end)
+    invariant left <= min(end, continuing)
     invariant every i in 0..left { values[i] == level.rest()[before + i] }
-    invariant every i in k..values.size { values[i] == level.values[start + i] }
+    invariant every i in end..values.size { values[i] == level.values[start + i] }
 
-    cell = level.cell(start + k)
-    proof coding.rank_rises(level.layout, level.values, start, start + k)
-    proof coding.one_step(level.layout, level.values, start + k)
-    proof coding.bit_scales_rest(level.layout, level.values[start + k])
-    left -= Int(cell > level.layout.largest)
+    size = min(group_size, end)
+    end -= size
+    mask = read_group(level, start + end, size, edit group)
+    proof coding.rank_rises(level.layout, level.values, start, start + end)
+    rest = values[left - mask.count_ones()..left]
+    left -= rest.size
+    pull_rest(level, start + end, mask, rest, edit group[..size])
+    values[end..end + size].copy_from(group[..size])
+  }
+}
 
-    // The continuation bit is just above the chunk, so it either shifts the rest or drops it.
-    values[k] = (cell & level.layout.largest) + values[left] * (cell & ~level.layout.largest)
+// Reads some cells into the start of a group. Returns a bit for each, which is set if it continues.
+inline fn read_group(level: Level, start: Size, size: Size, edit group: [u64; group_size]) -> u64 {
+  require size <= group_size, start + size <= level.size
+  claim every i in 0..size { group[i] == level.layout.cell_of(level.values[start + i]) }
+  claim level.layout.is_mask_of(result, level.values[start..start + size])
+  claim result.count_ones() == rank_at(level, start + size) - rank_at(level, start)
+
+  level.read_cells(start, edit group[..size])
+  group[size..].fill(0)
+  prove every k in 0..size {
+    (group[k] > level.layout.largest) == level.layout.goes_on(level.values[start + k])
+  } by {
+    coding.cell_parts(level.layout, level.values[start + k])
+  }
+
+  mask = masks.bitmask_x64(k => group[k] > level.layout.largest)
+  proof coding.mask_is_counted(level.layout, mask, level.values[start..start + size], 64)
+  proof coding.rank_of_slice(level.layout, level.values, start, start + size, 64)
+  mask
+}
+
+// Turns cells into their values, given what's left of those whose bits are set in the mask.
+inline fn pull_rest(level: Level, start: Size, mask: u64, rest: [u64], edit cells: [u64]) {
+  proved require cells.size <= group_size, start + cells.size <= level.size, level.is_lossless()
+  spec layout = level.layout
+  spec before = rank_at(level, start)
+  proved require layout.is_mask_of(mask, level.values[start..start + cells.size])
+  proved require every i in 0..cells.size { cells[i] == layout.cell_of(level.values[start + i]) }
+  proved require before + rest.size == rank_at(level, start + cells.size)
+  proved require before + rest.size <= level.rest().size
+  proved require every i in 0..rest.size { rest[i] == level.rest()[before + i] }
+  claim every i in 0..cells.size { cells[i] == level.values[start + i] }
+
+  prove every i in 0..cells.size { has_bit(mask, i) or cells[i] == level.values[start + i] } by {
+    coding.cell_parts(layout, level.values[start + i])
+  }
+
+  var left = mask, next = 0
+  spec var from = 0
+  while left != 0 {
+    invariant 0 <= from <= cells.size
+      and 0 <= next
+      and before + next == rank_at(level, start + from)
+    invariant every k in 0..64 { has_bit(left, k) == (k >= from and has_bit(mask, k)) }
+    invariant every i in 0..cells.size {
+      cells[i] == if has_bit(left, i) { (old cells)[i] } else { level.values[start + i] }
+    }
+
+    slot = masks.first_set_bit(left)
+    proof coding.rank_skips(layout, level.values, start + from, start + slot)
+    proof coding.rank_rises(layout, level.values, start + slot + 1, start + cells.size)
+    proof coding.one_step(layout, level.values, start + slot)
+    proof coding.chunk_and_rest(layout, level.values[start + slot])
+    cells[slot] = (cells[slot] & level.layout.largest) | (rest[next] << level.layout.width)
+    next += 1
+    left = masks.clear_first_set_bit(left)
+    spec from = slot + 1
   }
 }
 

@@ -10,7 +10,7 @@ import ./bits { bit_at, low_mask }
 pub const group_size = 64
 
 // A cell can start 7 bits into a byte, which leaves this many bits of a 64-bit load.
-const load_bits = 57
+pub const load_bits = 57
 
 // The widest chunk that has room for a continuation bit.
 pub const max_width = load_bits - 1

@@ -10,7 +10,7 @@ part proofs/directory
 import masks
 import parallel
 import ./bits
-import ./layout as coding { Layout, group_size }
+import ./layout as coding { Layout, group_size, load_bits }
 import ./tally { Tally, max_counts }
 
 const block_groups = 1024
@@ -18,6 +18,9 @@ pub const block_size = block_groups * group_size
 
 // A cell can start 7 bits into a byte, which leaves this many bits of a two-byte load.
 const narrow_bits = 9
+
+// read_cells takes this many cells from one load if they fit, since that fills a vector.
+const cells_at_once = 4
 
 // There's always an entry for the next cell, so rank works at the very end too.
 pub type Level {
@@ -475,6 +478,67 @@ pub inline fn Level.rank(self, position: Size) -> Size {
   word = @load(bit)
   proof coding.marks_are_counted(@layout, @bytes, @values, word, counted, position - counted)
   rank + (word & @layout.marks & ((u64(1) << (end - bit)) - 1)).count_ones()
+}
+
+// Fills in the cells from a position on.
+pub inline fn Level.read_cells(self, start: Size, edit cells: [u64]) {
+  require start + cells.size <= @size
+  claim every i in 0..cells.size { cells[i] == @layout.cell_of(@values[start + i]) }
+
+  var done: Size = 0
+  if cells_at_once * @layout.cell_bits <= load_bits {
+    while done + cells_at_once <= cells.size {
+      invariant done <= cells.size
+      invariant every i in 0..done { cells[i] == @layout.cell_of(@values[start + i]) }
+
+      word = @load((start + done) * @layout.cell_bits)
+      for k in 0..cells_at_once {
+        invariant every i in 0..done + k { cells[i] == @layout.cell_of(@values[start + i]) }
+
+        proof coding.later_cell_reads_back(@layout, @bytes, @values, start + done, word, k)
+        cells[done + k] = (word >> (k * @layout.cell_bits)) & @layout.cell_mask
+      }
+
+      done += cells_at_once
+    }
+  }
+
+  for k in done..cells.size {
+    invariant every i in 0..k { cells[i] == @layout.cell_of(@values[start + i]) }
+
+    cells[k] = @cell(start + k)
+  }
+}
+
+// Returns how many cells continue in a stretch. It reads just those, and not the directory.
+pub inline fn Level.count_continuing(self, start: Size, end: Size) -> Size {
+  require start <= end <= @size, @layout.continues()
+  claim result == @layout.rank_in(@values, end) - @layout.rank_in(@values, start)
+  claim result <= end - start
+
+  step = @layout.span / @layout.cell_bits
+  var continuing: Size = 0, counted = start
+  while counted + step < end {
+    invariant start <= counted <= end and continuing <= counted - start
+    invariant continuing == @layout.rank_in(@values, counted) - @layout.rank_in(@values, start)
+
+    continuing += @count_in_load(counted, step)
+    counted += step
+  }
+
+  continuing + @count_in_load(counted, end - counted)
+}
+
+inline fn Level.count_in_load(self, start: Size, cells: Size) -> Int {
+  proved require @layout.continues(), start + cells <= @size
+  proved require cells * @layout.cell_bits <= @layout.span
+  claim result == @layout.rank_in(@values, start + cells) - @layout.rank_in(@values, start)
+  claim 0 <= result <= cells
+
+  word = @load(start * @layout.cell_bits)
+  proof coding.marks_are_counted(@layout, @bytes, @values, word, start, cells)
+  proof coding.rank_rises(@layout, @values, start, start + cells)
+  (word & @layout.marks & ((u64(1) << (cells * @layout.cell_bits)) - 1)).count_ones()
 }
 
 // Starts loading a cell into the cache. It's only a hint, so the position needn't have been

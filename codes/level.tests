@@ -70,6 +70,30 @@ test "every width, starting at every bit of a word" {
   }
 }
 
+test "cells are read and counted in a row as they are one by one, at every width" {
+  var rng = random.new(1)
+  for width in 0..=max_width {
+    values = List.filled_by(130, _ => rng.next() >> if rng.chance(0.5) { 0 } else { 63 })
+    (level, _) = level_of(values, Layout.new(width, true), values.size)
+    for (start, end) in [
+      (0, 0),
+      (0, 130),
+      (1, 4),
+      (3, 7),
+      (7, 64),
+      (7, 65),
+      (126, 130),
+      (130, 130),
+    ] {
+      plain = List.filled_by(end - start, k => level.cell(start + k))
+      var cells = List.filled(plain.size, u64.max_value())
+      level.read_cells(start, edit cells)
+      expect cells == plain
+      expect level.count_continuing(start, end) == plain.count(cell => cell >= u64(2).pow(width))
+    }
+  }
+}
+
 // A block that all continues gives the largest rank that the 16-bit tier has to hold.
 test "rank agrees with counting at the edges of groups and blocks" {
   size = each(0, 1, 63, 64, 65, 128, 65_535, 65_536, 65_537, 2 * 65_536 + 100)

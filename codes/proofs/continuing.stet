@@ -54,6 +54,23 @@ pub proof fn rank_rises(layout: Layout, values: [u64], from: Int, to: Int) {
   if from < to { rank_rises(layout, values, from, to - 1) }
 }
 
+// Values that don't go on add nothing to the rank.
+pub proof fn rank_skips(layout: Layout, values: [u64], from: Int, to: Int) {
+  require 0 <= from <= to <= values.size, every k in from..to { not layout.goes_on(values[k]) }
+  decreases to - from
+  claim layout.rank_in(values, to) == layout.rank_in(values, from)
+
+  if from < to { rank_skips(layout, values, from, to - 1) }
+}
+
+pub proof fn rank_of_slice(layout: Layout, values: [u64], start: Int, end: Int, position: Int) {
+  require 0 <= start <= end <= values.size, 0 <= position
+  claim layout.rank_in(values[start..end], position)
+    == layout.rank_in(values, min(start + position, end)) - layout.rank_in(values, start)
+
+  if position > 0 { rank_of_slice(layout, values, start, end, position - 1) }
+}
+
 pub proof fn rank_is_in_rest(layout: Layout, values: [u64], position: Int) {
   require 0 <= position <= values.size
   claim layout.rank_in(values, position) <= layout.rest_of(values).size
@@ -130,21 +147,6 @@ pub proof fn chunk_and_rest(layout: Layout, value: u64) {
   claim if layout.goes_on(value) {
     (value >> layout.width) << layout.width <= value
       and (value & layout.largest) | ((value >> layout.width) << layout.width) == value
-  }
-}
-
-// Multiplying what's left of a value by its continuation bit puts it back above its chunk.
-pub proof fn bit_scales_rest(layout: Layout, value: u64) {
-  spec bit = layout.cell_of(value) & ~layout.largest
-  claim if layout.goes_on(value) {
-    (value & layout.largest) + (value >> layout.width) * bit == value
-  } else {
-    bit == 0
-  }
-
-  if layout.goes_on(value) {
-    prove bit == u64(1) <<% layout.width
-    bits.chunk_plus_rest(value, layout.width)
   }
 }
 

@@ -100,3 +100,28 @@ pub proof fn cell_reads_back(
 
   bits.same_bits(word & layout.cell_mask, cell)
 }
+
+// So does shifting a later cell down from the same load.
+pub proof fn later_cell_reads_back(
+  layout: Layout,
+  bytes: [u8],
+  values: [u64],
+  position: Int,
+  word: u64,
+  later: Int,
+) {
+  require layout.encodes(bytes, values), 0 <= position, 0 <= later, position + later < values.size
+  require bits.has_bits_at(word, bytes, position * layout.cell_bits, load_bits)
+  require (later + 1) * layout.cell_bits <= load_bits
+
+  spec shift = later * layout.cell_bits
+  claim (word >> shift) & layout.cell_mask == layout.cell_of(values[position + later])
+
+  prove every k in 0..layout.cell_bits {
+    has_bit(word >> shift, k) == bit_at(bytes, (position + later) * layout.cell_bits + k)
+  } by {
+    bits.bit_of_shift(word, shift, k)
+  }
+
+  cell_reads_back(layout, bytes, values, position + later, word >> shift, layout.cell_bits)
+}

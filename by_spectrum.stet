@@ -255,19 +255,19 @@ pub fn Counts.summed_spectrum(self, span: Span) -> List<i128>
   length = @common_length(span)
 
   // Each spectrum starts where the last ended, so the cursor only has to be moved once.
-  var cursor = Cursor.new(@first, @later), sums = List.filled(length, i128(0))
+  var cursor = Cursor.new(@first, @later), totals = Totals.new(length)
   cursor.move_to(@edges.at(span.start))
   for spectrum in span.start..span.end {
     invariant cursor.counts() == @stored() and cursor.position() == @edges.plain()[spectrum]
-    invariant sums.size == length and every channel in 0..length {
-      sums[channel] == @channel_sum(channel, span.start, spectrum)
+    invariant totals.size() == length and every channel in 0..length {
+      totals.at(channel) == @channel_sum(channel, span.start, spectrum)
     }
 
     proof spectrum_is_stored(self, spectrum)
-    cursor.add_next(edit sums)
+    cursor.add_next(edit totals)
   }
 
-  sums
+  totals.list()
 }
 
 fn Counts.check_spectrum(self, spectrum: Int) {

@@ -24,6 +24,7 @@ import ./codes/layout as coding { Layout, Width, can_hold, max_levels, max_width
 import ./codes/level { Level, are_linked }
 import ./codes/offsets { Offsets, cut, cut_one_more }
 import ./codes/tally { Tally }
+import ./codes/totals { Totals }
 import ./codes/widths { best_widths }
 
 // get_many gives a core this many channels at a time, and starts to load each this many reads

@@ -7,6 +7,7 @@
 import masks
 import ./layout as coding { group_size }
 import ./level { Level, are_linked }
+import ./totals { Totals }
 
 // Sums read this many counts at a time, however long a spectrum is.
 const batch_size = 256
@@ -129,25 +130,26 @@ pub fn Cursor.sum_next(edit self, length: Size) -> i128 {
   sum
 }
 
-// Adds one of the next counts to each sum, and steps past them.
-pub fn Cursor.add_next(edit self, edit sums: [i128]) {
-  proved require @position() + sums.size <= @counts().size
-  proved require every k in 0..sums.size { sums[k] + u64.max_value() <= i128.max_value() }
+// Adds one of the next counts to each total, and steps past them.
+pub fn Cursor.add_next(edit self, edit totals: Totals) {
+  proved require @position() + totals.size() <= @counts().size
+  proved require every k in 0..totals.size() { totals.at(k) + u64.max_value() < i128.max_value() }
   spec start = (old self).position()
-  claim @counts() == (old self).counts() and @position() == start + sums.size
-  claim every k in 0..sums.size { sums[k] == (old sums)[k] + @counts()[start + k] }
+  claim totals.size() == (old totals).size()
+  claim @counts() == (old self).counts() and @position() == start + totals.size()
+  claim every k in 0..totals.size() { totals.at(k) == (old totals).at(k) + @counts()[start + k] }
 
   var batch = [u64(0); batch_size], done: Size = 0
-  while done < sums.size {
-    invariant done <= sums.size and @counts() == (old self).counts() and @position() == start + done
-    invariant every j in 0..sums.size {
-      sums[j] == (old sums)[j] + if j < done { @counts()[start + j] } else { 0 }
+  while done < totals.size() {
+    invariant done <= totals.size() and totals.size() == (old totals).size()
+    invariant @counts() == (old self).counts() and @position() == start + done
+    invariant every j in 0..totals.size() {
+      totals.at(j) == (old totals).at(j) + if j < done { @counts()[start + j] } else { 0 }
     }
 
-    size = min(batch_size, sums.size - done)
+    size = min(batch_size, totals.size() - done)
     @read_next(edit batch[..size])
-    for k in 0..size { sums[done + k] += batch[k] }
-
+    totals.add(done, batch[..size])
     done += size
   }
 }

@@ -1,6 +1,6 @@
 // Checks runs of unusual shapes in a built program, since `stet test` uses no threads or vectors.
 
-import gammacounts { Region }
+import gammacounts { Region, Span }
 import random
 
 const size = 1_500_001
@@ -37,6 +37,7 @@ fn check(shape: Str, plain: [u64]) {
   check_reads("{shape}, built", built, plain)
   check_readers_at_once(shape, packed, plain)
   check_spectra_at_once(shape, built, plain)
+  check_sums(shape, built, plain)
 }
 
 // Each core reads its own part of one run, by calls that would each use every core.
@@ -60,6 +61,22 @@ fn check_spectra_at_once(shape: Str, run: gammacounts.Counts, plain: [u64]) {
 
   if counts != plain {
     fail Failed { reason: "{shape}: a spectrum came back wrong" }
+  }
+}
+
+// The span leaves out the first spectrum and the short last one, and the region both ends of each.
+fn check_sums(shape: Str, run: gammacounts.Counts, plain: [u64]) {
+  (region, span) = (Region(3, spectrum_length - 2), Span(1, plain.size / spectrum_length))
+  var areas = List<i128>(), sums = List.filled(spectrum_length, i128(0))
+  for k in span.start..span.end {
+    spectrum = plain.chunk(k, spectrum_length)
+    areas.push(spectrum[region.start..region.end].sum(count => i128(count)))
+    for channel, count in spectrum { sums[channel] += count }
+  }
+
+  if run.areas(region, span) != areas { fail Failed { reason: "{shape}: an area is wrong" } }
+  if run.summed_spectrum(span) != sums {
+    fail Failed { reason: "{shape}: the summed spectrum is wrong" }
   }
 }
 

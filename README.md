@@ -1,10 +1,10 @@
 # gammacounts
-Stores a spectrometer's mostly tiny, occasionally enormous counts in little memory, and reads any channel without scanning. A count can be anything from 0 to 2^64 - 1. The demo's spectra take 5.6 bits a count, where a plain list takes 64.
+Stores a spectrometer's mostly tiny, occasionally enormous counts in little memory, reads any channel without scanning, and sums regions and spectra exactly. A count can be anything from 0 to 2^64 - 1. The demo's spectra take 5.6 bits a count, where a plain list takes 64.
 
 Add it to a Stet program with `stet add PATH/TO/THIS/FOLDER lab/gammacounts`, and then:
 
 ```stet
-import lab/gammacounts
+import lab/gammacounts { Region, Span }
 
 fn main() {
   run = gammacounts.pack([3, 0, 1, 9_000_000_000, 2])
@@ -12,30 +12,57 @@ fn main() {
   Console.print("{run.get_many([4, 0])}")  // [2, 3]
   _ = run.get(5) catch e { Console.print("{e}") }  // there's no channel 5 in a run of 5 channels
 
-  // A long run can be added one spectrum at a time. Its channels are numbered straight through.
+  // A long run can be added one spectrum at a time, and then read and summed by its spectra.
   var builder = gammacounts.Builder.new()
   builder.add([1, 0, 2])
   builder.add([0, 70_000, 1])
-  Console.print("{builder.finish().get(4)}")  // 70000
+  spectra = builder.finish()
+  Console.print("{spectra.get_in(1, 1)}")  // 70000
+  Console.print("{spectra.get(4)}")  // 70000 too, since get numbers the channels straight through
+  Console.print("{spectra.areas(Region(1, 3), Span(0, 2))}")  // [2, 70001]
+  Console.print("{spectra.summed_spectrum(Span(0, 2))}")  // [1, 70000, 3]
 }
 ```
 
 | Call | What it does |
 |-|-|
-| `pack(counts)` | Returns a `Counts`, which can only be read. |
-| `Builder.new()`, `add(spectrum)`, `finish()` | The same, without holding the whole run in a list. Until `finish`, a count that doesn't fit in the first level takes eight more bytes. |
-| `get(channel)` | Returns a channel's count, or fails with `NoSuchChannel`. |
+| `pack(counts)` | Returns a `Counts`, which can only be read. It has one spectrum, even if the list is empty. |
+| `Builder.new()`, `add(spectrum)`, `finish()` | The same, with one spectrum for each `add`, and without holding the whole run in a list. Until `finish`, a count that doesn't fit in the first level takes eight more bytes. |
+| `get(channel)` | Returns a channel's count, numbered straight through the run, or fails with `NoSuchChannel`. |
 | `get_many(channels)` | Returns many counts, several times as fast if they're scattered over a large run. |
-| `size`, `size_in_bytes()`, `chunk_widths()` | The number of channels, the memory that they take, and each level's width in bits. |
+| `size`, `size_in_bytes()`, `chunk_widths()` | The number of channels, the memory that the run takes, and each level's width in bits. |
 
 `pack` and `get_many` share large jobs among the cores, and so does a Builder if it has to change its width. Set `STET_CORES=1` to keep a program to one.
 
 demo/main.stet packs made-up spectra and reads their peaks. Build it with `stet build demo/main.stet -o tmp/demo`, and run `tmp/demo`.
 
+## Reading and summing by spectrum
+Spectra are numbered from 0, and here so are the channels within each. Their lengths may differ, and an empty one still has its number. A `Region(start, end)` is a stretch of channels, and a `Span(start, end)` is a stretch of spectra. Each includes its start and excludes its end. It fits if 0 ≤ start ≤ end ≤ the number of channels or spectra, so it may be empty.
+
+| Call | What it returns |
+|-|-|
+| `spectrum_count()`, `spectrum_length(spectrum)` | The number of spectra, and the number of channels in one. |
+| `get_in(spectrum, channel)` | One count. |
+| `get_spectrum(spectrum)`, `get_region(spectrum, region)` | A list of counts, in order. |
+| `areas(region, span)` | The sum of the region's counts in each spectrum of the span. An empty region's area is 0. An empty span gives no areas, whatever the region. |
+| `summed_spectrum(span)` | Each channel's sum over the span's spectra, which must all have one length. An empty span gives no channels. |
+
+Sums are `i128`s, which hold any sum of a run's counts exactly.
+
+Nothing is trimmed or padded to fit, and a call that fails gives no partial answer. Each error prints as a sentence. The spectrum or the span is checked first.
+
+| Error | Its fields |
+|-|-|
+| `NoSuchSpectrum`, `SpanDoesNotFit` | The `spectrum` or `span` that was asked for, and the run's `spectrum_count`. |
+| `ChannelDoesNotFit`, `RegionDoesNotFit` | The `channel` or `region` that was asked for, the first `spectrum` that it doesn't fit, and that one's `length`. |
+| `UnequalLengths` | The first `spectrum` whose `length` differs from the span's `first_length`. |
+
 ## How it works
 The counts are stored as directly addressable codes. Each is split into chunks, lowest first, with one chunk in each level that it reaches. A continuation bit says whether another follows, and the rank of that bit is its place in the next level. The top of gammacounts.stet has a worked example. A chunk and its bit are stored side by side (codes/layout.stet), so a small count takes one load. The rank directory adds a quarter of a bit to each continuation bit (codes/level.stet).
 
 The widths are chosen for each run, to be quick to read first and small second (codes/widths.stet). The first level is written in a width that's guessed from a random sample, or from the spectra so far, and is written again if the guess was wrong (codes/draft.stet).
+
+Chunks are in the order of their counts in every level. So reading a region takes one rank query in each level to find its start, and none after that (codes/cursor.stet). A sum unpacks 256 counts at a time. Where the spectra start is kept as one step for as long as they have one length, and is listed from there on (codes/offsets.stet).
 
 ## Speed and memory
 These are median times from bench/main.stet, on a busy virtual Xeon server where they vary by a factor of two or more. It has 3,000 spectra of 16,384 channels, with twenty peaks in each. Those 49 million counts take 36.6 MB in place of 393 MB.
@@ -47,6 +74,9 @@ These are median times from bench/main.stet, on a busy virtual Xeon server where
 | 49 million random reads by `get` | 0.8 s | 0.8 s |
 | The same by `get_many`, 4,096 at a time | 0.23 s | 0.56 s |
 | Every channel in order, by `get` | 0.1 s | 0.1 s |
+| `areas` or `summed_spectrum` of the whole run | 0.06 s | 0.06 s |
+
+Remembering the spectra takes 16 bytes, and 8 more for each from the first of another length on. A sum uses one core, and takes up to about 0.2 s on a run of this size where many counts are large.
 
 While it works, `pack` needs 16 more bytes for each count that continues from the first level, which is about 20 MB here. A program that only uses a Builder peaks at about 52 MB. It takes more if the run changes partway, since a Builder holds two drafts while it changes its width: 25 million zeros and then as many counts below 8 take about 90 MB on the way to 18 MB.
 
@@ -56,26 +86,31 @@ Counts that are all large gain nothing: as many random 64-bit values take 393 MB
 These hold for all counts and channels, whichever widths are chosen.
 - **Every channel returns the count that was stored,** by `get` or by `get_many`. A run from `pack` has just the counts that it was given, and a Builder's has just those that were added, in order, however they were cut into spectra (proved.stet).
 - **A read fails exactly when a channel is negative or beyond the end.** The error has that channel and the run's size. For `get_many`, it's the first such channel.
+- **Each spectrum comes back as it was added,** with its number and its length, whether it's read whole, by region or by channel. A run from `pack` has one spectrum, and a Builder's has one for each `add` (proved.stet).
+- **Every area, and every channel of a summed spectrum, is exactly what adding the stored counts one by one gives.** No sum is refused for being large.
+- **A read or a sum by spectrum fails exactly when one of the errors above applies,** and the error has the numbers that its table gives. A bad spectrum or span is reported before anything else.
 - **Rank agrees with counting the continuation bits one by one,** at each position of each level that has them (`ranks_are_counts` in codes/level.stet).
 - **`get` makes no more rank queries than there are levels after the first,** and reads no more cells than there are levels. A rank query makes at most 64 loads of cells, and none from before its own group of 64. The compiler also checks that `get` doesn't allocate.
 - **Each of `get_many`'s batches makes no more rank queries, and reads no more cells, than those limits add up to for its channels.** It does neither outside the batches. That it reads each batch just once is only tested.
-- **Nothing in the package can panic,** and `pack`, `add`, `finish`, `get` and `get_many` always end.
+- **`get_in`, `get_region`, `get_spectrum` and `summed_spectrum` make no more rank queries than `get` may,** however many channels they read. `areas` makes no more than that for each spectrum.
+- **Nothing in the package can panic,** and `pack`, `add`, `finish` and each call that reads or sums counts always end.
 
-Your own claims can use these. `run.stored()` and `builder.added()` give the counts as a plain list, which only exists in proofs. Each level has such a list, and claims that its bytes and its directory encode it. The lemmas are in codes/proofs/ and codes/bits.stet.
+Your own claims can use these. `run.stored()` and `builder.added()` give the counts as a plain list, which only exists in proofs, and `spectra()` on either gives such a list for each spectrum. Each level has such a list, and claims that its bytes and its directory encode it. The lemmas are in codes/proofs/ and codes/bits.stet.
 
 ### Where the proofs stop
 - They assume that memory doesn't run out, that std keeps its claims, and that work on several cores gives what a plain loop would.
-- The limits on a read count its calls of `rank`, `cell`, `narrow_cell` and `load` in codes/level.stet. They wouldn't see new code there that read a level's bytes in another way.
+- The limits on a read count its calls of `rank`, `cell`, `narrow_cell` and `load` in codes/level.stet. They wouldn't see new code there that read a level's bytes in another way. For the reads and sums by spectrum, they only count `rank`.
 - They're about the source, and not the machine code. They don't cover demo/, bench/ or test/.
 - A few dozen indexes, sums and other checks are proved never to fail, but are still tested at run time. So a program that says `must not panic` is told that this package may. Write `claim never panics` on the function that calls it instead.
 - The first `stet add` on a machine takes about two minutes, since it proves again that nothing can panic.
 
 ## What's only tested
 - The limit on rank queries for a whole call of `get_many`, since a proof can't count a parallel loop's calls. It's checked on each call in gammacounts.tests, including some that have no query to spare.
-- That a Builder chooses the same widths as `pack`, and that those are the cheapest by the costs in codes/widths.stet.
-- What `size_in_bytes()` and `chunk_widths()` return, and the error's wording.
+- That a Builder chooses the same widths as `pack`, however its run is cut into spectra, and that those are the cheapest by the costs in codes/widths.stet.
+- What `size_in_bytes()` and `chunk_widths()` return, including what the spectra add to the size, and the errors' wording.
 - That a built program, with threads and vectors, gives a plain list's answers. The scripts in test/ compare them on runs of unusual shapes, and on 50 million counts.
 - That `pack`'s sample sees each part of a spectrum about as often. Its seed is fixed, so counts that were made up to mislead it could still cost `pack` 16 bytes each while it works. The packed run would be the same.
-- Memory and speed. test/memory.stet measures `pack`'s peak. A Builder's draft is tested, but its peak is only measured by hand.
+- That finding a spectrum doesn't walk through the earlier ones, and that a sum over 3,000 spectra of 16,384 channels takes under a second without unpacking the run. test/sums.stet times both, and measures the sums' memory.
+- Other memory and speed. test/memory.stet measures `pack`'s peak. A Builder's draft is tested, but its peak is only measured by hand.
 
 No claim or test says that a packed run never changes. That holds because no method edits a `Counts`, and the compiler doesn't let other code write its fields.

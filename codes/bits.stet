@@ -150,6 +150,7 @@ proof fn chunk_joins(value: u64, low: Int, shift: Int, width: Int) {
     bit_of_mask(width, k - shift)
   }
 
+  // Words that agree in every bit are equal.
   same_bits(joined, bits_between(value, low, shift + width))
 }
 

@@ -186,6 +186,8 @@ inline fn join_chunks(level: Level, start: Size, continuing: Size, edit values: 
     invariant 0 <= end <= values.size and before + left == rank_at(level, start + end)
     invariant left <= min(end, continuing)
     invariant every i in 0..left { values[i] == level.rest()[before + i] }
+
+    // The values from the end on are finished.
     invariant every i in end..values.size { values[i] == level.values[start + i] }
 
     size = min(group_size, end)
@@ -208,11 +210,6 @@ inline fn read_group(level: Level, start: Size, size: Size, edit group: [u64; gr
 
   level.read_cells(start, edit group[..size])
   group[size..].fill(0)
-  prove every k in 0..size {
-    (group[k] > level.layout.largest) == level.layout.goes_on(level.values[start + k])
-  } by {
-    coding.cell_parts(level.layout, level.values[start + k])
-  }
 
   mask = masks.bitmask_x64(k => group[k] > level.layout.largest)
   proof coding.mask_is_counted(level.layout, mask, level.values[start..start + size], 64)

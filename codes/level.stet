@@ -488,9 +488,6 @@ pub inline fn Level.read_cells(self, start: Size, edit cells: [u64]) {
   var done: Size = 0
   if cells_at_once * @layout.cell_bits <= load_bits {
     while done + cells_at_once <= cells.size {
-      invariant done <= cells.size
-      invariant every i in 0..done { cells[i] == @layout.cell_of(@values[start + i]) }
-
       word = @load((start + done) * @layout.cell_bits)
       for k in 0..cells_at_once {
         invariant every i in 0..done + k { cells[i] == @layout.cell_of(@values[start + i]) }
@@ -503,11 +500,7 @@ pub inline fn Level.read_cells(self, start: Size, edit cells: [u64]) {
     }
   }
 
-  for k in done..cells.size {
-    invariant every i in 0..k { cells[i] == @layout.cell_of(@values[start + i]) }
-
-    cells[k] = @cell(start + k)
-  }
+  for k in done..cells.size { cells[k] = @cell(start + k) }
 }
 
 // Returns how many cells continue in a stretch. It reads just those, and not the directory.

@@ -31,10 +31,6 @@ pub simd fn Totals.add(edit self, start: Size, counts: [u64]) {
   }
 
   for k, count in counts {
-    invariant @size() == (old self).size() and every j in 0..@size() {
-      @at(j) == (old self).at(j) + if start <= j < start + k { counts[j - start] } else { 0 }
-    }
-
     low = @lows[start + k] +% count
     @lows[start + k] = low
     @carries[start + k] += Int(low < count)

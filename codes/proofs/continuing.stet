@@ -75,6 +75,7 @@ pub proof fn rank_is_in_rest(layout: Layout, values: [u64], position: Int) {
   require 0 <= position <= values.size
   claim layout.rank_in(values, position) <= layout.rest_of(values).size
 
+  // The rank at the very end is the rest's size, and no rank is larger.
   rank_is_rest_size(layout, values, values.size)
 }
 

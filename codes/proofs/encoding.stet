@@ -117,11 +117,5 @@ pub proof fn later_cell_reads_back(
   spec shift = later * layout.cell_bits
   claim (word >> shift) & layout.cell_mask == layout.cell_of(values[position + later])
 
-  prove every k in 0..layout.cell_bits {
-    has_bit(word >> shift, k) == bit_at(bytes, (position + later) * layout.cell_bits + k)
-  } by {
-    bits.bit_of_shift(word, shift, k)
-  }
-
   cell_reads_back(layout, bytes, values, position + later, word >> shift, layout.cell_bits)
 }

@@ -76,7 +76,7 @@ These are median times from bench/main.stet, on a busy virtual Xeon server where
 | Every channel in order, by `get` | 0.1 s | 0.1 s |
 | `areas` or `summed_spectrum` of the whole run | 0.06 s | 0.06 s |
 
-Remembering the spectra takes 16 bytes, and 8 more for each from the first of another length on. A sum uses one core, and takes up to about 0.2 s on a run of this size where many counts are large.
+Remembering the spectra takes 16 bytes, and 8 more for each from the first of another length on. A sum uses one core, and takes up to about 0.2 s on a run of this size where many counts are large. In a development build, such as `stet run` makes, it takes about five times as long.
 
 While it works, `pack` needs 16 more bytes for each count that continues from the first level, which is about 20 MB here. A program that only uses a Builder peaks at about 52 MB. It takes more if the run changes partway, since a Builder holds two drafts while it changes its width: 25 million zeros and then as many counts below 8 take about 90 MB on the way to 18 MB.
 
@@ -108,9 +108,9 @@ Your own claims can use these. `run.stored()` and `builder.added()` give the cou
 - The limit on rank queries for a whole call of `get_many`, since a proof can't count a parallel loop's calls. It's checked on each call in gammacounts.tests, including some that have no query to spare.
 - That a Builder chooses the same widths as `pack`, however its run is cut into spectra, and that those are the cheapest by the costs in codes/widths.stet.
 - What `size_in_bytes()` and `chunk_widths()` return, including what the spectra add to the size, and the errors' wording.
-- That a built program, with threads and vectors, gives a plain list's answers. The scripts in test/ compare them on runs of unusual shapes, and on 50 million counts.
+- That a built program, with threads and vectors, gives a plain list's answers. The scripts in test/ compare them on runs of unusual shapes, and on 50 million counts. Only the two shell scripts use an optimized build, and so vectors.
 - That `pack`'s sample sees each part of a spectrum about as often. Its seed is fixed, so counts that were made up to mislead it could still cost `pack` 16 bytes each while it works. The packed run would be the same.
-- That finding a spectrum doesn't walk through the earlier ones, and that a sum over 3,000 spectra of 16,384 channels takes under a second without unpacking the run. test/sums.stet times both, and measures the sums' memory.
+- That finding a spectrum doesn't walk through the earlier ones, and that a sum over 3,000 spectra of 16,384 channels takes under a second without unpacking the run. test/sums.sh times both in an optimized build, and measures the sums' memory.
 - Other memory and speed. test/memory.stet measures `pack`'s peak. A Builder's draft is tested, but its peak is only measured by hand.
 
 No claim or test says that a packed run never changes. That holds because no method edits a `Counts`, and the compiler doesn't let other code write its fields.

@@ -1,4 +1,4 @@
-// Checks sums at full size in a built program: their answers, their time and their memory.
+// Checks sums at full size: their answers, their time and their memory. test/sums.sh runs it.
 
 import gammacounts { Builder, Region, Span }
 import random

@@ -1,7 +1,7 @@
 # Notes
 
 ## Open questions
-None.
+- **What is the net area of a region that fits a spectrum, when one of its side bands doesn't?** Region 0 to 4 would need channels -2 and -1, and the ticket doesn't say. For now it's the error for a region that doesn't fit, since trimming, padding or moving a band, or reading on into another spectrum, would break rule 2, 7, 9 or 13. So a peak that is within about half its width of either end has no net area.
 
 ## Rules that must always hold
 1. Every channel returns exactly the count that I stored, from zero to the largest 64-bit value.
@@ -10,14 +10,16 @@ None.
 4. A read never scans: it costs at most one rank query per level. Reading or summing a region or a whole spectrum costs no more than that for each spectrum, and finding a spectrum never walks through the earlier ones.
 5. Once my counts are packed, nothing changes them.
 6. Tens of millions of mostly tiny counts take little memory, and seconds to pack and to read at random.
-7. Each spectrum comes back exactly as I added it. A read by spectrum never strays into another, and fails only for a spectrum, span, channel or region that doesn't fit, or for unequal lengths in a summed spectrum.
+7. Each spectrum comes back exactly as I added it. A read by spectrum never strays into another, and fails only for a spectrum, span, channel, region or side band that doesn't fit, or for unequal lengths in a summed spectrum.
 8. Every sum is exactly what adding the stored counts one by one gives. It is never wrapped, capped, rounded, or refused for being large.
 9. Nothing is trimmed or padded to fit, and a failed call gives no partial answer.
-10. Either kind of sum over 3,000 whole spectra of 16,384 channels takes under a second, without unpacking the whole run.
+10. Areas or a summed spectrum over 3,000 whole spectra of 16,384 channels take under a second, without unpacking the whole run.
 11. Remembering the spectra costs a packed run at most 1 KB if they all have one length, and otherwise at most 16 more bytes a spectrum. Its reported size includes that.
 12. The counts and the chunk widths don't depend on how I cut the run into spectra.
+13. A net area is exactly the region's counts less those of its two side bands, however large or negative that is. The bands are just below and just above the region, and together have as many channels as it does. The lower has half of them, rounded down.
 
 ## Other rules
 - A negative channel is the same error as one beyond the end. An empty run can be packed, and has no channels.
 - Chunk widths are chosen for each run, from 0 to 56 bits, or 64 for a last level. They minimize its size plus 32 bytes for each rank query that reading every channel would take, so a run may be larger than it could be, to be faster. That charge is halved until the run is at most 1.5 times as large as a charge of one byte would make it.
 - If `get_many` is given several channels that are outside the run, its error names the first, and it returns no counts.
+- Wherever areas fail, net areas fail with the very same error. So side bands are only checked once the region fits every spectrum of the span. Their error gives the region that was asked for, the first spectrum that a band doesn't fit, and its length.

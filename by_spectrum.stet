@@ -7,6 +7,14 @@ pub data Region { start: Int, end: Int }
 
 pub fn Region.new(start: Int, end: Int) -> Region { Region { start, end } }
 
+// A region's side bands share its number of channels, and the upper one has any odd channel.
+fn Region.with_bands(self) -> Region {
+  require 0 <= @start <= @end <= Size.largest()
+
+  width = @end - @start
+  Region(@start - width / 2, @end + width.ceil_div(2))
+}
+
 // A stretch of a run's spectra, which includes its start and excludes its end.
 pub data Span { start: Int, end: Int }
 
@@ -39,12 +47,14 @@ ChannelDoesNotFit is Shown {
   }
 }
 
-// The region that was asked for, and the first spectrum that it doesn't fit.
+// The region that was asked for, and the first spectrum that it doesn't fit. For net areas, it may
+// be just the region's side bands that don't.
 pub data RegionDoesNotFit { region: Region, spectrum: Size, length: Size }
 
 RegionDoesNotFit is Shown {
   fn text(self) -> Text {
-    "region {@region.start} to {@region.end} doesn't fit {spectrum_text(@spectrum, @length)}"
+    bands = if 0 <= @region.start <= @region.end <= @length { " with its side bands" } else { "" }
+    "region {@region.start} to {@region.end}{bands} doesn't fit {spectrum_text(@spectrum, @length)}"
   }
 }
 
@@ -207,12 +217,7 @@ pub fn Counts.areas(self, region: Region, span: Span) -> List<i128>
   claim Level.rank.calls.size <= if succeeds { result.size * @later.size } else { 0 }
   claim terminates
 
-  @check_span(span)
-  for spectrum in span.start..span.end {
-    invariant every k in span.start..spectrum { @has_region(k, region) }
-
-    @check_region(spectrum, region)
-  }
+  @check_region_over(span, region)
 
   var cursor = Cursor.new(@first, @later), areas = List.filled(span.end - span.start, i128(0))
   for k in 0..areas.size {
@@ -229,6 +234,31 @@ pub fn Counts.areas(self, region: Region, span: Span) -> List<i128>
   }
 
   areas
+}
+
+// Returns a region's area less that of its two side bands, in each spectrum of a span, in order.
+// The bands are just below and just above the region, and have to fit too.
+pub fn Counts.net_areas(self, region: Region, span: Span) -> List<i128>
+    fails SpanDoesNotFit | RegionDoesNotFit {
+  @check_region_over(span, region)
+  if span.start == span.end { return [] }
+  outer = region.with_bands()
+  for spectrum in span.start..span.end {
+    length = @length_of(spectrum)
+    if outer.start < 0 or outer.end > length { fail RegionDoesNotFit { region, spectrum, length } }
+  }
+
+  var cursor = Cursor.new(@first, @later), net_areas = List.filled(span.end - span.start, i128(0))
+  for k in 0..net_areas.size {
+    // The bands touch the region, so the cursor only has to be moved once for all three.
+    cursor.move_to(@edges.at(span.start + k) + outer.start)
+    lower = cursor.sum_next(region.start - outer.start)
+    area = cursor.sum_next(region.end - region.start)
+    upper = cursor.sum_next(outer.end - region.end)
+    net_areas[k] = area - lower - upper
+  }
+
+  net_areas
 }
 
 // Returns each channel's sum over the spectra of a span, which must all have the same length.
@@ -288,6 +318,15 @@ fn Counts.check_region(self, spectrum: Size, region: Region) {
   length = @length_of(spectrum)
   if not (0 <= region.start <= region.end <= length) {
     fail RegionDoesNotFit { region, spectrum, length }
+  }
+}
+
+fn Counts.check_region_over(self, span: Span, region: Region) {
+  @check_span(span)
+  for spectrum in span.start..span.end {
+    invariant every k in span.start..spectrum { @has_region(k, region) }
+
+    @check_region(spectrum, region)
   }
 }
 

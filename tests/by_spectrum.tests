@@ -143,6 +143,114 @@ test "areas are the plain spectra's" (counts: List<u64>) {
   expect build(spectra).areas(region, span).map(area => "{area}") == plain
 }
 
+fn peak_run() -> Counts {
+  build([
+    [2, 3, 2, 10, 40, 12, 3, 1, 2, 2],
+    [1, 1, 2, 5, 20, 6, 2, 2, 1, 0],
+    [4, 5, 6, 3, 2, 4, 5, 6, 4, 3],
+  ])
+}
+
+test "a net area is a region's area less its side bands', even if that's negative" {
+  expect peak_run().net_areas(Region(3, 7), Span(0, 3)) == [57, 27, -7]
+  expect peak_run().net_areas(Region(3, 7), Span(1, 2)) == [27]
+  expect peak_run().areas(Region(3, 7), Span(0, 3)) == [65, 33, 14]
+}
+
+test "the upper band has the odd channel" {
+  expect peak_run().net_areas(Region(3, 6), Span(0, 3)) == [56, 25, -8]
+  expect peak_run().net_areas(Region(4, 5), Span(0, 3)) == [28, 14, -2]
+}
+
+test "an empty region's net area is 0, even at either end" {
+  channel = each(5, 0, 10)
+  expect peak_run().net_areas(Region(channel, channel), Span(0, 3)) == [0, 0, 0]
+}
+
+test "an empty span has no net areas, whatever the region" {
+  region = each(Region(0, 99), Region(3, 2), Region(Int.min_value(), Int.max_value()))
+  expect peak_run().net_areas(region, Span(2, 2)) == []
+}
+
+test "net areas have the errors of areas" {
+  span = Span(1, 4)
+  expect peak_run().net_areas(Region(3, 7), span) fails SpanDoesNotFit { span, spectrum_count: 3 }
+
+  region = each(Region(6, 4), Region(0, Int.max_value()), Region(Int.min_value(), Int.max_value()))
+  expect peak_run().net_areas(region, Span(1, 3)) fails RegionDoesNotFit {
+    region,
+    spectrum: 1,
+    length: 10,
+  }
+}
+
+test "net areas don't need spectra of one length" {
+  run = build([[1, 2, 9, 8, 2, 1], [0, 1, 7, 7, 1, 0, 5, 5], [3, 3]])
+  region = Region(2, 4)
+  expect run.net_areas(region, Span(0, 2)) == [13, 12]
+  expect run.net_areas(region, Span(0, 3)) fails RegionDoesNotFit { region, spectrum: 2, length: 2 }
+}
+
+test "net areas past 64 bits can be printed, compared and subtracted" {
+  most = u64.max_value()
+  run = build([[0, 0, most, most, 0, 0], [0, most, 0, 1, most, 0]])
+  net_areas = run.net_areas(Region(2, 4), Span(0, 2))
+  expect "{net_areas}" == "[36893488147419103230, -36893488147419103229]"
+  expect net_areas[0] > net_areas[1]
+  expect "{net_areas[1] - net_areas[0]}" == "-73786976294838206459"
+}
+
+test "side bands may reach either end of a spectrum" {
+  expect peak_run().net_areas(Region(2, 7), Span(1, 2)) == [30]
+  expect peak_run().net_areas(Region(0, 1), Span(0, 3)) == [-1, 0, -1]
+}
+
+test "a side band that leaves its spectrum is an error, though there are others on both sides" {
+  region = each(Region(0, 2), Region(1, 5), Region(9, 10), Region(6, 9), Region(0, 10))
+  expect peak_run().net_areas(region, Span(1, 2)) fails RegionDoesNotFit {
+    region,
+    spectrum: 1,
+    length: 10,
+  }
+}
+
+test "the first spectrum that a band doesn't fit is named, unless areas would fail" {
+  run = build([[1, 2, 3, 4], [1, 2, 3], [1, 2, 3], [1, 2]])
+  region = Region(1, 3)
+  expect run.net_areas(region, Span(0, 3)) fails RegionDoesNotFit { region, spectrum: 1, length: 3 }
+  expect run.net_areas(region, Span(0, 4)) fails RegionDoesNotFit { region, spectrum: 3, length: 2 }
+}
+
+// Takes off one channel for each of the region's, from above and below it in turn. Returns none if
+// that needs a channel which the spectrum doesn't have.
+fn plain_net_area(counts: [u64], region: Region) -> i128? {
+  var net_area = i128(0)
+  for k in 0..region.end - region.start {
+    beside = if k % 2 == 0 { region.end + k / 2 } else { region.start - 1 - k / 2 }
+    net_area += i128(try counts.get(region.start + k)) - i128(try counts.get(beside))
+  }
+
+  net_area
+}
+
+test "every region's net area is the plain spectrum's, whatever is around it" (
+  counts: List<u64>,
+  other: List<u64>,
+) {
+  spectrum = copy counts.first_items(12)
+  run = build([other, spectrum, other])
+  for end in 0..=spectrum.size {
+    for start in 0..=end {
+      region = Region(start, end)
+      if plain_net_area(spectrum, region) is some(plain) {
+        expect run.net_areas(region, Span(1, 2)) == [plain]
+      } else {
+        expect run.net_areas(region, Span(1, 2)) fails RegionDoesNotFit { .. }
+      }
+    }
+  }
+}
+
 test "a summed spectrum has each channel's sum over a span" {
   expect even_run().summed_spectrum(Span(0, 3)) == [5, 70_004, 9_000_000_003, 8]
   expect even_run().summed_spectrum(Span(1, 3)) == [4, 70_004, 9_000_000_001, 3]
@@ -208,6 +316,8 @@ test "each error prints as a sentence" {
     == "there's no channel 5 in spectrum 1, which has 4 channels"
   expect "{RegionDoesNotFit { region: Region(2, 5), spectrum: 3, length: 1 }}"
     == "region 2 to 5 doesn't fit spectrum 3, which has 1 channel"
+  expect "{RegionDoesNotFit { region: Region(0, 4), spectrum: 3, length: 4 }}"
+    == "region 0 to 4 with its side bands doesn't fit spectrum 3, which has 4 channels"
   expect "{UnequalLengths { spectrum: 2, length: 0, first_length: 3 }}"
     == "can't sum spectrum 2, which has 0 channels, since the span's first has 3"
 }

@@ -29,18 +29,22 @@ fn main() {
 // One count in `rarity` is huge.
 fn check_sums(rarity: Int) {
   var rng = random.new(1), builder = Builder.new()
-  var areas = List<i128>(), sums = List.filled(channels, i128(0))
+  var areas = List<i128>(), net_areas = List<i128>(), sums = List.filled(channels, i128(0))
+  middle = Region(channels / 4, channels / 4 * 3)  // Its side bands are the rest of the spectrum.
   for _ in 0..spectra_in_run {
     spectrum =
       List.filled_by(channels, _ => rng.next() >> if rng.below(rarity) == 0 { 0 } else { 61 })
     builder.add(spectrum)
-    areas.push(spectrum.sum(count => i128(count)))
+    area = spectrum.sum(count => i128(count))
+    areas.push(area)
+    net_areas.push(2 * spectrum[middle.start..middle.end].sum(count => i128(count)) - area)
     for channel, count in spectrum { sums[channel] += count }
   }
 
   run = builder.finish()
   whole = Span(0, spectra_in_run)
   check_job("areas, 1 in {rarity} huge", areas, () => run.areas(Region(0, channels), whole))
+  check_job("net areas, 1 in {rarity} huge", net_areas, () => run.net_areas(middle, whole))
   check_job("summed spectrum, 1 in {rarity} huge", sums, () => run.summed_spectrum(whole))
 }
 
@@ -50,6 +54,10 @@ fn check_one_long_spectrum() {
   run = gammacounts.pack(plain)
   area = i128(plain.size / 8 * 28)
   check_job("one long area", [area], () => run.areas(Region(0, plain.size), Span(0, 1)))
+
+  // The counts repeat, so they're all continuum.
+  middle = Region(plain.size / 4, plain.size / 4 * 3)
+  check_job("one long net area", [0], () => run.net_areas(middle, Span(0, 1)))
 }
 
 fn check_a_million_spectra() {

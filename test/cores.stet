@@ -38,6 +38,7 @@ fn check(shape: Str, plain: [u64]) {
   check_readers_at_once(shape, packed, plain)
   check_spectra_at_once(shape, built, plain)
   check_sums(shape, built, plain)
+  check_net_areas(shape, built, plain)
 }
 
 // Each core reads its own part of one run, by calls that would each use every core.
@@ -77,6 +78,18 @@ fn check_sums(shape: Str, run: gammacounts.Counts, plain: [u64]) {
   if run.areas(region, span) != areas { fail Failed { reason: "{shape}: an area is wrong" } }
   if run.summed_spectrum(span) != sums {
     fail Failed { reason: "{shape}: the summed spectrum is wrong" }
+  }
+}
+
+// The region has 5,001 channels, and the span leaves out the short last spectrum.
+fn check_net_areas(shape: Str, run: gammacounts.Counts, plain: [u64]) {
+  net_areas = List.filled_by(plain.size / spectrum_length, k => {
+    counts = plain.chunk(k, spectrum_length).map(count => i128(count))
+    counts[2503..7504].sum() - counts[3..2503].sum() - counts[7504..10_005].sum()
+  })
+
+  if run.net_areas(Region(2503, 7504), Span(0, net_areas.size)) != net_areas {
+    fail Failed { reason: "{shape}: a net area is wrong" }
   }
 }
 

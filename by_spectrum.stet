@@ -82,6 +82,28 @@ pub spec fn Counts.has_region(self, spectrum: Int, region: Region) -> Bool {
   @has_spectrum(spectrum) and 0 <= region.start <= region.end <= @spectra()[spectrum].size
 }
 
+// The numbers of channels in a region's side bands.
+pub spec fn Region.lower_width(self) -> Int { (@end - @start).floor_div(2) }
+
+pub spec fn Region.upper_width(self) -> Int { @end - @start - @lower_width() }
+
+// Says that a region and both of its side bands fit a spectrum.
+pub spec fn Counts.has_bands(self, spectrum: Int, region: Region) -> Bool {
+  @has_region(spectrum, region)
+    and region.start - region.lower_width() >= 0
+    and region.end + region.upper_width() <= @spectra()[spectrum].size
+}
+
+// A region's counts in one spectrum, less those of its side bands.
+pub spec fn Counts.net_area(self, spectrum: Int, region: Region) -> Int {
+  require @has_bands(spectrum, region)
+
+  counts = @spectra()[spectrum]
+  counts[region.start..region.end].sum()
+    - counts[region.start - region.lower_width()..region.start].sum()
+    - counts[region.end..region.end + region.upper_width()].sum()
+}
+
 pub spec fn Counts.has_span(self, span: Span) -> Bool {
   0 <= span.start <= span.end <= @spectra().size
 }
@@ -240,16 +262,48 @@ pub fn Counts.areas(self, region: Region, span: Span) -> List<i128>
 // The bands are just below and just above the region, and have to fit too.
 pub fn Counts.net_areas(self, region: Region, span: Span) -> List<i128>
     fails SpanDoesNotFit | RegionDoesNotFit {
+  claim succeeds == (@has_span(span) and every k in span.start..span.end { @has_bands(k, region) })
+  claim if succeeds {
+    result.size == span.end - span.start
+      and every k in 0..result.size { result[k] == @net_area(span.start + k, region) }
+  }
+
+  claim if fails SpanDoesNotFit(error) { error.span == span and error.is_true_of(self) }
+  claim if fails RegionDoesNotFit(error) {
+    @has_span(span)
+      and error.region == region
+      and span.start <= error.spectrum < span.end
+      and error.length == @spectra()[error.spectrum].size
+      and if every k in span.start..span.end { @has_region(k, region) } {
+        not @has_bands(error.spectrum, region)
+          and every k in span.start..error.spectrum { @has_bands(k, region) }
+      } else {
+        error.is_true_of(self) and every k in span.start..error.spectrum { @has_region(k, region) }
+      }
+  }
+
+  claim Level.rank.calls.size <= if succeeds { result.size * @later.size } else { 0 }
+  claim terminates
+
   @check_region_over(span, region)
   if span.start == span.end { return [] }
   outer = region.with_bands()
   for spectrum in span.start..span.end {
+    invariant every k in span.start..spectrum { @has_bands(k, region) }
+
     length = @length_of(spectrum)
     if outer.start < 0 or outer.end > length { fail RegionDoesNotFit { region, spectrum, length } }
   }
 
   var cursor = Cursor.new(@first, @later), net_areas = List.filled(span.end - span.start, i128(0))
   for k in 0..net_areas.size {
+    invariant every j in 0..k { net_areas[j] == @net_area(span.start + j, region) }
+    invariant cursor.counts() == @stored() and Level.rank.calls.size <= k * @later.size
+
+    proof region_is_stored(self, span.start + k, Region(outer.start, region.start))
+    proof region_is_stored(self, span.start + k, region)
+    proof region_is_stored(self, span.start + k, Region(region.end, outer.end))
+
     // The bands touch the region, so the cursor only has to be moved once for all three.
     cursor.move_to(@edges.at(span.start + k) + outer.start)
     lower = cursor.sum_next(region.start - outer.start)

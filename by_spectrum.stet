@@ -297,6 +297,7 @@ pub fn Counts.net_areas(self, region: Region, span: Span) -> List<i128>
 
   var cursor = Cursor.new(@first, @later), net_areas = List.filled(span.end - span.start, i128(0))
   for k in 0..net_areas.size {
+    // Each spectrum so far has its net area, for at most one rank query in each level.
     invariant every j in 0..k { net_areas[j] == @net_area(span.start + j, region) }
     invariant cursor.counts() == @stored() and Level.rank.calls.size <= k * @later.size
 

@@ -21,6 +21,10 @@ fn main() {
   Console.print("{spectra.get(4)}")  // 70000 too, since get numbers the channels straight through
   Console.print("{spectra.areas(Region(1, 3), Span(0, 2))}")  // [2, 70001]
   Console.print("{spectra.summed_spectrum(Span(0, 2))}")  // [1, 70000, 3]
+
+  // A net area takes off the continuum, which is measured here in channels 1, 2, 7 and 8.
+  peak = gammacounts.pack([2, 3, 2, 10, 40, 12, 3, 1, 2, 2])
+  Console.print("{peak.net_areas(Region(3, 7), Span(0, 1))}")  // [57], where the area is 65
 }
 ```
 
@@ -45,9 +49,12 @@ Spectra are numbered from 0, and here so are the channels within each. Their len
 | `get_in(spectrum, channel)` | One count. |
 | `get_spectrum(spectrum)`, `get_region(spectrum, region)` | A list of counts, in order. |
 | `areas(region, span)` | The sum of the region's counts in each spectrum of the span. An empty region's area is 0. An empty span gives no areas, whatever the region. |
+| `net_areas(region, span)` | The same, less the sum of the counts in the region's two side bands. |
 | `summed_spectrum(span)` | Each channel's sum over the span's spectra, which must all have one length. An empty span gives no channels. |
 
 Sums are `i128`s, which hold any sum of a run's counts exactly.
+
+The side bands are the channels just below the region and just above it. Together they have as many channels as the region. The lower band has half of that number, rounded down, and the upper band has the rest. So `Region(100, 105)` has the bands 98 to 100 and 105 to 108: channels 98 and 99, and 105, 106 and 107. Where there's no peak, a net area is often negative, and is given as it is.
 
 Nothing is trimmed or padded to fit, and a call that fails gives no partial answer. Each error prints as a sentence. The spectrum or the span is checked first.
 
@@ -56,6 +63,8 @@ Nothing is trimmed or padded to fit, and a call that fails gives no partial answ
 | `NoSuchSpectrum`, `SpanDoesNotFit` | The `spectrum` or `span` that was asked for, and the run's `spectrum_count`. |
 | `ChannelDoesNotFit`, `RegionDoesNotFit` | The `channel` or `region` that was asked for, the first `spectrum` that it doesn't fit, and that one's `length`. |
 | `UnequalLengths` | The first `spectrum` whose `length` differs from the span's `first_length`. |
+
+`net_areas` fails wherever `areas` does, with the same error. Its side bands have to fit too, so a region that's too near either end of a spectrum has no net area. That's also a `RegionDoesNotFit`, with the `region` that was asked for and the first `spectrum` that a band doesn't fit.
 
 ## How it works
 The counts are stored as directly addressable codes. Each is split into chunks, lowest first, with one chunk in each level that it reaches. A continuation bit says whether another follows, and the rank of that bit is its place in the next level. The top of gammacounts.stet has a worked example. A chunk and its bit are stored side by side (codes/layout.stet), so a small count takes one load. The rank directory adds a quarter of a bit to each continuation bit (codes/level.stet).
@@ -74,7 +83,7 @@ These are median times from bench/main.stet, on a busy virtual Xeon server where
 | 49 million random reads by `get` | 0.8 s | 0.8 s |
 | The same by `get_many`, 4,096 at a time | 0.23 s | 0.56 s |
 | Every channel in order, by `get` | 0.1 s | 0.1 s |
-| `areas` or `summed_spectrum` of the whole run | 0.06 s | 0.06 s |
+| `areas`, `net_areas` or `summed_spectrum` of the whole run | 0.06 s | 0.06 s |
 
 Remembering the spectra takes 16 bytes, and 8 more for each from the first of another length on. A sum uses one core, and takes up to about 0.2 s on a run of this size where many counts are large. In a development build, such as `stet run` makes, it takes about five times as long.
 
@@ -88,11 +97,12 @@ These hold for all counts and channels, whichever widths are chosen.
 - **A read fails exactly when a channel is negative or beyond the end.** The error has that channel and the run's size. For `get_many`, it's the first such channel.
 - **Each spectrum comes back as it was added,** with its number and its length, whether it's read whole, by region or by channel. A run from `pack` has one spectrum, and a Builder's has one for each `add` (proved.stet).
 - **Every area, and every channel of a summed spectrum, is exactly what adding the stored counts one by one gives.** No sum is refused for being large.
-- **A read or a sum by spectrum fails exactly when one of the errors above applies,** and the error has the numbers that its table gives. A bad spectrum or span is reported before anything else.
+- **Every net area is exactly the region's counts less those of its two side bands,** however large or negative that is. In a flat spectrum it's 0 (proved.stet).
+- **A read or a sum by spectrum fails exactly when one of the errors above applies,** and the error has the numbers that are given there. A bad spectrum or span is reported before anything else, and a side band after everything else.
 - **Rank agrees with counting the continuation bits one by one,** at each position of each level that has them (`ranks_are_counts` in codes/level.stet).
 - **`get` makes no more rank queries than there are levels after the first,** and reads no more cells than there are levels. A rank query makes at most 64 loads of cells, and none from before its own group of 64. The compiler also checks that `get` doesn't allocate.
 - **Each of `get_many`'s batches makes no more rank queries, and reads no more cells, than those limits add up to for its channels.** It does neither outside the batches. That it reads each batch just once is only tested.
-- **`get_in`, `get_region`, `get_spectrum` and `summed_spectrum` make no more rank queries than `get` may,** however many channels they read. `areas` makes no more than that for each spectrum.
+- **`get_in`, `get_region`, `get_spectrum` and `summed_spectrum` make no more rank queries than `get` may,** however many channels they read. `areas` and `net_areas` make no more than that for each spectrum.
 - **Nothing in the package can panic,** and `pack`, `add`, `finish` and each call that reads or sums counts always end.
 
 Your own claims can use these. `run.stored()` and `builder.added()` give the counts as a plain list, which only exists in proofs, and `spectra()` on either gives such a list for each spectrum. Each level has such a list, and claims that its bytes and its directory encode it. The lemmas are in codes/proofs/ and codes/bits.stet.

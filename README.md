@@ -94,24 +94,24 @@ Counts that are all large gain nothing: as many random 64-bit values take 393 MB
 ## What's proved
 These hold for all counts and channels, whichever widths are chosen.
 - **Every channel returns the count that was stored,** by `get` or by `get_many`. A run from `pack` has just the counts that it was given, and a Builder's has just those that were added, in order, however they were cut into spectra (proved.stet).
-- **A read fails exactly when a channel is negative or beyond the end.** The error has that channel and the run's size. For `get_many`, it's the first such channel.
+- **`get` and `get_many` fail exactly when a channel is negative or beyond the end of the run.** The error has that channel and the run's size. For `get_many`, it's the first such channel.
 - **Each spectrum comes back as it was added,** with its number and its length, whether it's read whole, by region or by channel. A run from `pack` has one spectrum, and a Builder's has one for each `add` (proved.stet).
 - **Every area, and every channel of a summed spectrum, is exactly what adding the stored counts one by one gives.** No sum is refused for being large.
 - **Every net area is exactly the region's counts less those of its two side bands,** however large or negative that is. In a flat spectrum it's 0 (proved.stet).
 - **A read or a sum by spectrum fails exactly when one of the errors above applies,** and the error has the numbers that are given there. A bad spectrum or span is reported before anything else, and a side band after everything else.
 - **Rank agrees with counting the continuation bits one by one,** at each position of each level that has them (`ranks_are_counts` in codes/level.stet).
-- **`get` makes no more rank queries than there are levels after the first,** and reads no more cells than there are levels. A rank query makes at most 64 loads of cells, and none from before its own group of 64. The compiler also checks that `get` doesn't allocate.
-- **Each of `get_many`'s batches makes no more rank queries, and reads no more cells, than those limits add up to for its channels.** It does neither outside the batches. That it reads each batch just once is only tested.
-- **`get_in`, `get_region`, `get_spectrum` and `summed_spectrum` make no more rank queries than `get` may,** however many channels they read. `areas` and `net_areas` make no more than that for each spectrum.
+- **A read makes at most one rank query for each level after the first.** That's the limit for a call of `get`, `get_in`, `get_region`, `get_spectrum` or `summed_spectrum`, however many channels it reads. `areas` and `net_areas` may make that many for each spectrum. `get_many` may make that many for each channel, which is proved of each of its batches, and only tested of the whole call.
+- **A rank query is short, however long the run is.** It makes at most 64 loads of chunks and their bits.
+- **`get` doesn't allocate memory.**
 - **Nothing in the package can panic,** and `pack`, `add`, `finish` and each call that reads or sums counts always end.
 
-Your own claims can use these. `run.stored()` and `builder.added()` give the counts as a plain list, which only exists in proofs, and `spectra()` on either gives such a list for each spectrum. Each level has such a list, and claims that its bytes and its directory encode it. The lemmas are in codes/proofs/ and codes/bits.stet.
+Your own claims can use these. `run.stored()` and `builder.added()` give the counts as a plain list, which only exists in proofs, and `spectra()` on either gives such a list for each spectrum. The proofs' lemmas are in codes/proofs/ and codes/bits.stet.
 
 ### Where the proofs stop
 - They assume that memory doesn't run out, that std keeps its claims, and that work on several cores gives what a plain loop would.
-- The limits on a read count its calls of `rank`, `cell`, `narrow_cell` and `load` in codes/level.stet. They wouldn't see new code there that read a level's bytes in another way. For the reads and sums by spectrum, they only count `rank`.
+- They don't show that a read never scans. They limit its rank queries, and the loads that those make in the usual way (by `load` in codes/level.stet), but not all of its other work. So a read that counted its way from the start of the run would still pass them.
 - They're about the source, and not the machine code. They don't cover demo/, bench/ or test/.
-- A few dozen indexes, sums and other checks are proved never to fail, but are still tested at run time. So a program that says `must not panic` is told that this package may. Write `claim never panics` on the function that calls it instead.
+- A few dozen indexes, sums and other checks are proved never to fail, but are still tested at run time. So a program that says `must not panic` is told that this package may. Write `claim never panics` on the function that calls it instead. For now, that can fail to prove if the function calls `net_areas` (see REVIEWS.md).
 - The first `stet add` on a machine takes about two minutes, since it proves again that nothing can panic.
 
 ## What's only tested
@@ -120,7 +120,8 @@ Your own claims can use these. `run.stored()` and `builder.added()` give the cou
 - What `size_in_bytes()` and `chunk_widths()` return, including what the spectra add to the size, and the errors' wording.
 - That a built program, with threads and vectors, gives a plain list's answers. The scripts in test/ compare them on runs of unusual shapes, and on 50 million counts. Only the two shell scripts use an optimized build, and so vectors.
 - That `pack`'s sample sees each part of a spectrum about as often. Its seed is fixed, so counts that were made up to mislead it could still cost `pack` 16 bytes each while it works. The packed run would be the same.
-- That finding a spectrum doesn't walk through the earlier ones, and that a sum over 3,000 spectra of 16,384 channels takes under a second without unpacking the run. test/sums.sh times both in an optimized build, and measures the sums' memory.
+- That a read never scans, and that finding a spectrum doesn't walk through the earlier ones. test/full_size.stet and test/sums.sh time them on long runs.
+- That a sum over 3,000 spectra of 16,384 channels takes under a second without unpacking the run. test/sums.sh measures its time and memory in an optimized build.
 - Other memory and speed. test/memory.stet measures `pack`'s peak. A Builder's draft is tested, but its peak is only measured by hand.
 
 No claim or test says that a packed run never changes. That holds because no method edits a `Counts`, and the compiler doesn't let other code write its fields.

@@ -38,3 +38,37 @@ All of it was from a separate program, in an optimized build.
 - Keeping 20 to 2,000 runs at once, which took within 6% of what `size_in_bytes()` reports.
 - README.md's example, the demo and the benchmark, which do as it says. The compiler refuses a caller's edits to a run.
 - Capping the three kinds of sum at 2^70 in size, in a scratch copy. The prover refused each.
+
+## 2027-01-07, a second review, at commit 6b0b947
+One small bug, in the memory that `pack` takes. No wrong count, sum or error was found, and no panic. The code hasn't changed since the review above, so its bug and its questions still stand.
+
+### Bug: one enormous count among tiny ones nearly doubles the memory that `pack` takes
+README.md says that while it works, `pack` "needs 16 more bytes for each count that continues from the first level". Run this in an optimized build, and read the process's peak memory before and after `pack`, as test/memory.stet does:
+
+```stet
+var plain = List.filled_by(49_152_000, i => u64(i % 1000))
+plain[1_000_000] = 9_000_000_000
+run = gammacounts.pack(plain)
+```
+
+- **The right answer:** about 69 MB. That's the packed run, whose widths are [10, 24], and just one count continues.
+- **What happened:** the peak rose by 131 MB, on four cores and on one. With `i % 8` it rose by 46 MB for a run of 26 MB.
+- These counts weren't made up to mislead the sample, which is the only exception that README.md gives. They're SPEC.md's "mostly tiny, occasionally enormous". It happened with the enormous count at each of seven places, and with 20 or 100 of them scattered among random counts below 8. With none, or with 1,000, the peak was within 3 MB of the packed size.
+
+The counts come back right. The harm is that a user who plans memory by README.md comes up short, by nearly the size of the run.
+
+### For the owner to decide
+- **A Builder can take over twice the packed size on a run that never changes.** README.md only warns of a run that "changes partway". For 3,000 spectra of 16,384 random counts with no peaks, it took 51 MB on the way to 18 MB for counts below 8, and 138 MB on the way to 61 MB for counts below 1,024. Is that acceptable?
+- **`get_many` is only several times as fast as `get` from about 1,000 channels a call.** For scattered reads of 49 million counts on four cores, it was about as fast as `get` at 32 to 257 channels a call, half as fast at 8, and a tenth as fast at 1. Should README.md say so?
+- **Rule 10's "under a second" can be missed in a development build,** such as `stet run` makes. If 45% of the counts go on at each of the widths [2, 20, 20, 20], a sum over 3,000 spectra of 16,384 channels takes 1.1 to 1.6 s there, and 0.25 s in an optimized build. README.md gives the slowdown, but the rule doesn't name a build. Is it only for optimized ones?
+
+### What was tried
+All of it was from a separate program.
+- Other builds: 1,500 generated runs against plain lists, with 58 different first widths, with AVX-512 and without it. The first 150 also ran as JavaScript and as Wasm, and 40 like them under valgrind. Every build gave the same answers and widths.
+- One run read by 400 jobs at once, through `parallel.map`, `cores.map`, tasks and a `Frozen`, with `STET_CORES` at 1, 4 and 32. Also packing inside those parallel loops, packing in a canceled task, and reading a run after a memory limit had stopped another's Builder.
+- NOTES.md's rule for chunk widths, against a model written in Python, on 3,000 runs with counts of up to 64 bits. Each run had the cheapest widths, and none was more than 24 bytes larger than a plain list.
+- Sixteen full-size runs that were built to make many counts continue, in up to nine levels. In an optimized build each sum took at most 0.35 s, and 49 million random reads at most 11 s.
+- The same 49 million counts cut into spectra of 1 to 49 million channels, and packed as separate runs of 8 to 262,144. None took over 3 s to pack or to sum.
+- Building and dropping 300 runs, which leaked nothing, and keeping 100 runs of 0.4 to 27 MB each, which took up to 18% more than they report.
+- A user's own claims about `stored()`, `added()`, `spectra()`, areas and net areas, which proved, and `stet release` and `stet prove deps` in that user's program. `stet release` of the package passes too.
+- The errors' wording for runs of no spectra, one channel and an empty spectrum, and printing, sorting and subtracting net areas beyond 64 bits.

@@ -3,6 +3,14 @@
 # here wouldn't do, since only the package's own proofs get to use its `must not panic`.
 set -e
 package=$(cd "$(dirname "$0")/.." && pwd)
+
+# A call that's added to the package has to be claimed of too.
+calls=$(sed -nE 's/^pub (inline |simd )?fn ([A-Za-z]+\.)?([a-z_]+).*/\3/p' \
+  "$package/gammacounts.stet" "$package/by_spectrum.stet")
+for call in $calls; do
+  grep -q "\.$call(" "$package/slow/caller.stet" || { echo "caller.stet lacks $call"; exit 1; }
+done
+
 program=$(mktemp -d)
 trap 'rm -rf "$program"' EXIT
 cd "$program"

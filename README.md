@@ -111,10 +111,11 @@ Your own claims can use these. `run.stored()` and `builder.added()` give the cou
 - They assume that memory doesn't run out, that std keeps its claims, and that work on several cores gives what a plain loop would.
 - They don't show that a read never scans. They limit its rank queries, and the loads that those make in the usual way (by `load` in codes/level.stet), but not all of its other work. So a read that counted its way from the start of the run would still pass them.
 - They're about the source, and not the machine code. They don't cover demo/, bench/ or test/.
-- A few dozen indexes, sums and other checks are proved never to fail, but are still tested at run time. So a program that says `must not panic` is told that this package may. Write `claim never panics` on the function that calls it instead. For now, that can fail to prove if the function calls `net_areas` (see REVIEWS.md).
+- A few dozen indexes, sums and other checks are proved never to fail, but are still tested at run time. So a program that says `must not panic` is told that this package may. Write `claim never panics` on the function that calls it instead.
 - The first `stet add` on a machine takes about two minutes, since it proves again that nothing can panic.
 
 ## What's only tested
+- That a separate program can prove that each of its calls never panics, and be released. slow/release_caller.sh tries every call. It takes a few minutes, so run it by hand after a change.
 - The limit on rank queries for a whole call of `get_many`, since a proof can't count a parallel loop's calls. It's checked on each call in gammacounts.tests, including some that have no query to spare.
 - That a Builder chooses the same widths as `pack`, however its run is cut into spectra, and that those are the cheapest by the costs in codes/widths.stet.
 - What `size_in_bytes()` and `chunk_widths()` return, including what the spectra add to the size, and the errors' wording.

@@ -110,6 +110,9 @@ pub fn Cursor.sum_next(edit self, length: Size) -> i128 {
   claim @counts() == (old self).counts() and @position() == start + length
   claim result == @counts()[start..start + length].sum()
 
+  // A user's proof needs this to see that subtracting sums can't overflow.
+  claim 0 <= result <= length * u64.max_value()
+
   var sum = i128(0), batch = [u64(0); batch_size], done: Size = 0
   while done < length {
     invariant done <= length and @counts() == (old self).counts() and @position() == start + done

@@ -1,0 +1,15 @@
+#!/bin/sh
+# Runs each case of bench/memory.stet in an optimized build, on all cores and on one.
+set -e
+stet build bench/memory.stet -o tmp/test_peak_memory
+
+status=0
+check() {
+  echo "$*"
+  tmp/test_peak_memory "$@" || status=1
+  STET_CORES=1 tmp/test_peak_memory "$@" || status=1
+}
+
+check pack below_1000
+check pack below_8
+exit $status

@@ -1,9 +1,11 @@
 // Checks one case's peak memory, which is the process's. test/peak_memory.sh runs each in turn.
 
-import gammacounts { Counts }
+import gammacounts { Counts, Region }
+import random
 import unix
 
 const full_size = 3000 * 16_384
+const peak_width = 20.0
 const megabyte = 1_000_000
 
 data Failed { reason: Text }
@@ -12,10 +14,25 @@ Failed is Shown {
   fn text(self) -> Text { @reason }
 }
 
+// A background of counts with up to `bits` bits. In the bright stretch, a share of the channels are
+// in evenly spaced peaks, whose counts take `long_bits`. A few anywhere are enormous.
+data Shape {
+  size: Int,
+  bits: Int,
+  long_bits: Int,
+  bright: Region,
+  share: F64,
+  enormous: List<Int> = [],
+}
+
 fn main() {
-  match Env.args().map(arg => arg.utf8_lossy()).join(" ") {
-    "pack below_1000" => check_one_enormous(1000, [10, 24], 77 * megabyte)
-    "pack below_8" => check_one_enormous(8, [3, 31], 34 * megabyte)
+  [job, name] = Env.args().map(arg => arg.utf8_lossy())
+    else fail Failed { reason: "give a job, and a case's name or a seed" }
+
+  match (job, name, name.to_int()) {
+    ("pack", "below_1000", _) => check_one_enormous(1000, [10, 24], 77 * megabyte)
+    ("pack", "below_8", _) => check_one_enormous(8, [3, 31], 34 * megabyte)
+    ("pack", _, some(seed)) => check_pack(Shape.draw(seed))
     else => fail Failed { reason: "there's no such case" }
   }
 }
@@ -32,6 +49,75 @@ fn check_one_enormous(modulus: Int, widths: [Int], limit: Int) {
     "a count is wrong",
   )
   check(run.get_spectrum(0) == plain, "a count is wrong")
+}
+
+fn check_pack(shape: Shape) {
+  plain = shape.counts(0, shape.size)
+  before = peak_memory()
+  run = gammacounts.pack(plain)
+  check_rise(peak_memory() - before, pack_plan(run, plain), run)
+  check(run.get_spectrum(0) == plain, "a count is wrong")
+}
+
+// What README.md says to plan for.
+fn pack_plan(run: Counts, plain: [u64]) -> Int {
+  first_width = run.chunk_widths()[0]
+  continuing = plain.count(count => count.bit_width() > first_width)
+  run.size_in_bytes() + 16 * continuing + 8 * megabyte
+}
+
+fn Shape.draw(seed: Int) -> Shape {
+  var rng = random.new(seed)
+  size = full_size / rng.between(1, if rng.chance(0.5) { 2 } else { 40 }) + rng.below(2) * 12_345
+  bits = rng.below(if rng.chance(0.7) { 12 } else { 57 })
+  long_bits = min(64, bits + rng.between(1, if rng.chance(0.5) { 10 } else { 64 }))
+  var shape = Shape { size, bits, long_bits, bright: Region(0, size), share: 0.0 }
+  match seed % 4 {
+    0 => {}
+    1 => shape.share = F64(0.5).pow(1.0 + 20.0 * rng.float())
+    2 => shape.share = shape.tying_share()
+    else => {
+      start = rng.below(size)
+      shape.bright = Region(start, start + (size >> rng.below(20)))
+      shape.share = rng.float()
+    }
+  }
+
+  few = if rng.chance(0.3) { 0 } else { 1 << rng.below(8) }
+  shape.enormous = List.filled_by(few, _ => rng.below(size))
+  shape
+}
+
+// Returns the share at which a wider first level becomes best, where a sample can't tell which is.
+fn Shape.tying_share(self) -> F64 {
+  var low = 0.0, high = 1.0
+  for _ in 0..16 {
+    share = (low + high) / 2.0
+    run = gammacounts.pack(Shape { ..self, share, enormous: [] }.counts(0, 100_000))
+    if run.chunk_widths()[0] == @bits { low = share } else { high = share }
+  }
+
+  low
+}
+
+// The same stretch always has the same counts.
+fn Shape.counts(self, start: Int, length: Int) -> List<u64> {
+  var rng = random.new(start)
+  var counts = List.filled_by(length, k => {
+    if @is_in_peak(start + k) { return (rng.next() | (u64(1) << 63)) >> (64 - @long_bits) }
+    (rng.next() >> 1) >> (63 - @bits)
+  })
+
+  for channel in @enormous {
+    if start <= channel < start + length { counts[channel - start] = u64.max_value() }
+  }
+
+  counts
+}
+
+fn Shape.is_in_peak(self, channel: Int) -> Bool {
+  peaks_before = F64(channel) * @share / peak_width
+  @bright.start <= channel < @bright.end and peaks_before - peaks_before.floor() < @share
 }
 
 fn check_rise(bytes: Int, limit: Int, run: Counts) {

@@ -1,5 +1,6 @@
 #!/bin/sh
-# Runs each case of bench/memory.stet in an optimized build, on all cores and on one.
+# Runs each case of bench/memory.stet in an optimized build, on all cores and on one. To draw
+# more runs than usual, give their number.
 set -e
 stet build bench/memory.stet -o tmp/test_peak_memory
 
@@ -12,4 +13,8 @@ check() {
 
 check pack below_1000
 check pack below_8
+for seed in $(seq "${1:-48}"); do
+  check pack "$seed"
+done
+
 exit $status

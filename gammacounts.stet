@@ -87,7 +87,11 @@ pub fn pack(counts: [u64]) -> Counts {
 
   var draft = Draft.of(counts, best_layouts(Tally.of_sample(counts))[0])
   layouts = best_layouts(draft.tally)
-  if draft.first.layout != layouts[0] { draft = Draft.of(counts, layouts[0]) }
+  if draft.first.layout != layouts[0] {
+    draft = Draft.of([], layouts[0])  // This frees the wrong draft before the right one is made.
+    draft = Draft.of(counts, layouts[0])
+  }
+
   Counts.of(draft, layouts, one_spectrum())
 }
 
@@ -160,6 +164,7 @@ pub fn Builder.finish(take self) -> Counts {
   var draft = take @draft
   layouts = best_layouts(draft.tally)
   draft.change_layout(layouts[0])
+  draft.trim()
   Counts.of(draft, layouts, take @starts)
 }
 

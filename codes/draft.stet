@@ -155,6 +155,9 @@ spec fn Draft.rank_from(self, start: Int, count: Int) -> Int {
   @first.layout.rank_in(@first.values, start + count) - @first.layout.rank_in(@first.values, start)
 }
 
+// A draft that was given all of its counts at once has no room to spare, and doesn't need this.
+pub fn Draft.trim(edit self) { @first.trim() }
+
 pub fn Draft.size_in_bytes(self) -> Int { @first.size_in_bytes() + 8 * @rest.size }
 
 // Returns the first level and the later ones, given the layouts that the counts need.
@@ -166,7 +169,6 @@ pub fn Draft.into_levels(take self, layouts: [Layout]) -> (Level, List<Level>) {
   claim result.1.size == layouts.size - 1
 
   proof fit_in_more(@first.values, @tally.longest(), layouts.sum(layout => layout.width))
-  @first.trim()
   Draft { first, rest, .. } = take self
   later = later_levels(first, rest, layouts)
   (first, later)

@@ -21,11 +21,11 @@ import ./codes/bits { all_chunks, bits_between, next_chunk }
 import ./codes/cursor { Cursor }
 import ./codes/draft { Draft }
 import ./codes/layout as coding { Layout, Width, can_hold, max_levels, max_width }
-import ./codes/level { Level, are_linked }
+import ./codes/level { Level, are_linked, block_size }
 import ./codes/offsets { Offsets, cut, cut_one_more }
 import ./codes/tally { Tally }
 import ./codes/totals { Totals }
-import ./codes/widths { best_widths }
+import ./codes/widths { best_widths, safe_share }
 
 // get_many gives a core this many channels at a time, and starts to load each this many reads
 // early.
@@ -85,14 +85,30 @@ pub fn pack(counts: [u64]) -> Counts {
   claim every channel, count in counts { result.get(channel) == count }
   claim terminates
 
-  var draft = Draft.of(counts, best_layouts(Tally.of_sample(counts))[0])
-  layouts = best_layouts(draft.tally)
+  sample = Tally.of_sample(counts)
+  var draft = Draft.new(best_layouts(sample)[0], counts.size)
+  draft.add_on_cores(counts[..safe_to_draft(sample, counts.size)])
+
+  var tally = copy draft.tally
+  tally.add_on_cores(counts[draft.first.size..])
+  layouts = best_layouts(tally)
   if draft.first.layout != layouts[0] {
-    draft = Draft.of([], layouts[0])  // This frees the wrong draft before the right one is made.
-    draft = Draft.of(counts, layouts[0])
+    draft = Draft.new(layouts[0], 0)  // This frees the wrong draft before the right one is made.
+    draft = Draft.new(layouts[0], counts.size)
   }
 
+  if draft.first.size < counts.size { draft.add_on_cores(counts[draft.first.size..]) }
   Counts.of(draft, layouts, one_spectrum())
+}
+
+// Returns how many counts pack can write before it has tallied them all. That's usually all of
+// them, and otherwise it's whole blocks.
+fn safe_to_draft(sample: Tally, size: Size) -> Size {
+  claim result == size or (result < size and result % block_size == 0)
+
+  if size <= block_size { return size }
+  blocks = (safe_share(sample) * F64(size / block_size)).to_int_clamped(0, size / block_size)
+  if blocks == size / block_size { size } else { blocks * block_size }
 }
 
 // A Builder first chooses a width when its draft is this large, and then whenever that has doubled.

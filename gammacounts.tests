@@ -79,6 +79,19 @@ test "counts that the sample misses are kept, and still decide the widths" {
   expect pack(counts) == pack_with(counts, best_widths(Tally.of(counts)))
 }
 
+test "a list that's near a tie is drafted in two parts, whether or not its sample is right" {
+  var counts =
+    List.filled_by(2 * block_size + 100, i => u64(1) << if i % 36 == 0 { 31 } else { 23 })
+  is_misled = each(false, true)
+  if is_misled { counts[1] = u64.max_value() }
+  sample = Tally.of_sample(counts)
+  expect best_widths(sample) == [32] and safe_to_draft(sample, counts.size) == block_size
+
+  packed = pack(counts)
+  expect packed.chunk_widths() == if is_misled { [24, 8, 32] } else { [32] }
+  expect packed == pack_with(counts, best_widths(Tally.of(counts)))
+}
+
 test "a channel outside the run is an error that names it" {
   channel = each(3, 4, 64, -1, Int.max_value(), Int.min_value())
   expect pack([5, 0, each(u64(7), 7000)]).get(channel) fails NoSuchChannel { channel, size: 3 }

@@ -31,11 +31,11 @@ pub fn Draft.of(counts: [u64], layout: Layout) -> Draft {
   draft
 }
 
-fn Draft.new(layout: Layout, capacity: Size) -> Draft {
+pub fn Draft.new(layout: Layout, capacity: Size) -> Draft {
   Draft { first: Level.new(layout, capacity), rest: [], tally: Tally.new() }
 }
 
-fn Draft.add_on_cores(edit self, counts: [u64]) {
+pub fn Draft.add_on_cores(edit self, counts: [u64]) {
   require @first.size % block_size == 0
   proved require @first.size + counts.size <= max_counts
   claim @first.values == old @first.values + counts and @first.layout == old @first.layout

@@ -3,6 +3,7 @@
 part proofs/tallying
 
 import masks
+import parallel
 import random
 import ./bits { all_fit, low_mask, one_more_is_counted }
 
@@ -12,6 +13,9 @@ const lookahead = 512
 // A sample has at most this many stretches, each of this many values in a row.
 const max_stretches = 4096
 const stretch_size = 64
+
+// A core is given this many values at a time.
+const part_size = 1 << 18
 
 // More counts than memory can hold. A list has at most 2^48 items, so a level has at most eight
 // times as many cells, and a Builder may then be given one more list.
@@ -124,6 +128,28 @@ pub simd fn Tally.add(edit self, values: [u64]) {
   proof all_counts_of_join(@values, values, @values + values)
   @size += values.size
   @values = proof_only(@values + values)
+}
+
+pub fn Tally.add_on_cores(edit self, values: [u64]) {
+  proved require @size + values.size <= max_counts
+  claim @values == old @values + values
+
+  var parts = List.filled(values.size / part_size, Tally.new())
+  parallel.each_index(parts.size, k => {
+    invariant every j in 0..k {
+      parts[j].values == values[j * part_size..(j + 1) * part_size]
+    }
+
+    parts[k] = Tally.of(values.chunk(k, part_size))
+  })
+
+  for k, part in parts {
+    invariant @values == old @values + values[..k * part_size]
+
+    @merge(part)
+  }
+
+  @add(values[parts.size * part_size..])
 }
 
 // Counts a group's values that are below 255, and returns a mask of the others.

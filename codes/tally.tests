@@ -25,6 +25,13 @@ test "whole groups of 64 values, of every length and on both sides of 255" {
   expect_plain_tally(mixed, List.filled_by(520, value => u64(value)))
 }
 
+test "tallying on all cores gives the same tally" {
+  values = List.filled_by(each(0, 100, part_size, 2 * part_size + 100), i => u64(i))
+  var tally = Tally.of([1 << 40])
+  tally.add_on_cores(values)
+  expect tally == Tally.of([u64(1) << 40] + values)
+}
+
 // Cuts a spectrum into eight bands, and expects each to have about an eighth of the sample.
 fn expect_fair_sample(starts: [Size], channels: Int) {
   var seen = [0; 8]

@@ -18,6 +18,9 @@ const level_cost = 200 * byte_cost
 const quick_charge = 32
 const compact_charge = 1
 
+// While pack works, it needs this much for each count that continues from the first level.
+const working_cost = 16 * byte_cost
+
 // The cheapest way to store what's left of some counts, and the width of its first level.
 type Choice { cost: Int, width: Width }
 
@@ -26,7 +29,7 @@ type Choice { cost: Int, width: Width }
 // last is a whole word. The first may be 0, which leaves just a continuation bit for each empty
 // channel.
 pub fn best_widths(tally: Tally) -> List<Width> {
-  claim 0 < result.size <= max_levels and result.sum() >= tally.longest()
+  claim result.size > 0 and result.sum() >= tally.longest() and are_few(result)
   claim terminates
 
   // A short run takes less room in one level than a second level's own record would.
@@ -46,8 +49,40 @@ pub fn best_widths(tally: Tally) -> List<Width> {
   compact
 }
 
+// Near a tie, a sample can't tell which first width is best. This returns the share of its list
+// that can be written in the sample's own, for no more memory than packing takes in any other.
+pub fn safe_share(sample: Tally) -> F64 {
+  widths = best_widths(sample)
+  (cells, working) = first_level_costs(sample, widths[0])
+
+  // The best widths take at most half as much again as these, whose later levels may be up to a
+  // quarter larger than the sample suggests.
+  memory = memory_cost(sample, widths)
+  budget = (memory + (memory - cells) / 4) / 2 * 3
+  var least = cells + working
+  for bits in 0..=sample.longest() {
+    (other_cells, other_working) = first_level_costs(sample, last_width(bits))
+    if other_cells <= budget { least = min(least, other_cells + other_working) }
+  }
+
+  // The counts that continue may all be in the part that's written.
+  if least == cells + working { 1.0 } else { F64(max(least - working, 0)) / F64(cells) }
+}
+
+// Returns the cost of a first level's cells, and that of working on the counts that continue.
+fn first_level_costs(tally: Tally, width: Width) -> (Int, Int) {
+  claim 0 <= result.0 <= 1000 * max_counts and 0 <= result.1 <= 1000 * max_counts
+
+  continuing = tally.longer_than(width)
+  (tally.size * cell_cost(width, continuing), continuing * working_cost)
+}
+
+fn cell_cost(width: Width, continuing: Size) -> Int {
+  width * bit_cost + if continuing > 0 { continuation_cost } else { 0 }
+}
+
 // Only the last level can go past 64 bits. These limits are what keeps a cost from overflowing.
-spec fn are_few(widths: [Width]) -> Bool { widths.size <= max_levels and widths.sum() < 128 }
+pub spec fn are_few(widths: [Width]) -> Bool { widths.size <= max_levels and widths.sum() < 128 }
 
 fn memory_cost(tally: Tally, widths: [Width]) -> Int {
   proved require are_few(widths)
@@ -60,8 +95,7 @@ fn memory_cost(tally: Tally, widths: [Width]) -> Int {
 
     shift += width
     continuing = tally.longer_than(shift)
-    cost += level_cost
-      + size * (width * bit_cost + if continuing > 0 { continuation_cost } else { 0 })
+    cost += level_cost + size * cell_cost(width, continuing)
     size = continuing
   }
 

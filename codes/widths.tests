@@ -96,3 +96,25 @@ test "the best widths have the highest charge that adds at most half to the memo
   expect choices.first_where(widths => plain_cost(groups, widths, 0) <= budget)
     == best_widths(tally_of(groups)).map(width => Int(width))
 }
+
+test "all of a list is safe to draft if no other first width could take less" {
+  expect safe_share(tally_of([])) == 1.0
+  expect safe_share(tally_of([(0, 5000)])) == 1.0
+  expect safe_share(tally_of([(1000, 5000)])) == 1.0
+  expect safe_share(tally_of([(1 << 56, 5000)])) == 1.0
+  expect safe_share(tally_of([(7, 5000), (4_000_000_000, 100)])) == 1.0
+
+  // Eight bits a count would take less than the work on these, but would be far too large a run.
+  expect safe_share(tally_of([(0, 9000), (200, 1000)])) == 1.0
+  expect safe_share(tally_of([(0, 198_000), (3, 2000)])) == 1.0
+}
+
+test "near a tie, only as much is drafted as the other width would take, worked by hand" {
+  // One count in 32 is long. A narrow level takes 25.25 bits a count, and 4 more to work on those.
+  wide = tally_of([(1 << 23, 31_000), (1 << 31, 1000)])
+  expect best_widths(wide) == [32] and safe_share(wide) == 29.25 / 32.0
+
+  // The work on the counts that continue would alone take more than the wide level.
+  narrow = tally_of([(0, 97_600), (3, 2400)])
+  expect best_widths(narrow) == [0, 2] and safe_share(narrow) == 0.0
+}

@@ -25,6 +25,15 @@ data Shape {
   enormous: List<Int> = [],
 }
 
+// Whatever grows with a run, and isn't in its plan, is over 8 MB in this one.
+const long_run = Shape {
+  size: 8 * full_size,
+  bits: 0,
+  long_bits: 8,
+  bright: Region(0, 8 * full_size),
+  share: 0.0081,
+}
+
 fn main() {
   [job, name] = Env.args().map(arg => arg.utf8_lossy())
     else fail Failed { reason: "give a job, and a case's name or a seed" }
@@ -32,6 +41,7 @@ fn main() {
   match (job, name, name.to_int()) {
     ("pack", "below_1000", _) => check_one_enormous(1000, [10, 24], 77 * megabyte)
     ("pack", "below_8", _) => check_one_enormous(8, [3, 31], 34 * megabyte)
+    ("pack", "long", _) => check_pack(long_run)
     ("pack", _, some(seed)) => check_pack(Shape.draw(seed))
     else => fail Failed { reason: "there's no such case" }
   }

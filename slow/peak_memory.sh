@@ -1,0 +1,6 @@
+#!/bin/sh
+# Checks the peak memory of many more runs than test/peak_memory.sh does, and of one that needs 7 GB.
+set -e
+cd "$(dirname "$0")/.."
+test/peak_memory.sh 600
+tmp/test_peak_memory pack long

@@ -22,6 +22,7 @@ data Shape {
   long_bits: Int,
   bright: Region,
   share: F64,
+  is_graded: Bool = false,  // Then the peaks' counts have every length up to that.
   enormous: List<Int> = [],
 }
 
@@ -82,6 +83,7 @@ fn Shape.draw(seed: Int) -> Shape {
   bits = rng.below(if rng.chance(0.7) { 12 } else { 57 })
   long_bits = min(64, bits + rng.between(1, if rng.chance(0.5) { 10 } else { 64 }))
   var shape = Shape { size, bits, long_bits, bright: Region(0, size), share: 0.0 }
+  shape.is_graded = seed % 3 == 1
   match seed % 4 {
     0 => {}
     1 => shape.share = F64(0.5).pow(1.0 + 20.0 * rng.float())
@@ -114,8 +116,9 @@ fn Shape.tying_share(self) -> F64 {
 fn Shape.counts(self, start: Int, length: Int) -> List<u64> {
   var rng = random.new(start)
   var counts = List.filled_by(length, k => {
-    if @is_in_peak(start + k) { return (rng.next() | (u64(1) << 63)) >> (64 - @long_bits) }
-    (rng.next() >> 1) >> (63 - @bits)
+    if not @is_in_peak(start + k) { return (rng.next() >> 1) >> (63 - @bits) }
+    width = if @is_graded { rng.between(@bits + 1, @long_bits) } else { @long_bits }
+    (rng.next() | (u64(1) << 63)) >> (64 - width)
   })
 
   for channel in @enormous {

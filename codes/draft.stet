@@ -13,6 +13,10 @@ const batch_size = 1024
 // core.
 const stretch_size = 8 * block_size
 
+// The cores are given at most this many counts at a time, since each block's rest and tally are
+// held until they've all finished.
+const round_size = 1024 * block_size
+
 pub type Draft {
   pub readonly first: Level,
   pub readonly rest: List<u64>,  // What's left of the counts that continue from the first level.
@@ -40,8 +44,14 @@ pub fn Draft.add_on_cores(edit self, counts: [u64]) {
   proved require @first.size + counts.size <= max_counts
   claim @first.values == old @first.values + counts and @first.layout == old @first.layout
 
-  proof coding.rest_of_join(@first.layout, @first.values, counts)
-  @first.extend_on_cores(counts, edit @rest, edit @tally)
+  for start in 0..counts.size by round_size {
+    invariant @first.values == old @first.values + counts[..start]
+      and @first.layout == old @first.layout
+
+    round = counts[start..].first_items(round_size)
+    proof coding.rest_of_join(@first.layout, @first.values, round)
+    @first.extend_on_cores(round, edit @rest, edit @tally)
+  }
 }
 
 pub fn Draft.add(edit self, counts: [u64]) {

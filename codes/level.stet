@@ -238,6 +238,7 @@ fn Block.write(edit self, layout: Layout, values: [u64], edit bytes: [u8], edit 
   claim terminates
 
   @tally = Tally.of(values)
+  if layout.continues() { @rest.reserve_exact(@tally.longer_than(layout.width)) }
   _ = write_in_block(layout, values, 0, 0, edit bytes, edit ranks, edit @rest, proof_only([]))
 }
 

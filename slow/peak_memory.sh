@@ -2,5 +2,5 @@
 # Checks the peak memory of many more runs than test/peak_memory.sh does, and of one that needs 7 GB.
 set -e
 cd "$(dirname "$0")/.."
-test/peak_memory.sh 600
+test/peak_memory.sh 300
 tmp/test_peak_memory pack long

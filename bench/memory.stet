@@ -1,10 +1,11 @@
 // Checks one case's peak memory, which is the process's. test/peak_memory.sh runs each in turn.
 
-import gammacounts { Counts, Region }
+import gammacounts { Builder, Counts, Region }
 import random
 import unix
 
-const full_size = 3000 * 16_384
+const channels = 16_384
+const full_size = 3000 * channels
 const peak_width = 20.0
 const megabyte = 1_000_000
 
@@ -44,6 +45,8 @@ fn main() {
     ("pack", "below_8", _) => check_one_enormous(8, [3, 31], 34 * megabyte)
     ("pack", "long", _) => check_pack(long_run)
     ("pack", _, some(seed)) => check_pack(Shape.draw(seed))
+    ("build", "below_8", _) => check_background(3, 39 * megabyte)
+    ("build", "below_1024", _) => check_background(10, 82 * megabyte)
     else => fail Failed { reason: "there's no such case" }
   }
 }
@@ -60,6 +63,15 @@ fn check_one_enormous(modulus: Int, widths: [Int], limit: Int) {
     "a count is wrong",
   )
   check(run.get_spectrum(0) == plain, "a count is wrong")
+}
+
+fn check_background(bits: Int, limit: Int) {
+  shape = Shape { size: full_size, bits, long_bits: 64, bright: Region(0, 0), share: 0.0 }
+  before = peak_memory()
+  run = shape.build()
+  check_rise(peak_memory() - before, limit, run)
+  check(run.chunk_widths() == [bits], "the widths are wrong")
+  check(shape.joined() == run.get_many(List.filled_by(run.size, k => k)), "a count is wrong")
 }
 
 fn check_pack(shape: Shape) {
@@ -110,6 +122,23 @@ fn Shape.tying_share(self) -> F64 {
   }
 
   low
+}
+
+// Each spectrum is made just before it's added.
+fn Shape.build(self) -> Counts {
+  var builder = Builder.new()
+  @each_spectrum(spectrum => builder.add(spectrum))
+  builder.finish()
+}
+
+fn Shape.joined(self) -> List<u64> {
+  var plain = List<u64>()
+  @each_spectrum(spectrum => plain.extend(spectrum))
+  plain
+}
+
+fn Shape.each_spectrum(self, use_spectrum: fn([u64])) {
+  for start in 0..@size by channels { use_spectrum(@counts(start, min(channels, @size - start))) }
 }
 
 // The same stretch always has the same counts.

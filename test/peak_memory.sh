@@ -13,6 +13,8 @@ check() {
 
 check pack below_1000
 check pack below_8
+check build below_8
+check build below_1024
 for seed in $(seq "${1:-48}"); do
   check pack "$seed"
 done

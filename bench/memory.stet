@@ -3,6 +3,8 @@
 import gammacounts { Builder, Counts, Region }
 import random
 import unix
+import /codes/tally { Tally }
+import /codes/widths { best_widths }
 
 const channels = 16_384
 const full_size = 3000 * channels
@@ -25,6 +27,7 @@ data Shape {
   share: F64,
   is_graded: Bool = false,  // Then the peaks' counts have every length up to that.
   enormous: List<Int> = [],
+  lengths: List<Int> = [channels],  // A Builder is given spectra of these lengths in turn.
 }
 
 // Whatever grows with a run, and isn't in its plan, is over 8 MB in this one.
@@ -47,6 +50,9 @@ fn main() {
     ("pack", _, some(seed)) => check_pack(Shape.draw(seed))
     ("build", "below_8", _) => check_background(3, 39 * megabyte)
     ("build", "below_1024", _) => check_background(10, 82 * megabyte)
+    ("build", "long", _) =>
+      check_build(Shape { ..long_run, bits: 3, share: 0.0, enormous: [long_run.size - 1] })
+    ("build", _, some(seed)) => check_build(Shape.draw_spectra(seed))
     else => fail Failed { reason: "there's no such case" }
   }
 }
@@ -62,7 +68,7 @@ fn check_one_enormous(modulus: Int, widths: [Int], limit: Int) {
     run.get_many([999_999, 1_000_000, 1_000_001]) == [u64(modulus - 1), 9_000_000_000, 1],
     "a count is wrong",
   )
-  check(run.get_spectrum(0) == plain, "a count is wrong")
+  check_counts(run, plain)
 }
 
 fn check_background(bits: Int, limit: Int) {
@@ -71,7 +77,7 @@ fn check_background(bits: Int, limit: Int) {
   run = shape.build()
   check_rise(peak_memory() - before, limit, run)
   check(run.chunk_widths() == [bits], "the widths are wrong")
-  check(shape.joined() == run.get_many(List.filled_by(run.size, k => k)), "a count is wrong")
+  check_counts(run, shape.joined())
 }
 
 fn check_pack(shape: Shape) {
@@ -79,7 +85,7 @@ fn check_pack(shape: Shape) {
   before = peak_memory()
   run = gammacounts.pack(plain)
   check_rise(peak_memory() - before, pack_plan(run, plain), run)
-  check(run.get_spectrum(0) == plain, "a count is wrong")
+  check_counts(run, plain)
 }
 
 // What README.md says to plan for.
@@ -87,6 +93,38 @@ fn pack_plan(run: Counts, plain: [u64]) -> Int {
   first_width = run.chunk_widths()[0]
   continuing = plain.count(count => count.bit_width() > first_width)
   run.size_in_bytes() + 16 * continuing + 8 * megabyte
+}
+
+fn check_build(shape: Shape) {
+  before = peak_memory()
+  run = shape.build()
+  rise = peak_memory() - before
+  plain = shape.joined()
+  check_rise(rise, build_plan(run, plain), run)
+  check_counts(run, plain)
+}
+
+// A run whose first width changes may take three times the most that it would have if it had ended
+// anywhere along the way. This tries a few of those ends.
+fn build_plan(run: Counts, plain: [u64]) -> Int {
+  var most = pack_plan(run, plain) + plain.size / 4
+  if is_steady(plain) { return most }
+  for eighths in 1..8 {
+    start = plain[..plain.size * eighths / 8]
+    most = max(most, pack_plan(gammacounts.pack(start), start) + start.size / 4)
+  }
+
+  3 * most
+}
+
+fn is_steady(plain: [u64]) -> Bool {
+  var tally = Tally.new(), first_widths = Set<Int>()
+  for part in plain.chunks(channels) {
+    tally.add(part)
+    first_widths.add(best_widths(tally)[0])
+  }
+
+  first_widths.size == 1
 }
 
 fn Shape.draw(seed: Int) -> Shape {
@@ -112,12 +150,32 @@ fn Shape.draw(seed: Int) -> Shape {
   shape
 }
 
+fn Shape.draw_spectra(seed: Int) -> Shape {
+  var shape = Shape.draw(seed)
+
+  // A third are just a background, with at most one enormous count.
+  if seed % 3 == 0 {
+    shape.share = 0.0
+    shape.enormous.truncate(seed % 2)
+  }
+
+  if seed % 5 == 1 { shape.lengths = [100, 10_007] }
+
+  // Tiny spectra of uneven lengths take more to list than to store.
+  if seed % 5 == 0 {
+    shape.lengths = [0, 1, 2, 3]
+    shape.size = min(shape.size, 4_000_000)
+  }
+
+  shape
+}
+
 // Returns the share at which a wider first level becomes best, where a sample can't tell which is.
 fn Shape.tying_share(self) -> F64 {
   var low = 0.0, high = 1.0
   for _ in 0..16 {
     share = (low + high) / 2.0
-    run = gammacounts.pack(Shape { ..self, share, enormous: [] }.counts(0, 100_000))
+    run = gammacounts.pack(Shape { ..self, share, enormous: [], lengths: [] }.counts(0, 100_000))
     if run.chunk_widths()[0] == @bits { low = share } else { high = share }
   }
 
@@ -138,7 +196,14 @@ fn Shape.joined(self) -> List<u64> {
 }
 
 fn Shape.each_spectrum(self, use_spectrum: fn([u64])) {
-  for start in 0..@size by channels { use_spectrum(@counts(start, min(channels, @size - start))) }
+  var start = 0
+  while start < @size {
+    for length in @lengths {
+      spectrum = @counts(start, min(length, @size - start))
+      use_spectrum(spectrum)
+      start += spectrum.size
+    }
+  }
 }
 
 // The same stretch always has the same counts.
@@ -160,6 +225,11 @@ fn Shape.counts(self, start: Int, length: Int) -> List<u64> {
 fn Shape.is_in_peak(self, channel: Int) -> Bool {
   peaks_before = F64(channel) * @share / peak_width
   @bright.start <= channel < @bright.end and peaks_before - peaks_before.floor() < @share
+}
+
+fn check_counts(run: Counts, plain: [u64]) {
+  check(run.size == plain.size, "the size is wrong")
+  for channel, count in plain { check(run.get(channel) == count, "a count is wrong") }
 }
 
 fn check_rise(bytes: Int, limit: Int, run: Counts) {

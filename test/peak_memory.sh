@@ -17,6 +17,7 @@ check build below_8
 check build below_1024
 for seed in $(seq "${1:-48}"); do
   check pack "$seed"
+  check build "$seed"
 done
 
 exit $status

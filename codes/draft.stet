@@ -3,15 +3,11 @@
 
 import ./bits { all_fit, fit_in_more }
 import ./layout as coding { Layout, can_hold }
-import ./level { Level, are_linked, block_size }
+import ./level { Level, are_linked, block_size, stretch_size }
 import ./tally { Tally, max_counts }
 
 // Counts are tallied and then written this many at a time, so that they stay in the fastest cache.
 const batch_size = 1024
-
-// To change a layout, this many counts are read back at a time, which is a few blocks for each
-// core.
-const stretch_size = 8 * block_size
 
 // The cores are given at most this many counts at a time, since each block's rest and tally are
 // held until they've all finished.

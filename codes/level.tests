@@ -1,5 +1,5 @@
 import random
-import ./layout { Width, max_width }
+import ./layout { Width }
 
 fn level_of(values: [u64], layout: Layout, piece_size: Int) -> (Level, List<u64>) {
   var level = Level.new(layout, values.size), rest = List<u64>()
@@ -115,4 +115,25 @@ test "writing the blocks on all cores gives the same level" {
 
   expect (level, rest) == level_of(values, layout, 1000)
   expect tally == Tally.of(values)
+}
+
+fn expect_plain_bits_added(values: [u64], width: Width) {
+  var level = level_of(values, Layout.new(width, false), 1000).0
+  level.add_continuation_bits()
+  expect level == level_of(values, Layout.new(width, true), 1000).0
+}
+
+test "a level that gains continuation bits is the one that would have been written with them" (
+  values: List<u64>,
+  width: Width,
+) {
+  if width > max_width { return }
+  expect_plain_bits_added(values.map(value => value % u64(2).pow(width)), width)
+}
+
+test "continuation bits are added a stretch at a time" {
+  (size, width) =
+    each((block_size - 1, 56), (stretch_size, 0), (stretch_size + block_size + 100, 3))
+  var rng = random.new(size)
+  expect_plain_bits_added(List.filled_by(size, _ => rng.next() % u64(2).pow(width)), width)
 }

@@ -184,3 +184,17 @@ proof fn block_has_ranks(
   done = values[..k * block_size]
   ranks_were_extended(layout, was, now, start, end, done, [], block_of(values, k))
 }
+
+// If no value goes on, there's no rest, and the directory is all zeros.
+proof fn ranks_are_zero(layout: Layout, groups: [u16], blocks: [Size], values: [u64]) {
+  require layout.continues(), bits.all_fit(values, layout.width)
+  require every k in 0..groups.size { groups[k] == 0 }
+  require blocks.size == values.size / block_size + 1, every k in 0..blocks.size { blocks[k] == 0 }
+  claim has_group_ranks(layout, groups, values) and has_block_ranks(layout, blocks, values)
+  claim layout.rest_of(values).size == 0
+
+  coding.rest_skips(layout, values, 0, values.size)
+  prove every position in 0..values.size + 1 { layout.rank_in(values, position) == 0 } by {
+    coding.rank_skips(layout, values, 0, position)
+  }
+}

@@ -119,3 +119,45 @@ pub proof fn later_cell_reads_back(
 
   cell_reads_back(layout, bytes, values, position + later, word >> shift, layout.cell_bits)
 }
+
+pub proof fn zeros_encode_nothing(layout: Layout, bytes: [u8]) {
+  require every k in 0..bytes.size { bytes[k] == 0 }
+  claim layout.encodes(bytes, [])
+}
+
+// Where a cell starts at a byte, the bytes on each side encode the values on that side.
+pub proof fn encoding_splits(layout: Layout, bytes: [u8], at: Int, values: [u64], position: Int) {
+  require layout.encodes(bytes, values), 0 <= position <= values.size
+  require position * layout.cell_bits == 8 * at
+  claim 0 <= at <= bytes.size
+  claim layout.encodes(bytes[..at], values[..position])
+    and layout.encodes(bytes[at..], values[position..])
+
+  (front, back) = (values[..position], values[position..])
+  prove front + back == values
+  unfold layout.encodes(bytes, values)
+  slice_encodes(layout, bytes, at, bytes.size, front, back)
+  prove every i in 0..8 * at { bit_at(bytes[..at], i) == layout.code_bit(front, i) } by {
+    bits.bit_of_slice(bytes, 0, at, i)
+    bit_of_join(layout, front, back, i)
+  }
+}
+
+// The same holds the other way around.
+pub proof fn encodings_join(layout: Layout, bytes: [u8], at: Int, values: [u64], position: Int) {
+  require 0 <= at <= bytes.size, 0 <= position <= values.size
+  require position * layout.cell_bits == 8 * at or (at == bytes.size and position == values.size)
+  require layout.encodes(bytes[..at], values[..position]),
+    layout.encodes(bytes[at..], values[position..])
+  claim layout.encodes(bytes, values)
+
+  (front, back) = (values[..position], values[position..])
+  prove front + back == values
+  if position * layout.cell_bits == 8 * at {
+    prove every i in 0..8 * bytes.size { bit_at(bytes, i) == layout.code_bit(values, i) } by {
+      bits.bit_of_slice(bytes, 0, at, i)
+      bits.bit_of_slice(bytes, at, bytes.size, i - 8 * at)
+      bit_of_join(layout, front, back, i)
+    }
+  }
+}

@@ -17,7 +17,7 @@ must not panic
 part by_spectrum
 
 import parallel
-import ./codes/bits { all_chunks, bits_between, next_chunk }
+import ./codes/bits { all_chunks, bits_between, fit_in_more, next_chunk }
 import ./codes/cursor { Cursor }
 import ./codes/draft { Draft }
 import ./codes/layout as coding { Layout, Width, can_hold, max_levels, max_width }
@@ -122,8 +122,7 @@ const short_spectrum = 256
 
 // Collects a run one spectrum at a time, for when it's too long to hold at eight bytes a count.
 pub type Builder { draft: Draft, gathered: List<u64>, review_bytes: Int, starts: Offsets }
-  // Its draft loses nothing, however long the counts that are still to come.
-  claim @draft.first.layout.continues() or @draft.first.layout.width == 64
+  claim @draft.first.is_lossless()
   claim every start in @starts.plain() { start <= @draft.first.size + @gathered.size }
 
 // All the counts that have been added, as a plain list, for claims to use.
@@ -436,12 +435,20 @@ fn Builder.flush(edit self) {
   @review()
 }
 
-// Gives the draft the width that suits its counts so far, if it has grown enough to look again.
+// Gives the draft the layout that suits its counts so far, if it has grown enough to look again.
+// Changing it holds two drafts, so a steady run's has to have its final layout while it's small.
 fn Builder.review(edit self) {
   claim @draft.first.values == old @draft.first.values
 
   if @draft.size_in_bytes() < @review_bytes { return }
-  @draft.change_layout(lossless(best_widths(@draft.tally)[0]))
+  layouts = best_layouts(@draft.tally)
+  proof if not layouts[0].continues() {
+    fit_in_more(@draft.first.values, @draft.tally.longest(), layouts[0].width)
+  }
+
+  // A run whose width is still changing is likely to need continuation bits soon.
+  is_steady = layouts[0].width == @draft.first.layout.width
+  @draft.change_layout(if is_steady { layouts[0] } else { lossless(layouts[0].width) })
   @review_bytes = max(first_review_bytes, 2 * @draft.size_in_bytes())
 }
 

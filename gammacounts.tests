@@ -221,6 +221,22 @@ test "a Builder changes its width as a run brightens or dims, and stays small me
   expect_same_codes(run, pack(plain))
 }
 
+test "a steady run's draft has its final layout before finish, wherever a count first continues" {
+  bits = each(12, 56)
+  var rng = random.new(1)
+  var counts = List.filled_by(100_000, _ => rng.next() >> (64 - bits))
+  if each(none, some(0), some(95_000), some(99_999)) is some(channel) {
+    counts[channel] = u64.max_value()
+  }
+
+  var builder = Builder.new()
+  for spectrum in counts.chunks(10_000) { builder.add(spectrum) }
+
+  packed = pack(counts)
+  expect packed.chunk_widths()[0] == bits and builder.draft.first == packed.first
+  expect_same_codes(builder.finish(), packed)
+}
+
 test "a Builder keeps the order of short and long spectra" {
   counts = mixed_counts(20_000, 40, 1)
   sizes = each([1, 9, 0], [short_spectrum - 1, short_spectrum], [100, 5000, 3])

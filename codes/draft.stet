@@ -50,14 +50,27 @@ pub fn Draft.add_on_cores(edit self, counts: [u64]) {
   }
 }
 
+// The first level keeps its width, but gains continuation bits if a count needs them.
 pub fn Draft.add(edit self, counts: [u64]) {
   require @first.size + counts.size <= max_counts
-  claim @first.values == old @first.values + counts and @first.layout == old @first.layout
+  proved require @first.is_lossless()
+  claim @first.values == old @first.values + counts and @first.is_lossless()
 
   for start in 0..counts.size by batch_size {
+    invariant @first.values == old @first.values + counts[..start] and @first.is_lossless()
+    invariant @rest == @first.rest() and @tally.values == @first.values
+
     batch = counts[start..].first_items(batch_size)
-    proof coding.rest_of_join(@first.layout, @first.values, batch)
     @tally.add(batch)
+    if not @first.layout.continues() and @tally.longest() > @first.layout.width {
+      @first.add_continuation_bits()
+    }
+
+    proof coding.rest_of_join(@first.layout, @first.values, batch)
+    proof if not @first.layout.continues() {
+      fit_in_more(@tally.values, @tally.longest(), @first.layout.width)
+    }
+
     @first.extend(batch, edit @rest)
   }
 }

@@ -19,3 +19,16 @@ test "a layout is changed a stretch at a time" {
   draft.change_layout(Layout.new(3, true))
   expect draft == Draft.of(counts, Layout.new(3, true))
 }
+
+test "a draft gains continuation bits just if a count doesn't fit" (
+  first: List<u64>,
+  second: List<u64>,
+  width: Width,
+) {
+  var draft = Draft.of([], Layout.new(width, false))
+  fitting = first.map(count => if width == 64 { count } else { count % u64(2).pow(width) })
+  draft.add(fitting)
+  draft.add(second)
+  continues = second.any(count => count.bit_width() > width)
+  expect draft == Draft.of(fitting + second, Layout.new(width, continues))
+}

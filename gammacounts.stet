@@ -122,7 +122,8 @@ const short_spectrum = 256
 
 // Collects a run one spectrum at a time, for when it's too long to hold at eight bytes a count.
 pub type Builder { draft: Draft, gathered: List<u64>, review_bytes: Int, starts: Offsets }
-  claim @draft.first.is_lossless()
+  // Its draft loses nothing. Each count takes some memory there, which limits their number.
+  claim @draft.first.is_lossless() and @draft.first.layout.cell_bits > 0
   claim every start in @starts.plain() { start <= @draft.first.size + @gathered.size }
 
 // All the counts that have been added, as a plain list, for claims to use.
@@ -441,14 +442,16 @@ fn Builder.review(edit self) {
   claim @draft.first.values == old @draft.first.values
 
   if @draft.size_in_bytes() < @review_bytes { return }
-  layouts = best_layouts(@draft.tally)
-  proof if not layouts[0].continues() {
-    fit_in_more(@draft.first.values, @draft.tally.longest(), layouts[0].width)
-  }
+  best = best_layouts(@draft.tally)[0]
 
   // A run whose width is still changing is likely to need continuation bits soon.
-  is_steady = layouts[0].width == @draft.first.layout.width
-  @draft.change_layout(if is_steady { layouts[0] } else { lossless(layouts[0].width) })
+  is_settled = best.width == @draft.first.layout.width and best.cell_bits > 0
+  layout = if is_settled { best } else { lossless(best.width) }
+  proof if not layout.continues() {
+    fit_in_more(@draft.first.values, @draft.tally.longest(), layout.width)
+  }
+
+  @draft.change_layout(layout)
   @review_bytes = max(first_review_bytes, 2 * @draft.size_in_bytes())
 }
 

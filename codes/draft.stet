@@ -3,11 +3,15 @@
 
 import ./bits { all_fit, fit_in_more }
 import ./layout as coding { Layout, can_hold }
-import ./level { Level, are_linked, block_size, stretch_size }
+import ./level { Level, are_linked, block_size }
 import ./tally { Tally, max_counts }
 
 // Counts are tallied and then written this many at a time, so that they stay in the fastest cache.
 const batch_size = 1024
+
+// To change a layout, this many counts are read back at a time, which is a few blocks for each
+// core.
+const stretch_size = 8 * block_size
 
 // The cores are given at most this many counts at a time, since each block's rest and tally are
 // held until they've all finished.
@@ -55,10 +59,12 @@ pub fn Draft.add(edit self, counts: [u64]) {
   require @first.size + counts.size <= max_counts
   proved require @first.is_lossless()
   claim @first.values == old @first.values + counts and @first.is_lossless()
+  claim @first.layout.cell_bits >= old @first.layout.cell_bits
 
   for start in 0..counts.size by batch_size {
     invariant @first.values == old @first.values + counts[..start] and @first.is_lossless()
     invariant @rest == @first.rest() and @tally.values == @first.values
+    invariant @first.layout.cell_bits >= old @first.layout.cell_bits
 
     batch = counts[start..].first_items(batch_size)
     @tally.add(batch)

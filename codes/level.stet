@@ -16,8 +16,8 @@ import ./tally { Tally, max_counts }
 const block_groups = 1024
 pub const block_size = block_groups * group_size
 
-// To change a layout, this many cells are read back at a time, which is a few blocks for each core.
-pub const stretch_size = 8 * block_size
+// Continuation bits are added to this many cells at a time, whose copy takes under 2 MB.
+const stretch_size = 4 * block_size
 
 // A cell can start 7 bits into a byte, which leaves this many bits of a two-byte load.
 const narrow_bits = 9
@@ -435,7 +435,7 @@ simd fn Level.write_part(self, layout: Layout, start: Size, count: Size, edit by
 // Frees the room that's left over from growing. A large list keeps its own, since pages that were
 // never written take no memory, and shrinking it would hold two copies for a while.
 pub fn Level.trim(edit self) {
-  if @bytes.size < 4 << 20 { @bytes.shrink_to_fit() }
+  if @bytes.size < 2 << 20 { @bytes.shrink_to_fit() }
   @group_ranks.shrink_to_fit()
   @block_ranks.shrink_to_fit()
 }

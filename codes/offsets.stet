@@ -75,11 +75,11 @@ pub fn Offsets.push(edit self, offset: Size) {
   }
 }
 
-// Frees the room that's left over from growing.
+// Frees the room that's left over from growing. A long list keeps its own, as a Level's bytes do.
 pub fn Offsets.trim(edit self) {
   claim @plain() == (old self).plain()
 
-  @listed.shrink_to_fit()
+  if 8 * @listed.size < 1 << 20 { @listed.shrink_to_fit() }
 }
 
 pub fn Offsets.size_in_bytes(self) -> Int { 16 + 8 * @listed.size }

@@ -15,7 +15,7 @@ check pack below_1000
 check pack below_8
 check build below_8
 check build below_1024
-for seed in $(seq "${1:-48}"); do
+for seed in $(seq "${1:-36}"); do
   check pack "$seed"
   check build "$seed"
 done

@@ -17,6 +17,8 @@
 11. Remembering the spectra costs a packed run at most 1 KB if they all have one length, and otherwise at most 16 more bytes a spectrum. Its reported size includes that.
 12. The counts and the chunk widths don't depend on how I cut the run into spectra.
 13. A net area is exactly the region's counts less those of its two side bands, however large or negative that is. The bands are just below and just above the region, and together have as many channels as it does. The lower has half of them, rounded down.
+14. Whichever calls of the package my program makes, I can prove that they never panic.
+15. Packing or building a run never takes more memory than README.md tells me to plan for.
 
 ## Other rules
 - A negative channel is the same error as one beyond the end. An empty run can be packed, and has no channels.

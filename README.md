@@ -36,7 +36,7 @@ fn main() {
 | `get_many(channels)` | Returns many counts, several times as fast if they're scattered over a large run. |
 | `size`, `size_in_bytes()`, `chunk_widths()` | The number of channels, the memory that the run takes, and each level's width in bits. |
 
-`pack` and `get_many` share large jobs among the cores, and so does a Builder if it has to change its width. Set `STET_CORES=1` to keep a program to one.
+`pack` and `get_many` share large jobs among the cores, and so does a Builder if it has to write its first level again. Set `STET_CORES=1` to keep a program to one.
 
 demo/main.stet packs made-up spectra and reads their peaks. Build it with `stet build demo/main.stet -o tmp/demo`, and run `tmp/demo`.
 
@@ -69,7 +69,7 @@ Nothing is trimmed or padded to fit, and a call that fails gives no partial answ
 ## How it works
 The counts are stored as directly addressable codes. Each is split into chunks, lowest first, with one chunk in each level that it reaches. A continuation bit says whether another follows, and the rank of that bit is its place in the next level. The top of gammacounts.stet has a worked example. A chunk and its bit are stored side by side (codes/layout.stet), so a small count takes one load. The rank directory adds a quarter of a bit to each continuation bit (codes/level.stet).
 
-The widths are chosen for each run, to be quick to read first and small second (codes/widths.stet). The first level is written in a width that's guessed from a random sample, or from the spectra so far, and is written again if the guess was wrong (codes/draft.stet).
+The widths are chosen for each run, to be quick to read first and small second (codes/widths.stet). The first level is written in a width that's guessed from a random sample, or from the spectra so far, and is written again if the guess was wrong (codes/draft.stet). A Builder leaves out its continuation bits until a count needs one, and then makes room for them in place.
 
 Chunks are in the order of their counts in every level. So reading a region takes one rank query in each level to find its start, and none after that (codes/cursor.stet). A sum unpacks 256 counts at a time. Where the spectra start is kept as one step for as long as they have one length, and is listed from there on (codes/offsets.stet).
 
@@ -87,7 +87,23 @@ These are median times from bench/main.stet, on a busy virtual Xeon server where
 
 Remembering the spectra takes 16 bytes, and 8 more for each from the first of another length on. A sum uses one core, and takes up to about 0.2 s on a run of this size where many counts are large. In a development build, such as `stet run` makes, it takes about five times as long.
 
-While it works, `pack` needs 16 more bytes for each count that continues from the first level, which is about 20 MB here. A program that only uses a Builder peaks at about 52 MB. It takes more if the run changes partway, since a Builder holds two drafts while it changes its width: 25 million zeros and then as many counts below 8 take about 90 MB on the way to 18 MB.
+Plan for this much memory while a run is made, beyond your own list or spectrum. A count *continues* if it doesn't fit in the first of `chunk_widths()`.
+
+| Job | The most that it needs |
+|-|-|
+| `pack` | The packed size, 16 bytes for each count that continues, and 8 MB. |
+| A Builder, while the best first width stays the same as the run grows | The same, and two more bits for each count. |
+| A Builder, if that width changes | Three times the line above, for the run or for any start of it, whichever is most. |
+
+The best first width is the one that `pack` would choose for the counts so far. When it changes, a Builder holds two drafts for a while. One count that's a bit longer than all the others can do that, and so can a tie between two widths. The one exception for `pack` is a list that was made up to mislead its sample, whose seed is fixed. That can cost 16 bytes for every count, though the packed run is the same.
+
+Most runs take much less than that. These are for about 49 million counts:
+
+| Run | Packed size | A Builder's peak |
+|-|-:|-:|
+| The benchmark's | 37 MB | 52 MB |
+| Random counts below 8 | 18 MB | 22 MB |
+| 25 million zeros, and then as many counts below 8 | 19 MB | 98 MB |
 
 Counts that are all large gain nothing: as many random 64-bit values take 393 MB, and 1.1 s to read by `get`. A Builder is slowest on a run that keeps brightening, since it changes its width again and again, and takes 0.8 s on the benchmark's.
 
@@ -112,17 +128,18 @@ Your own claims can use these. `run.stored()` and `builder.added()` give the cou
 - They don't show that a read never scans. They limit its rank queries, and the loads that those make in the usual way (by `load` in codes/level.stet), but not all of its other work. So a read that counted its way from the start of the run would still pass them.
 - They're about the source, and not the machine code. They don't cover demo/, bench/ or test/.
 - A few dozen indexes, sums and other checks are proved never to fail, but are still tested at run time. So a program that says `must not panic` is told that this package may. Write `claim never panics` on the function that calls it instead.
-- The first `stet add` on a machine takes about two minutes, since it proves again that nothing can panic.
+- The first `stet add` on a machine takes two or three minutes, since it proves again that nothing can panic.
 
 ## What's only tested
 - That a separate program can prove that each of its calls never panics, and be released. slow/release_caller.sh tries every call. It takes a few minutes, so run it by hand after a change.
 - The limit on rank queries for a whole call of `get_many`, since a proof can't count a parallel loop's calls. It's checked on each call in gammacounts.tests, including some that have no query to spare.
 - That a Builder chooses the same widths as `pack`, however its run is cut into spectra, and that those are the cheapest by the costs in codes/widths.stet.
 - What `size_in_bytes()` and `chunk_widths()` return, including what the spectra add to the size, and the errors' wording.
-- That a built program, with threads and vectors, gives a plain list's answers. The scripts in test/ compare them on runs of unusual shapes, and on 50 million counts. Only the two shell scripts use an optimized build, and so vectors.
-- That `pack`'s sample sees each part of a spectrum about as often. Its seed is fixed, so counts that were made up to mislead it could still cost `pack` 16 bytes each while it works. The packed run would be the same.
+- That a built program, with threads and vectors, gives a plain list's answers. The scripts in test/ compare them on runs of unusual shapes, and on 50 million counts. Only the shell scripts use an optimized build, and so vectors.
+- That `pack`'s sample sees each part of a spectrum about as often.
 - That a read never scans, and that finding a spectrum doesn't walk through the earlier ones. test/full_size.stet and test/sums.sh time them on long runs.
 - That a sum over 3,000 spectra of 16,384 channels takes under a second without unpacking the run. test/sums.sh measures its time and memory in an optimized build.
-- Other memory and speed. test/memory.stet measures `pack`'s peak. A Builder's draft is tested, but its peak is only measured by hand.
+- The memory to plan for. test/peak_memory.sh measures the peaks of `pack` and a Builder on runs of drawn shapes, in an optimized build on Linux, and slow/peak_memory.sh tries more and longer ones. The figures rely on a large list growing without being copied, as it does there.
+- Other memory and speed.
 
 No claim or test says that a packed run never changes. That holds because no method edits a `Counts`, and the compiler doesn't let other code write its fields.

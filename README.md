@@ -33,7 +33,7 @@ fn main() {
 | `pack(counts)` | Returns a `Counts`, which can only be read. It has one spectrum, even if the list is empty. |
 | `Builder.new()`, `add(spectrum)`, `finish()` | The same, with one spectrum for each `add`, and without holding the whole run in a list. Until `finish`, a count that doesn't fit in the first level takes eight more bytes. |
 | `get(channel)` | Returns a channel's count, numbered straight through the run, or fails with `NoSuchChannel`. |
-| `get_many(channels)` | Returns many counts, several times as fast if they're scattered over a large run. |
+| `get_many(channels)` | Returns many counts. For channels scattered over a large run, it pays from about 100 a call, and is slower than `get` for a few. |
 | `size`, `size_in_bytes()`, `chunk_widths()` | The number of channels, the memory that the run takes, and each level's width in bits. |
 
 `pack` and `get_many` share large jobs among the cores, and so does a Builder if it has to write its first level again. Set `STET_CORES=1` to keep a program to one.
@@ -84,6 +84,8 @@ These are median times from bench/main.stet, on a busy virtual Xeon server where
 | The same by `get_many`, 4,096 at a time | 0.23 s | 0.56 s |
 | Every channel in order, by `get` | 0.1 s | 0.1 s |
 | `areas`, `net_areas` or `summed_spectrum` of the whole run | 0.06 s | 0.06 s |
+
+For scattered channels, `get_many` is over ten times as slow as `get` with one channel a call, about three times as slow with 8, and about level with 32 to 64. On four cores it's up to twice as fast at 1,000 a call, and two or three times as fast from about 4,000. On one core it gains at most about half.
 
 Remembering the spectra takes 16 bytes, and 8 more for each from the first of another length on. A sum uses one core, and takes up to about 0.2 s on a run of this size where many counts are large. In a development build, such as `stet run` makes, it takes about five times as long.
 

@@ -204,7 +204,8 @@ pub inline fn Counts.get(self, channel: Int) -> u64 fails NoSuchChannel {
 }
 
 // Returns the counts of some channels, in the order given, or fails with the first that's missing.
-// On a large run it's faster than calling get for each, since the reads wait for memory together.
+// For a hundred or more on a large run it's faster than calling get for each, since the reads wait
+// for memory together.
 pub fn Counts.get_many(self, channels: [Int]) -> List<u64> fails NoSuchChannel {
   claim fails == channels.any(channel => not (0 <= channel < @size))
   claim if succeeds { result.size == channels.size }

@@ -1,7 +1,7 @@
 # Notes
 
 ## Open questions
-- **What is the net area of a region that fits a spectrum, when one of its side bands doesn't?** Region 0 to 4 would need channels -2 and -1, and the ticket doesn't say. For now it's the error for a region that doesn't fit, since trimming, padding or moving a band, or reading on into another spectrum, would break rule 2, 7, 9 or 13. So a peak that is within about half its width of either end has no net area.
+- **May a Builder be slower for a run whose first count that continues comes late?** It then has to make room for continuation bits, which at the very end of 49 million counts takes 15 to 90 ms more on four cores, and up to 130 ms on one. So it takes 1.2 to 1.9 times as long. The alternative is for every run where no count continues to hold a bit a count more than `size_in_bytes()` says, for as long as it's kept. For now, memory wins.
 
 ## Rules that must always hold
 1. Every channel returns exactly the count that I stored, from zero to the largest 64-bit value.
@@ -13,7 +13,7 @@
 7. Each spectrum comes back exactly as I added it. A read by spectrum never strays into another, and fails only for a spectrum, span, channel, region or side band that doesn't fit, or for unequal lengths in a summed spectrum.
 8. Every sum is exactly what adding the stored counts one by one gives. It is never wrapped, capped, rounded, or refused for being large.
 9. Nothing is trimmed or padded to fit, and a failed call gives no partial answer.
-10. Areas or a summed spectrum over 3,000 whole spectra of 16,384 channels take under a second, without unpacking the whole run.
+10. In an optimized build, areas or a summed spectrum over 3,000 whole spectra of 16,384 channels take under a second, without unpacking the whole run.
 11. Remembering the spectra costs a packed run at most 1 KB if they all have one length, and otherwise at most 16 more bytes a spectrum. Its reported size includes that.
 12. The counts and the chunk widths don't depend on how I cut the run into spectra.
 13. A net area is exactly the region's counts less those of its two side bands, however large or negative that is. The bands are just below and just above the region, and together have as many channels as it does. The lower has half of them, rounded down.

@@ -107,7 +107,7 @@ Most runs take much less than that. These are for about 49 million counts:
 | Random counts below 8 | 18 MB | 22 MB |
 | 25 million zeros, and then as many counts below 8 | 19 MB | 98 MB |
 
-Counts that are all large gain nothing: as many random 64-bit values take 393 MB, and 1.1 s to read by `get`. A Builder is slowest on a run that keeps brightening, since it changes its width again and again, and takes 0.8 s on the benchmark's.
+Counts that are all large gain nothing: as many random 64-bit values take 393 MB, and 1.1 s to read by `get`. A Builder takes up to twice as long if its first count that continues comes at the very end. It's slowest on a run that keeps brightening, since it changes its width again and again, and takes 0.8 s on the benchmark's.
 
 ## What's proved
 These hold for all counts and channels, whichever widths are chosen.
@@ -140,7 +140,7 @@ Your own claims can use these. `run.stored()` and `builder.added()` give the cou
 - That a built program, with threads and vectors, gives a plain list's answers. The scripts in test/ compare them on runs of unusual shapes, and on 50 million counts. Only the shell scripts use an optimized build, and so vectors.
 - That `pack`'s sample sees each part of a spectrum about as often.
 - That a read never scans, and that finding a spectrum doesn't walk through the earlier ones. test/full_size.stet and test/sums.sh time them on long runs.
-- That a sum over 3,000 spectra of 16,384 channels takes under a second without unpacking the run. test/sums.sh measures its time and memory in an optimized build.
+- That a sum over 3,000 spectra of 16,384 channels takes under a second in an optimized build, without unpacking the run. test/sums.sh measures its time and memory.
 - The memory to plan for. test/peak_memory.sh measures the peaks of `pack` and a Builder on runs of drawn shapes, in an optimized build on Linux, and slow/peak_memory.sh tries more and longer ones. The figures rely on a large list growing without being copied, as it does there.
 - Other memory and speed.
 

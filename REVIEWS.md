@@ -1,4 +1,5 @@
 # Reviews
+The bugs in these two reviews have since been fixed, and the owner has answered their questions.
 
 ## 2027-01-07, at commit 6829bfa
 One small bug. No wrong count, sum or error was found, and no panic or slow call.

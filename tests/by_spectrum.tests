@@ -221,6 +221,24 @@ test "the first spectrum that a band doesn't fit is named, unless areas would fa
   expect run.net_areas(region, Span(0, 4)) fails RegionDoesNotFit { region, spectrum: 3, length: 2 }
 }
 
+test "a peak has a net area only if its lower band fits" {
+  run = pack([1, 1, 50, 60, 50, 1, 1, 1, 1, 1])
+  expect run.net_areas(Region(2, 5), Span(0, 1)) == [157]
+  region = Region(1, 5)
+  expect run.net_areas(region, Span(0, 1)) fails RegionDoesNotFit {
+    region,
+    spectrum: 0,
+    length: 10,
+  }
+}
+
+test "a region that doesn't fit a later spectrum is named before a band of an earlier one" {
+  run = build([[1, 2, 9, 8], [3, 3]])
+  region = Region(2, 4)
+  expect run.net_areas(region, Span(0, 1)) fails RegionDoesNotFit { region, spectrum: 0, length: 4 }
+  expect run.net_areas(region, Span(0, 2)) fails RegionDoesNotFit { region, spectrum: 1, length: 2 }
+}
+
 // Takes off one channel for each of the region's, from above and below it in turn. Returns none if
 // that needs a channel which the spectrum doesn't have.
 fn plain_net_area(counts: [u64], region: Region) -> i128? {

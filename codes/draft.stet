@@ -64,7 +64,6 @@ pub fn Draft.add(edit self, counts: [u64]) {
   for start in 0..counts.size by batch_size {
     invariant @first.values == old @first.values + counts[..start] and @first.is_lossless()
     invariant @rest == @first.rest() and @tally.values == @first.values
-    invariant @first.layout.cell_bits >= old @first.layout.cell_bits
 
     batch = counts[start..].first_items(batch_size)
     @tally.add(batch)
@@ -73,10 +72,6 @@ pub fn Draft.add(edit self, counts: [u64]) {
     }
 
     proof coding.rest_of_join(@first.layout, @first.values, batch)
-    proof if not @first.layout.continues() {
-      fit_in_more(@tally.values, @tally.longest(), @first.layout.width)
-    }
-
     @first.extend(batch, edit @rest)
   }
 }

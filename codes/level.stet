@@ -314,18 +314,18 @@ pub fn Level.add_continuation_bits(edit self) {
   var end = @size, narrow_end = @bytes.size
   @bytes.grow_to(wide.bytes_for(@size), 0)
   var wide_end = @bytes.size
-  proof coding.zeros_encode_nothing(wide, @bytes[wide_end..])
   for stretch in reverse 0..@size / stretch_size + 1 {
-    // The cells before the end are still narrow, and those from there on are wide.
     invariant end == min(stretch * stretch_size, @size)
       and 0 <= narrow_end <= wide_end <= @bytes.size
-    invariant narrow.encodes(@bytes[..narrow_end], @values[..end])
-    invariant wide.encodes(@bytes[wide_end..], @values[end..])
     invariant if stretch * stretch_size <= @size {
       8 * wide_end == end * wide.cell_bits
     } else {
       wide_end == @bytes.size
     }
+
+    // The cells before the end are still narrow, and those from there on are wide.
+    invariant narrow.encodes(@bytes[..narrow_end], @values[..end])
+      and wide.encodes(@bytes[wide_end..], @values[end..])
 
     start = stretch * stretch_size
     (narrow_start, wide_start) = (start / 8 * narrow.cell_bits, start / 8 * wide.cell_bits)
@@ -372,13 +372,8 @@ fn Level.write_on_cores(self, layout: Layout, edit bytes: [u8]) {
   claim layout.encodes(bytes, @values)
 
   bytes.fill(0)
-  proof coding.zeros_encode_nothing(layout, bytes)
   (blocks, byte_count) = (@size / block_size, block_bytes(layout))
-  prove blocks * byte_count <= bytes.size
   parallel.each_index(blocks, k => {
-    invariant layout.encodes(bytes, @values[..k * block_size])
-
-    proof block_fits(layout, k, blocks)
     spec was = bytes
     @write_part(layout, k * block_size, block_size, edit bytes.chunk(k, byte_count))
     proof block_has_cells(
@@ -418,15 +413,12 @@ simd fn Level.write_part(self, layout: Layout, start: Size, count: Size, edit by
 
   var group = [u64(0); group_size], done: Size = 0
   while done < count {
-    invariant done <= count and if was_empty { layout.encodes(bytes, @values[start..start + done]) }
-
     size = min(group_size, count - done)
     @read_cells(start + done, edit group[..size])
     prove every k in 0..size { group[k] == @values[start + done + k] } by {
       coding.cell_parts(@layout, @values[start + done + k])
     }
 
-    prove @values[start..start + done + size] == @values[start..start + done] + group[..size]
     _ = layout.write(group[..size], edit bytes, done, proof_only(@values[start..start + done]))
     done += size
   }

@@ -192,9 +192,4 @@ proof fn ranks_are_zero(layout: Layout, groups: [u16], blocks: [Size], values: [
   require blocks.size == values.size / block_size + 1, every k in 0..blocks.size { blocks[k] == 0 }
   claim has_group_ranks(layout, groups, values) and has_block_ranks(layout, blocks, values)
   claim layout.rest_of(values).size == 0
-
-  coding.rest_skips(layout, values, 0, values.size)
-  prove every position in 0..values.size + 1 { layout.rank_in(values, position) == 0 } by {
-    coding.rank_skips(layout, values, 0, position)
-  }
 }

@@ -134,13 +134,7 @@ pub proof fn encoding_splits(layout: Layout, bytes: [u8], at: Int, values: [u64]
     and layout.encodes(bytes[at..], values[position..])
 
   (front, back) = (values[..position], values[position..])
-  prove front + back == values
-  unfold layout.encodes(bytes, values)
   slice_encodes(layout, bytes, at, bytes.size, front, back)
-  prove every i in 0..8 * at { bit_at(bytes[..at], i) == layout.code_bit(front, i) } by {
-    bits.bit_of_slice(bytes, 0, at, i)
-    bit_of_join(layout, front, back, i)
-  }
 }
 
 // The same holds the other way around.
@@ -151,13 +145,9 @@ pub proof fn encodings_join(layout: Layout, bytes: [u8], at: Int, values: [u64],
     layout.encodes(bytes[at..], values[position..])
   claim layout.encodes(bytes, values)
 
-  (front, back) = (values[..position], values[position..])
-  prove front + back == values
   if position * layout.cell_bits == 8 * at {
     prove every i in 0..8 * bytes.size { bit_at(bytes, i) == layout.code_bit(values, i) } by {
-      bits.bit_of_slice(bytes, 0, at, i)
       bits.bit_of_slice(bytes, at, bytes.size, i - 8 * at)
-      bit_of_join(layout, front, back, i)
     }
   }
 }

@@ -23,7 +23,7 @@ import ./codes/draft { Draft }
 import ./codes/layout as coding { Layout, Width, can_hold, max_levels, max_width }
 import ./codes/level { Level, are_linked, block_size }
 import ./codes/offsets { Offsets, cut, cut_one_more }
-import ./codes/tally { Tally }
+import ./codes/tally { Tally, tallies_agree }
 import ./codes/totals { Totals }
 import ./codes/widths { best_widths, safe_share }
 
@@ -98,6 +98,9 @@ pub fn pack(counts: [u64]) -> Counts {
   }
 
   if draft.first.size < counts.size { draft.add_on_cores(counts[draft.first.size..]) }
+
+  // Without this, a user's proof that pack never panics takes a long search.
+  proof tallies_agree(tally, draft.tally)
   Counts.of(draft, layouts, one_spectrum())
 }
 

@@ -260,7 +260,7 @@ inline fn pull_rest(level: Level, start: Size, mask: u64, rest: [u64], edit cell
 }
 
 proof fn level_is_linked(first: Level, later: [Level], k: Size) {
-  require are_linked(first, later), k <= later.size
+  require are_linked(first, later), k <= later.size <= Size.max_items()
 
   spec level = level_at(first, later, k)
   claim level.is_lossless() and level.layout.continues() == (k < later.size)

@@ -104,3 +104,12 @@ pub fn spectrum_errors(
 
   "{channel} {region} {lengths}"
 }
+
+pub fn build_and_sum(spectra: [List<u64>], region: Region, span: Span) -> Text {
+  claim never panics
+
+  var builder = Builder.new()
+  for spectrum in spectra { builder.add(spectrum) }
+  run = builder.finish()
+  "{run.net_areas(region, span)} {run.areas(region, span)} {run.summed_spectrum(span)}"
+}

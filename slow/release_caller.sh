@@ -17,5 +17,6 @@ cd "$program"
 stet new . tool empty
 stet add "$package" lab/gammacounts
 sed 's|^import gammacounts|import lab/gammacounts|' "$package/slow/caller.stet" > src/main.stet
+stet prove
 stet release
 test "$(out/main)" = "[57]"

@@ -87,3 +87,8 @@ proof fn value_is_counted(values: [u64], position: Int) {
 
   if position < values.size - 1 { value_is_counted(values[..values.size - 1], position) }
 }
+
+pub proof fn tallies_agree(a: Tally, b: Tally) {
+  require a.values == b.values
+  claim a.longest() == b.longest()
+}

@@ -107,7 +107,7 @@ Most runs take much less than that. These are for about 49 million counts:
 | Random counts below 8 | 18 MB | 22 MB |
 | 25 million zeros, and then as many counts below 8 | 19 MB | 98 MB |
 
-Counts that are all large gain nothing: as many random 64-bit values take 393 MB, and 1.1 s to read by `get`. A Builder takes up to twice as long if its first count that continues comes at the very end. It's slowest on a run that keeps brightening, since it changes its width again and again, and takes 0.8 s on the benchmark's.
+Counts that are all large gain nothing: as many random 64-bit values take 393 MB, and 1.1 s to read by `get`. `pack` can take up to half as long again where two first widths nearly tie, since it then tallies some or all of the list before writing it. A Builder takes up to twice as long if its first count that continues comes at the very end. It's slowest on a run that keeps brightening, since it changes its width again and again, and takes 0.8 s on the benchmark's.
 
 ## What's proved
 These hold for all counts and channels, whichever widths are chosen.

@@ -120,9 +120,10 @@ test "the widths and the size cover every level, worked by hand" {
   expect packed.size_in_bytes() == first + second + last + edges
 }
 
-test "counts that can't be compressed grow by only a continuation bit and its directory" {
+test "counts that can't be compressed take 24 bytes more than a plain list" {
   packed = pack(List.filled(6400, u64.max_value()))
-  expect packed.size_in_bytes() <= 6400 * 8 + 1000 + 50
+  expect packed.chunk_widths() == [64] and packed.size_in_bytes() == 51_224
+  expect packed.areas(Region(0, 6400), Span(0, 1)) == [118_059_162_071_741_130_336_000]
 }
 
 test "get_many takes channels in any order, and more than once" (seed: u8, reads: u16) {

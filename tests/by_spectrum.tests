@@ -2,7 +2,7 @@
 
 import big
 import gammacounts {
-  Builder, ChannelDoesNotFit, Counts, NoSuchSpectrum, Region, RegionDoesNotFit, Span,
+  Builder, ChannelDoesNotFit, Counts, NoSuchChannel, NoSuchSpectrum, Region, RegionDoesNotFit, Span,
   SpanDoesNotFit, UnequalLengths, pack,
 }
 
@@ -26,6 +26,11 @@ fn lengths(run: Counts) -> List<Int> {
   List.filled_by(run.spectrum_count(), spectrum => Int(run.spectrum_length(spectrum)))
 }
 
+fn error_text<T: Owned, E: Shown>(call: fn() -> T fails E) -> Text {
+  _ = call() catch error { return "{error}" }
+  "no error"
+}
+
 test "each spectrum that's added has its number and its length" {
   expect lengths(even_run()) == [4, 4, 4]
   expect lengths(uneven_run()) == [3, 3, 0, 2]
@@ -43,6 +48,38 @@ test "a run with nothing added has no spectra" {
   expect run.spectrum_count() == 0
   expect run.spectrum_length(0) fails NoSuchSpectrum { spectrum: 0, spectrum_count: 0 }
   expect run.summed_spectrum(Span(0, 0)) == []
+}
+
+test "a run with nothing added takes 24 bytes, and has nothing to read" {
+  run = build([])
+  expect run.chunk_widths() == [0] and run.size_in_bytes() == 24
+  expect run.get_many([]) == []
+  expect error_text(() => run.get_many([0])) == "there's no channel 0 in a run of 0 channels"
+  expect error_text(() => run.areas(Region(0, 0), Span(0, 1)))
+    == "span 0 to 1 doesn't fit a run of 0 spectra"
+}
+
+test "a copy of a Builder can be finished while the original goes on" {
+  var builder = Builder.new()
+  builder.add([1, 0, 2])
+  first = (copy builder).finish()
+  builder.add([0, 70_000, 1])
+  second = builder.finish()
+
+  expect first.spectrum_count() == 1 and first.get_spectrum(0) == [1, 0, 2]
+  expect first.get(3) fails NoSuchChannel { channel: 3, size: 3 }
+  expect second.spectrum_count() == 2 and second.summed_spectrum(Span(0, 2)) == [1, 70_000, 3]
+}
+
+test "a run doesn't change with the list that it was packed from, or with one that it returned" {
+  var counts: List<u64> = [3, 0, 9_000_000_000]
+  run = pack(counts)
+  counts[2] = 1
+  var answer = run.get_spectrum(0)
+  answer[0] = 99
+
+  expect counts == [3, 0, 1] and answer == [99, 0, 9_000_000_000]
+  expect run.get_spectrum(0) == [3, 0, 9_000_000_000]
 }
 
 test "every spectrum comes back as it was added" (spectra: List<List<u64>>) {
@@ -338,4 +375,15 @@ test "each error prints as a sentence" {
     == "region 0 to 4 with its side bands doesn't fit spectrum 3, which has 4 channels"
   expect "{UnequalLengths { spectrum: 2, length: 0, first_length: 3 }}"
     == "can't sum spectrum 2, which has 0 channels, since the span's first has 3"
+}
+
+test "the errors of a run with long spectra print their lengths with commas" {
+  run = build([List.filled(16_384, u64(0)), List.filled(8192, u64(0))])
+  both = Span(0, 2)
+  expect error_text(() => run.summed_spectrum(both))
+    == "can't sum spectrum 1, which has 8,192 channels, since the span's first has 16,384"
+  expect error_text(() => run.net_areas(Region(9, 4), both))
+    == "region 9 to 4 doesn't fit spectrum 0, which has 16,384 channels"
+  expect error_text(() => run.net_areas(Region(8190, 8192), both))
+    == "region 8190 to 8192 with its side bands doesn't fit spectrum 1, which has 8,192 channels"
 }

@@ -2,36 +2,32 @@
 
 import gammacounts { Region, Span }
 import random
+import ./checks { Failed, check, check_every_channel }
 
 const size = 1_500_001
 const spectrum_length = 10_007
 
-data Failed { reason: Text }
-
-Failed is Shown {
-  fn text(self) -> Text { @reason }
-}
-
 fn main() {
   var rng = random.new(1)
-  check("empty channels", List.filled(size, u64(0)))
-  check("any length", List.filled_by(size, _ => rng.next() >> rng.below(64)))
-  check("brightening", List.filled_by(size, i => rng.next() >> (63 - 64 * i / size)))
-  check("dimming", List.filled_by(size, i => rng.next() >> (64 * i / size)))
+  check_shape("empty channels", List.filled(size, u64(0)))
+  check_shape("any length", List.filled_by(size, _ => rng.next() >> rng.below(64)))
+  check_shape("brightening", List.filled_by(size, i => rng.next() >> (63 - 64 * i / size)))
+  check_shape("dimming", List.filled_by(size, i => rng.next() >> (64 * i / size)))
   for bits in 1..=12 {
     counts = List.filled_by(size, _ => rng.next() >> if rng.chance(0.02) { 0 } else { 64 - bits })
-    check("{bits} bits with outliers", counts)
+    check_shape("{bits} bits with outliers", counts)
   }
 }
 
-fn check(shape: Str, plain: [u64]) {
+fn check_shape(shape: Str, plain: [u64]) {
   var builder = gammacounts.Builder.new()
   for spectrum in plain.chunks(spectrum_length) { builder.add(spectrum) }
   built = builder.finish()
   packed = gammacounts.pack(plain)
-  if built.chunk_widths() != packed.chunk_widths() {
-    fail Failed { reason: "{shape}: a Builder and pack chose different widths" }
-  }
+  check(
+    built.chunk_widths() == packed.chunk_widths(),
+    "{shape}: a Builder and pack chose different widths",
+  )
 
   check_reads("{shape}, packed", packed, plain)
   check_reads("{shape}, built", built, plain)
@@ -48,9 +44,7 @@ fn check_readers_at_once(shape: Str, run: gammacounts.Counts, plain: [u64]) {
     part.copy_from(run.get_many(List.filled_by(part.size, k => start + k)))
   })
 
-  if counts != plain {
-    fail Failed { reason: "{shape}: readers at once got a wrong count" }
-  }
+  check(counts == plain, "{shape}: readers at once got a wrong count")
 }
 
 // Each core reads its own spectra of one run, whose last is shorter than the others.
@@ -60,9 +54,7 @@ fn check_spectra_at_once(shape: Str, run: gammacounts.Counts, plain: [u64]) {
     part.copy_from(run.get_region(start / spectrum_length, Region(0, part.size)))
   })
 
-  if counts != plain {
-    fail Failed { reason: "{shape}: a spectrum came back wrong" }
-  }
+  check(counts == plain, "{shape}: a spectrum came back wrong")
 }
 
 // The span leaves out the first spectrum and the short last one, and the region both ends of each.
@@ -75,10 +67,8 @@ fn check_sums(shape: Str, run: gammacounts.Counts, plain: [u64]) {
     for channel, count in spectrum { sums[channel] += count }
   }
 
-  if run.areas(region, span) != areas { fail Failed { reason: "{shape}: an area is wrong" } }
-  if run.summed_spectrum(span) != sums {
-    fail Failed { reason: "{shape}: the summed spectrum is wrong" }
-  }
+  check(run.areas(region, span) == areas, "{shape}: an area is wrong")
+  check(run.summed_spectrum(span) == sums, "{shape}: the summed spectrum is wrong")
 }
 
 // The region has 5,001 channels, and the span leaves out the short last spectrum.
@@ -88,20 +78,20 @@ fn check_net_areas(shape: Str, run: gammacounts.Counts, plain: [u64]) {
     counts[2503..7504].sum() - counts[3..2503].sum() - counts[7504..10_005].sum()
   })
 
-  if run.net_areas(Region(2503, 7504), Span(0, net_areas.size)) != net_areas {
-    fail Failed { reason: "{shape}: a net area is wrong" }
-  }
+  check(
+    run.net_areas(Region(2503, 7504), Span(0, net_areas.size)) == net_areas,
+    "{shape}: a net area is wrong",
+  )
 }
 
 fn check_reads(name: Str, run: gammacounts.Counts, plain: [u64]) {
-  for channel, count in plain {
-    if run.get(channel) != count { fail Failed { reason: "{name}: channel {channel} is wrong" } }
-  }
+  check_every_channel(name, run, plain)
 
   var rng = random.new(2), channels = List.filled_by(100_000, _ => rng.below(plain.size))
-  if run.get_many(channels) != channels.map(channel => plain[channel]) {
-    fail Failed { reason: "{name}: get_many gave a wrong count" }
-  }
+  check(
+    run.get_many(channels) == channels.map(channel => plain[channel]),
+    "{name}: get_many gave a wrong count",
+  )
 
   // Other cores come to a bad channel sooner, but the error has to name the first in the list.
   channels[50_000] = plain.size

@@ -3,18 +3,13 @@
 import gammacounts { Counts }
 import random
 import /demo/spectra
+import ./checks { check, check_every_channel }
 
 const spectra_in_run = 12_208
 const reads_per_round = 1 << 16
 
 // Each job takes a few seconds at most. This leaves room for a slow machine, but not for a scan.
 const time_limit = 30s
-
-data Failed { reason: Text }
-
-Failed is Shown {
-  fn text(self) -> Text { @reason }
-}
 
 fn main() {
   var detector = spectra.Detector.new(1), plain = List<u64>()
@@ -26,16 +21,14 @@ fn main() {
   start = Clock.monotonic()
   run = gammacounts.pack(plain)
   report("pack", Clock.monotonic() - start, run.size)
-  check_every_channel(run, plain)
-  check_every_channel(build_by_spectrum(plain), plain)
+  check_every_channel("packed", run, plain)
+  check_every_channel("built", build_by_spectrum(plain), plain)
 
   bits_each = F64(run.size_in_bytes()) * 8.0 / F64(run.size)
   Console.print(
     "{run.size} counts in {run.size_in_bytes()} bytes, {bits_each.to_fixed(2)} bits each, with widths {run.chunk_widths()}"
   )
-  if bits_each > 6.0 {
-    fail Failed { reason: "the run takes over 6 bits for each count" }
-  }
+  check(bits_each <= 6.0, "the run takes over 6 bits for each count")
 
   time_random_reads("plain list", plain, channels => channels.map(channel => plain[channel]))
   time_random_reads("get", plain, channels => channels.map(channel => run.get(channel)))
@@ -51,13 +44,6 @@ fn build_by_spectrum(plain: [u64]) -> Counts {
   run
 }
 
-fn check_every_channel(run: Counts, plain: [u64]) {
-  if run.size != plain.size { fail Failed { reason: "the run has {run.size} channels" } }
-  for channel, count in plain {
-    if run.get(channel) != count { fail Failed { reason: "channel {channel} is wrong" } }
-  }
-}
-
 // Only the reading is timed, and not choosing the channels or checking the answers.
 fn time_random_reads(
   job: Str,
@@ -70,10 +56,7 @@ fn time_random_reads(
     start = Clock.monotonic()
     counts = read_all(channels)
     elapsed += Clock.monotonic() - start
-    if counts != channels.map(channel => plain[channel]) {
-      fail Failed { reason: "{job} gave a wrong count" }
-    }
-
+    check(counts == channels.map(channel => plain[channel]), "{job} gave a wrong count")
     reads += channels.size
   }
 
@@ -83,5 +66,5 @@ fn time_random_reads(
 fn report(job: Str, elapsed: Duration, counts: Int) {
   nanoseconds_each = elapsed.float_seconds() * 1.0e9 / F64(counts)
   Console.print("{job}: {elapsed.ms()} ms, {nanoseconds_each.to_fixed(1)} ns a count")
-  if elapsed > time_limit { fail Failed { reason: "{job} took over {time_limit}" } }
+  check(elapsed <= time_limit, "{job} took over {time_limit}")
 }

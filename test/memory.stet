@@ -2,7 +2,7 @@
 
 import gammacounts
 import random
-import unix
+import ./checks { Failed, peak_memory }
 
 // A sample at even steps would see the same channels in each of this many spectra.
 const spectra_in_run = 12_224
@@ -10,12 +10,6 @@ const channels = 4096
 
 // The packed run takes three bits a count, and a plain list takes eight bytes.
 const limit_in_bytes = 2 * spectra_in_run * channels
-
-data Failed { reason: Text }
-
-Failed is Shown {
-  fn text(self) -> Text { @reason }
-}
 
 fn main() {
   var rng = random.new(1)
@@ -28,11 +22,6 @@ fn main() {
 // The lowest channels are under the detector's threshold, so they seldom count anything.
 fn draw_count(edit rng: random.Rng, channel: Int) -> u64 {
   if channel < 64 and not rng.chance(0.001) { 0 } else { rng.next() >> 61 }
-}
-
-fn peak_memory() -> Int {
-  :ok(_, _, bytes) = Process.resource_usage() else fail Failed { reason: "can't measure memory" }
-  bytes
 }
 
 fn report(job: Str, bytes: Int, run: gammacounts.Counts) {

@@ -1,8 +1,8 @@
 #!/bin/sh
-# Runs each case of bench/memory.stet in an optimized build, on all cores and on one. To draw
-# more runs than usual, give their number.
+# Runs each case of tests/optimized/peak_memory.stet, on all cores and on one. To draw more runs
+# than usual, give their number.
 set -e
-stet build bench/memory.stet -o tmp/test_peak_memory
+stet build tests/optimized/peak_memory.stet -o tmp/test_peak_memory
 
 status=0
 check() {

@@ -2,7 +2,7 @@
 
 import gammacounts { Builder, Region, Span }
 import random
-import unix
+import /test/checks { check, peak_memory }
 
 const spectra_in_run = 3000
 const channels = 16_384
@@ -10,12 +10,6 @@ const time_limit = 1s
 
 // The summed spectrum takes a quarter of a megabyte, and the unpacked run would take 393.
 const limit_in_bytes = 8 << 20
-
-data Failed { reason: Text }
-
-Failed is Shown {
-  fn text(self) -> Text { @reason }
-}
 
 // Smaller runs come first, since only memory beyond the peak so far can be measured.
 fn main() {
@@ -107,13 +101,4 @@ fn check_job<E>(job: Str, plain: [i128], work: fn() -> List<i128> fails E) {
   usage = "{job}: {best.ms()} ms, and {bytes.with_commas()} more bytes"
   check(best < time_limit and bytes <= limit_in_bytes, usage)
   Console.print(usage)
-}
-
-fn peak_memory() -> Int {
-  :ok(_, _, bytes) = Process.resource_usage() else fail Failed { reason: "can't measure memory" }
-  bytes
-}
-
-fn check(holds: Bool, reason: Str) {
-  if not holds { fail Failed { reason } }
 }

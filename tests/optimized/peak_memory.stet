@@ -2,20 +2,14 @@
 
 import gammacounts { Builder, Counts, Region }
 import random
-import unix
 import /codes/tally { Tally }
 import /codes/widths { best_widths }
+import /test/checks { Failed, check, check_every_channel, peak_memory }
 
 const channels = 16_384
 const full_size = 3000 * channels
 const peak_width = 20.0
 const megabyte = 1_000_000
-
-data Failed { reason: Text }
-
-Failed is Shown {
-  fn text(self) -> Text { @reason }
-}
 
 // A background of counts with up to `bits` bits. In the bright stretch, a share of the channels are
 // in evenly spaced peaks, whose counts take `long_bits`. A few anywhere are enormous.
@@ -68,7 +62,7 @@ fn check_one_enormous(modulus: Int, widths: [Int], limit: Int) {
     run.get_many([999_999, 1_000_000, 1_000_001]) == [u64(modulus - 1), 9_000_000_000, 1],
     "a count is wrong",
   )
-  check_counts(run, plain)
+  check_every_channel("packed", run, plain)
 }
 
 fn check_background(bits: Int, limit: Int) {
@@ -77,7 +71,7 @@ fn check_background(bits: Int, limit: Int) {
   run = shape.build()
   check_rise(peak_memory() - before, limit, run)
   check(run.chunk_widths() == [bits], "the widths are wrong")
-  check_counts(run, shape.joined())
+  check_every_channel("built", run, shape.joined())
 }
 
 fn check_pack(shape: Shape) {
@@ -85,7 +79,7 @@ fn check_pack(shape: Shape) {
   before = peak_memory()
   run = gammacounts.pack(plain)
   check_rise(peak_memory() - before, pack_plan(run, plain), run)
-  check_counts(run, plain)
+  check_every_channel("packed", run, plain)
 }
 
 // What README.md says to plan for.
@@ -101,7 +95,7 @@ fn check_build(shape: Shape) {
   rise = peak_memory() - before
   plain = shape.joined()
   check_rise(rise, build_plan(run, plain), run)
-  check_counts(run, plain)
+  check_every_channel("built", run, plain)
 }
 
 // A run whose first width changes may take three times the most that it would have if it had ended
@@ -227,22 +221,8 @@ fn Shape.is_in_peak(self, channel: Int) -> Bool {
   @bright.start <= channel < @bright.end and peaks_before - peaks_before.floor() < @share
 }
 
-fn check_counts(run: Counts, plain: [u64]) {
-  check(run.size == plain.size, "the size is wrong")
-  for channel, count in plain { check(run.get(channel) == count, "a count is wrong") }
-}
-
 fn check_rise(bytes: Int, limit: Int, run: Counts) {
   usage = "{bytes.with_commas()} of {limit.with_commas()} bytes, for widths {run.chunk_widths()}"
   check(bytes <= limit, usage)
   Console.print(usage)
-}
-
-fn peak_memory() -> Int {
-  :ok(_, _, bytes) = Process.resource_usage() else fail Failed { reason: "can't measure memory" }
-  bytes
-}
-
-fn check(holds: Bool, reason: Str) {
-  if not holds { fail Failed { reason } }
 }

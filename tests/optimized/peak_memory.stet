@@ -1,28 +1,12 @@
 // Checks one case's peak memory, which is the process's. test/peak_memory.sh runs each in turn.
 
-import gammacounts { Builder, Counts, Region }
-import random
+import gammacounts { Counts, Region }
 import /codes/tally { Tally }
 import /codes/widths { best_widths }
 import /test/checks { Failed, check, check_every_channel, peak_memory }
+import ./shapes { Cut, Kind, Shape, channels, full_size }
 
-const channels = 16_384
-const full_size = 3000 * channels
-const peak_width = 20.0
 const megabyte = 1_000_000
-
-// A background of counts with up to `bits` bits. In the bright stretch, a share of the channels are
-// in evenly spaced peaks, whose counts take `long_bits`. A few anywhere are enormous.
-data Shape {
-  size: Int,
-  bits: Int,
-  long_bits: Int,
-  bright: Region,
-  share: F64,
-  is_graded: Bool = false,  // Then the peaks' counts have every length up to that.
-  enormous: List<Int> = [],
-  lengths: List<Int> = [channels],  // A Builder is given spectra of these lengths in turn.
-}
 
 // Whatever grows with a run, and isn't in its plan, is over 8 MB in this one.
 const long_run = Shape {
@@ -34,21 +18,26 @@ const long_run = Shape {
 }
 
 fn main() {
-  [job, name] = Env.args().map(arg => arg.utf8_lossy())
-    else fail Failed { reason: "give a job, and a case's name or a seed" }
-
-  match (job, name, name.to_int()) {
-    ("pack", "below_1000", _) => check_one_enormous(1000, [10, 24], 77 * megabyte)
-    ("pack", "below_8", _) => check_one_enormous(8, [3, 31], 34 * megabyte)
-    ("pack", "long", _) => check_pack(long_run)
-    ("pack", _, some(seed)) => check_pack(Shape.draw(seed))
-    ("build", "below_8", _) => check_background(3, 39 * megabyte)
-    ("build", "below_1024", _) => check_background(10, 82 * megabyte)
-    ("build", "long", _) =>
+  match Env.args().map(arg => arg.utf8_lossy()) {
+    ["pack", "below_1000"] => check_one_enormous(1000, [10, 24], 77 * megabyte)
+    ["pack", "below_8"] => check_one_enormous(8, [3, 31], 34 * megabyte)
+    ["pack", "long"] => check_pack(long_run)
+    ["pack", kind, seed] => check_pack(drawn_shape(kind, seed))
+    ["build", "below_8"] => check_background(3, 39 * megabyte)
+    ["build", "below_1024"] => check_background(10, 82 * megabyte)
+    ["build", "long"] =>
       check_build(Shape { ..long_run, bits: 3, share: 0.0, enormous: [long_run.size - 1] })
-    ("build", _, some(seed)) => check_build(Shape.draw_spectra(seed))
+    ["build", kind, cut_name, seed] => {
+      cut = Cut.from_name(cut_name) else fail Failed { reason: "the cuts are {Cut.all}" }
+      check_build(drawn_shape(kind, seed).cut_into(cut))
+    }
     else => fail Failed { reason: "there's no such case" }
   }
+}
+
+fn drawn_shape(kind_name: Str, seed: Str) -> Shape {
+  kind = Kind.from_name(kind_name) else fail Failed { reason: "the kinds are {Kind.all}" }
+  Shape.draw(kind, seed.to_int() else fail Failed { reason: "a seed is a number" })
 }
 
 fn check_one_enormous(modulus: Int, widths: [Int], limit: Int) {
@@ -119,106 +108,6 @@ fn is_steady(plain: [u64]) -> Bool {
   }
 
   first_widths.size == 1
-}
-
-fn Shape.draw(seed: Int) -> Shape {
-  var rng = random.new(seed)
-  size = full_size / rng.between(1, if rng.chance(0.5) { 2 } else { 40 }) + rng.below(2) * 12_345
-  bits = rng.below(if rng.chance(0.7) { 12 } else { 57 })
-  long_bits = min(64, bits + rng.between(1, if rng.chance(0.5) { 10 } else { 64 }))
-  var shape = Shape { size, bits, long_bits, bright: Region(0, size), share: 0.0 }
-  shape.is_graded = seed % 3 == 1
-  match seed % 4 {
-    0 => {}
-    1 => shape.share = F64(0.5).pow(1.0 + 20.0 * rng.float())
-    2 => shape.share = shape.tying_share()
-    else => {
-      start = rng.below(size)
-      shape.bright = Region(start, start + (size >> rng.below(20)))
-      shape.share = rng.float()
-    }
-  }
-
-  few = if rng.chance(0.3) { 0 } else { 1 << rng.below(8) }
-  shape.enormous = List.filled_by(few, _ => rng.below(size))
-  shape
-}
-
-fn Shape.draw_spectra(seed: Int) -> Shape {
-  var shape = Shape.draw(seed)
-
-  // A third are just a background, with at most one enormous count.
-  if seed % 3 == 0 {
-    shape.share = 0.0
-    shape.enormous.truncate(seed % 2)
-  }
-
-  if seed % 5 == 1 { shape.lengths = [100, 10_007] }
-
-  // Tiny spectra of uneven lengths take more to list than to store.
-  if seed % 5 == 0 {
-    shape.lengths = [0, 1, 2, 3]
-    shape.size = min(shape.size, 4_000_000)
-  }
-
-  shape
-}
-
-// Returns the share at which a wider first level becomes best, where a sample can't tell which is.
-fn Shape.tying_share(self) -> F64 {
-  var low = 0.0, high = 1.0
-  for _ in 0..16 {
-    share = (low + high) / 2.0
-    run = gammacounts.pack(Shape { ..self, share, enormous: [], lengths: [] }.counts(0, 100_000))
-    if run.chunk_widths()[0] == @bits { low = share } else { high = share }
-  }
-
-  low
-}
-
-// Each spectrum is made just before it's added.
-fn Shape.build(self) -> Counts {
-  var builder = Builder.new()
-  @each_spectrum(spectrum => builder.add(spectrum))
-  builder.finish()
-}
-
-fn Shape.joined(self) -> List<u64> {
-  var plain = List<u64>()
-  @each_spectrum(spectrum => plain.extend(spectrum))
-  plain
-}
-
-fn Shape.each_spectrum(self, use_spectrum: fn([u64])) {
-  var start = 0
-  while start < @size {
-    for length in @lengths {
-      spectrum = @counts(start, min(length, @size - start))
-      use_spectrum(spectrum)
-      start += spectrum.size
-    }
-  }
-}
-
-// The same stretch always has the same counts.
-fn Shape.counts(self, start: Int, length: Int) -> List<u64> {
-  var rng = random.new(start)
-  var counts = List.filled_by(length, k => {
-    if not @is_in_peak(start + k) { return (rng.next() >> 1) >> (63 - @bits) }
-    width = if @is_graded { rng.between(@bits + 1, @long_bits) } else { @long_bits }
-    (rng.next() | (u64(1) << 63)) >> (64 - width)
-  })
-
-  for channel in @enormous {
-    if start <= channel < start + length { counts[channel - start] = u64.max_value() }
-  }
-
-  counts
-}
-
-fn Shape.is_in_peak(self, channel: Int) -> Bool {
-  peaks_before = F64(channel) * @share / peak_width
-  @bright.start <= channel < @bright.end and peaks_before - peaks_before.floor() < @share
 }
 
 fn check_rise(bytes: Int, limit: Int, run: Counts) {

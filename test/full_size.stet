@@ -33,6 +33,17 @@ fn main() {
   time_random_reads("plain list", plain, channels => channels.map(channel => plain[channel]))
   time_random_reads("get", plain, channels => channels.map(channel => run.get(channel)))
   time_random_reads("get_many", plain, channels => run.get_many(channels))
+  check_all_zeros()
+}
+
+fn check_all_zeros() {
+  var builder = gammacounts.Builder.new()
+  for _ in 0..3000 { builder.add(List.filled(16_384, u64(0))) }
+  run = builder.finish()
+  check(run.size == 49_152_000, "a run of zeros has {run.size} channels")
+  check(run.chunk_widths() == [0], "a run of zeros has widths {run.chunk_widths()}")
+  check(run.size_in_bytes() == 24, "a run of zeros takes {run.size_in_bytes()} bytes")
+  check(run.get_in(2999, 16_383) == 0, "the last of a run of zeros is wrong")
 }
 
 fn build_by_spectrum(plain: [u64]) -> Counts {

@@ -32,6 +32,7 @@ builds() {
 
 check pack below_1000
 check pack below_8
+check pack quiet_channels
 check build below_8
 check build below_1024
 

@@ -1,6 +1,7 @@
 // Checks one case's peak memory, which is the process's. test/peak_memory.sh runs each in turn.
 
 import gammacounts { Counts, Region }
+import random
 import /codes/tally { Tally }
 import /codes/widths { best_widths }
 import /test/checks { Failed, check, check_every_channel, peak_memory }
@@ -21,6 +22,7 @@ fn main() {
   match Env.args().map(arg => arg.utf8_lossy()) {
     ["pack", "below_1000"] => check_one_enormous(1000, [10, 24], 77 * megabyte)
     ["pack", "below_8"] => check_one_enormous(8, [3, 31], 34 * megabyte)
+    ["pack", "quiet_channels"] => check_quiet_channels()
     ["pack", "long"] => check_pack(long_run)
     ["pack", kind, seed] => check_pack(drawn_shape(kind, seed))
     ["build", "below_8"] => check_background(3, 39 * megabyte)
@@ -51,6 +53,22 @@ fn check_one_enormous(modulus: Int, widths: [Int], limit: Int) {
     run.get_many([999_999, 1_000_000, 1_000_001]) == [u64(modulus - 1), 9_000_000_000, 1],
     "a count is wrong",
   )
+  check_every_channel("packed", run, plain)
+}
+
+// The lowest 64 channels are under the detector's threshold, so they seldom count anything. A
+// sample at even steps would see just those, in each of this many spectra.
+fn check_quiet_channels() {
+  (spectra_in_run, length) = (12_224, 4096)
+  var rng = random.new(1)
+  plain = List.filled_by(spectra_in_run * length, i => {
+    if i % length < 64 and not rng.chance(0.001) { 0 } else { rng.next() >> 61 }
+  })
+
+  before = peak_memory()
+  run = gammacounts.pack(plain)
+  check_rise(peak_memory() - before, min(pack_plan(run, plain), 26_800_000), run)
+  check(run.chunk_widths() == [3], "the widths are wrong")
   check_every_channel("packed", run, plain)
 }
 

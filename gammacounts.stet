@@ -20,12 +20,12 @@ import parallel
 import ./codes/bits { all_chunks, bits_between, fit_in_more, next_chunk }
 import ./codes/cursor { Cursor }
 import ./codes/draft { Draft }
-import ./codes/layout as coding { Layout, Width, can_hold, max_levels, max_width }
+import ./codes/layout as coding { Layout, can_hold, max_levels }
 import ./codes/level { Level, are_linked, block_size }
 import ./codes/offsets { Offsets, cut, cut_one_more }
 import ./codes/tally { Tally, tallies_agree }
 import ./codes/totals { Totals }
-import ./codes/widths { best_widths, safe_share }
+import ./codes/widths { best_layouts, safe_share }
 
 // get_many gives a core this many channels at a time, and starts to load each this many reads
 // early.
@@ -142,7 +142,7 @@ pub fn Builder.new() -> Builder {
   claim result.spectra().size == 0
 
   Builder {
-    draft: Draft.of([], lossless(64)),
+    draft: Draft.of([], Layout.lossless(64)),
     gathered: [],
     review_bytes: first_review_bytes,
     starts: Offsets.new(),
@@ -450,7 +450,7 @@ fn Builder.review(edit self) {
 
   // A run whose width is still changing is likely to need continuation bits soon.
   is_settled = best.width == @draft.first.layout.width and best.cell_bits > 0
-  layout = if is_settled { best } else { lossless(best.width) }
+  layout = if is_settled { best } else { Layout.lossless(best.width) }
   proof if not layout.continues() {
     fit_in_more(@draft.first.values, @draft.tally.longest(), layout.width)
   }
@@ -458,35 +458,6 @@ fn Builder.review(edit self) {
   @draft.change_layout(layout)
   @review_bytes = max(first_review_bytes, 2 * @draft.size_in_bytes())
 }
-
-fn best_layouts(tally: Tally) -> List<Layout> {
-  claim result.size > 0, can_hold(result, tally.longest())
-
-  layouts_for(tally, best_widths(tally))
-}
-
-// The widths have to cover the longest count, and any that are left over aren't used.
-fn layouts_for(tally: Tally, widths: [Width]) -> List<Layout> {
-  proved require 0 < widths.size <= max_levels, widths.sum() >= tally.longest()
-  claim can_hold(result, tally.longest())
-
-  var layouts = List<Layout>(), left = Int(tally.longest())
-  for k, width in widths {
-    invariant layouts.size == k and (k == 0 or left > 0)
-    invariant left == tally.longest() - widths[..k].sum()
-    invariant layouts.sum(layout => layout.width) == widths[..k].sum()
-    invariant every j in 0..k { layouts[j].continues() }
-
-    layouts.push(Layout.new(width, continues: width < left))
-    if width >= left { return layouts }
-    left -= width
-  }
-
-  never
-}
-
-// Returns a layout that loses nothing, however long the counts that are still to come.
-fn lossless(width: Width) -> Layout { Layout.new(width, continues: width <= max_width) }
 
 // Returns the starts of a run that isn't cut into several spectra.
 fn one_spectrum() -> Offsets {

@@ -1,4 +1,6 @@
 import random
+import ./codes/layout { Width }
+import ./codes/widths { best_widths, layouts_for }
 
 // Packs with widths of the test's choosing, to reach layouts that pack wouldn't pick.
 fn pack_with(counts: [u64], widths: [Width]) -> Counts {
@@ -215,7 +217,7 @@ test "a Builder changes its width as a run brightens or dims, and stays small me
     plain.extend(spectrum)
   }
 
-  with_hindsight = Draft.of(plain, lossless(best_widths(Tally.of(plain))[0]))
+  with_hindsight = Draft.of(plain, Layout.lossless(best_widths(Tally.of(plain))[0]))
   expect builder.draft.size_in_bytes() <= 2 * with_hindsight.size_in_bytes()
   run = builder.finish()
   expect_same(run, plain)

@@ -113,6 +113,9 @@ pub fn Layout.new(width: Width, continues: Bool) -> Layout {
   Layout { width, cell_bits, largest: low_bits(width), cell_mask: low_bits(cell_bits), span, marks }
 }
 
+// Returns a layout that loses nothing, however long the counts that are still to come.
+pub fn Layout.lossless(width: Width) -> Layout { Layout.new(width, continues: width <= max_width) }
+
 pub fn Layout.continues(self) -> Bool { @cell_bits > @width }
 
 // Returns the number of bytes for some cells. With eight to spare, even the last can be read and

@@ -1,6 +1,6 @@
 // Chooses each level's chunk width to suit the counts, by dynamic programming over their lengths.
 
-import ./layout { Width, max_levels, max_width }
+import ./layout { Layout, Width, can_hold, max_levels, max_width }
 import ./tally { Amount, Tally, max_counts }
 
 // Costs are in quarters of a bit, since a continuation bit and its share of the rank directory take
@@ -23,6 +23,33 @@ const working_cost = 16 * byte_cost
 
 // The cheapest way to store what's left of some counts, and the width of its first level.
 type Choice { cost: Int, width: Width }
+
+// Returns each level's layout, for the best widths.
+pub fn best_layouts(tally: Tally) -> List<Layout> {
+  claim result.size > 0, can_hold(result, tally.longest())
+
+  layouts_for(tally, best_widths(tally))
+}
+
+// The widths have to cover the longest count, and any that are left over aren't used.
+pub fn layouts_for(tally: Tally, widths: [Width]) -> List<Layout> {
+  proved require 0 < widths.size <= max_levels, widths.sum() >= tally.longest()
+  claim can_hold(result, tally.longest())
+
+  var layouts = List<Layout>(), left = Int(tally.longest())
+  for k, width in widths {
+    invariant layouts.size == k and (k == 0 or left > 0)
+    invariant left == tally.longest() - widths[..k].sum()
+    invariant layouts.sum(layout => layout.width) == widths[..k].sum()
+    invariant every j in 0..k { layouts[j].continues() }
+
+    layouts.push(Layout.new(width, continues: width < left))
+    if width >= left { return layouts }
+    left -= width
+  }
+
+  never
+}
 
 // Returns the widths that are quickest to read, of those that take at most half as much memory
 // again as the compact ones, lowest level first. They add up to the longest count's, unless the

@@ -5,8 +5,8 @@ set -e
 package=$(cd "$(dirname "$0")/.." && pwd)
 
 # A call that's added to the package has to be claimed of too.
-calls=$(sed -nE 's/^pub (inline |simd )?fn ([A-Za-z]+\.)?([a-z_]+).*/\3/p' \
-  "$package/gammacounts.stet" "$package/by_spectrum.stet")
+calls=$(cd "$package" && sed -nE 's/^pub (inline |simd )?fn ([A-Za-z]+\.)?([a-z_]+).*/\3/p' \
+  gammacounts.stet $(grep -l '^part of gammacounts' *.stet))
 for call in $calls; do
   grep -q "\.$call(" "$package/slow/caller.stet" || { echo "caller.stet lacks $call"; exit 1; }
 done

@@ -39,6 +39,14 @@ pub fn Draft.new(layout: Layout, capacity: Size) -> Draft {
   Draft { first: Level.new(layout, capacity), rest: [], tally: Tally.new() }
 }
 
+// Empties the draft, and gives it another layout.
+pub fn Draft.restart(edit self, layout: Layout, capacity: Size) {
+  claim @first.size == 0 and @first.layout == layout
+
+  self = Draft.new(layout, 0)  // This frees the old draft before the new one takes its room.
+  self = Draft.new(layout, capacity)
+}
+
 pub fn Draft.add_on_cores(edit self, counts: [u64]) {
   require @first.size % block_size == 0
   proved require @first.size + counts.size <= max_counts

@@ -8,7 +8,7 @@ part of gammacounts
 const first_review_bytes = 128 * 1024
 
 // It looks at its draft's size after at most this many counts.
-const part_size = first_review_bytes / 8
+const counts_per_review = first_review_bytes / 8
 
 // Adding to a draft has a fixed cost, so shorter spectra than this are gathered first.
 const short_spectrum = 256
@@ -54,10 +54,10 @@ pub fn Builder.add(edit self, spectrum: [u64]) {
   }
 
   @flush()
-  for start in 0..spectrum.size by part_size {
+  for start in 0..spectrum.size by counts_per_review {
     invariant @gathered.is_empty() and @draft.first.values == (old self).added() + spectrum[..start]
 
-    @draft.add(spectrum[start..].first_items(part_size))
+    @draft.add(spectrum[start..].first_items(counts_per_review))
     @review()
   }
 }

@@ -68,7 +68,8 @@ test "a run of one count" {
 }
 
 test "runs that end at the edge of a word, a batch or a block" {
-  size = each(0, 63, 64, 65, batch_size - 1, batch_size, batch_size + 1, 65_536, 70_000)
+  size =
+    each(0, 63, 64, 65, reads_per_batch - 1, reads_per_batch, reads_per_batch + 1, 65_536, 70_000)
   counts = mixed_counts(size, each(1, 50), size)
   expect_same(pack(counts), counts)
 }
@@ -142,19 +143,19 @@ test "get_many has no rank query to spare, in any batch" {
   packed = pack_with(counts, List<Width>.filled(levels, 64 / levels))
   expect packed.chunk_widths().size == levels
 
-  reads = each(1, batch_size, 3 * batch_size + 1)
+  reads = each(1, reads_per_batch, 3 * reads_per_batch + 1)
   channels = List.filled_by(reads, k => k * 37 % counts.size)
   expect packed.get_many(channels) == channels.map(channel => counts[channel])
 }
 
 test "get_many fails with the first channel that's outside the run" {
   channel = each(3, -1, Int.max_value(), Int.min_value())
-  good = List.filled(each(0, 1, batch_size), 2)
+  good = List.filled(each(0, 1, reads_per_batch), 2)
   expect pack([5, 0, 7]).get_many(good + [channel, 99]) fails NoSuchChannel { channel, size: 3 }
 }
 
 test "get_many names the first bad channel, even if a later batch has another" {
-  channels = List.filled(2 * batch_size - 1, 2) + [7] + List.filled(2 * batch_size, -1)
+  channels = List.filled(2 * reads_per_batch - 1, 2) + [7] + List.filled(2 * reads_per_batch, -1)
   expect pack([5, 0, 7]).get_many(channels) fails NoSuchChannel { channel: 7, size: 3 }
 }
 

@@ -5,8 +5,8 @@ part of gammacounts
 
 // get_many gives a core this many channels at a time, and starts to load each this many reads
 // early.
-const batch_size = 256
-const lookahead = 32
+const reads_per_batch = 256
+const reads_ahead = 32
 
 // Says that each of the channels is in the run, and has the count at its index.
 pub spec fn Counts.has_counts(self, channels: [Int], counts: [u64]) -> Bool {
@@ -42,7 +42,7 @@ pub fn Counts.get_many(self, channels: [Int]) -> List<u64> fails NoSuchChannel {
   errors = @read_batches(channels, edit counts)
   for k, error in errors {
     // No earlier batch has a bad channel, so this one's first is the first of all.
-    invariant every i in 0..min(k * batch_size, channels.size) { 0 <= channels[i] < @size }
+    invariant every i in 0..min(k * reads_per_batch, channels.size) { 0 <= channels[i] < @size }
 
     if error is some(first) { fail first }
   }
@@ -54,17 +54,19 @@ pub fn Counts.get_many(self, channels: [Int]) -> List<u64> fails NoSuchChannel {
 // themselves, since a proof can't follow a parallel loop that does.
 inline fn Counts.read_batches(self, channels: [Int], edit counts: [u64]) -> List<NoSuchChannel?> {
   require counts.size == channels.size
-  claim result.size == channels.size.ceil_div(batch_size)
+  claim result.size == channels.size.ceil_div(reads_per_batch)
   claim @are_read(channels, counts, result, result.size)
 
-  var errors = List<NoSuchChannel?>.filled(channels.size.ceil_div(batch_size), none)
+  var errors = List<NoSuchChannel?>.filled(channels.size.ceil_div(reads_per_batch), none)
   parallel.each_index(errors.size, k => {
     // The passes are proved as if they ran in order, since that gives the same result.
     invariant @are_read(channels, counts, errors, k)
     invariant every j in k..errors.size { errors[j] is none }
 
-    batch = channels.chunk_up_to(k, batch_size)
-    @read_batch(batch, edit counts.chunk_up_to(k, batch_size)) catch error { errors[k] = error }
+    batch = channels.chunk_up_to(k, reads_per_batch)
+    @read_batch(batch, edit counts.chunk_up_to(k, reads_per_batch)) catch error {
+      errors[k] = error
+    }
   })
 
   errors
@@ -80,14 +82,17 @@ spec fn Counts.are_read(
 ) -> Bool {
   counts.size == channels.size
     and batches <= errors.size
-    and errors.size == channels.size.ceil_div(batch_size)
+    and errors.size == channels.size.ceil_div(reads_per_batch)
     and (every k in 0..batches {
       if errors[k] is some(error) {
-        @is_first_error(error, channels[k * batch_size..min((k + 1) * batch_size, channels.size)])
+        @is_first_error(
+          error,
+          channels[k * reads_per_batch..min((k + 1) * reads_per_batch, channels.size)],
+        )
       }
     })
-    and every i in 0..min(batches * batch_size, channels.size) {
-      if errors[i / batch_size] is none {
+    and every i in 0..min(batches * reads_per_batch, channels.size) {
+      if errors[i / reads_per_batch] is none {
         0 <= channels[i] < @size and counts[i] == @stored()[channels[i]]
       }
     }
@@ -147,14 +152,14 @@ inline fn Counts.start_reads(self, channels: [Int], edit counts: [u64]) -> List<
   claim if fails error { @is_first_error(error, channels) }
   claim Level.cell.calls.size + Level.narrow_cell.calls.size <= channels.size
 
-  for channel in channels.first_items(lookahead) { @first.prefetch(channel) }
+  for channel in channels.first_items(reads_ahead) { @first.prefetch(channel) }
   var reads = List<Read>()
   for slot, channel in channels {
     // Each slot so far has its whole count, or a read that will finish it.
     invariant @are_started(channels, counts, reads, slot)
     invariant Level.cell.calls.size + Level.narrow_cell.calls.size <= slot
 
-    if channels.get(slot + lookahead) is some(coming) { @first.prefetch(coming) }
+    if channels.get(slot + reads_ahead) is some(coming) { @first.prefetch(coming) }
     cell = @first_cell(channel)
     proof coding.one_step(@first.layout, @stored(), channel)
     counts[slot] = cell & @first.layout.largest

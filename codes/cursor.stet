@@ -10,7 +10,7 @@ import ./level { Level, are_linked }
 import ./totals { Totals }
 
 // Sums read this many counts at a time, however long a spectrum is.
-const batch_size = 256
+const counts_per_unpack = 256
 
 pub type Cursor {
   first: read Level,
@@ -113,12 +113,12 @@ pub fn Cursor.sum_next(edit self, length: Size) -> i128 {
   // A user's proof needs this to see that subtracting sums can't overflow.
   claim 0 <= result <= length * u64.max_value()
 
-  var sum = i128(0), batch = [u64(0); batch_size], done: Size = 0
+  var sum = i128(0), batch = [u64(0); counts_per_unpack], done: Size = 0
   while done < length {
     invariant done <= length and @counts() == (old self).counts() and @position() == start + done
     invariant sum == @counts()[start..start + done].sum() and 0 <= sum <= done * u64.max_value()
 
-    size = min(batch_size, length - done)
+    size = min(counts_per_unpack, length - done)
     @read_next(edit batch[..size])
     for k in 0..size {
       invariant sum == @counts()[start..start + done + k].sum()
@@ -142,7 +142,7 @@ pub fn Cursor.add_next(edit self, edit totals: Totals) {
   claim @counts() == (old self).counts() and @position() == start + totals.size()
   claim every k in 0..totals.size() { totals.at(k) == (old totals).at(k) + @counts()[start + k] }
 
-  var batch = [u64(0); batch_size], done: Size = 0
+  var batch = [u64(0); counts_per_unpack], done: Size = 0
   while done < totals.size() {
     invariant done <= totals.size() and totals.size() == (old totals).size()
     invariant @counts() == (old self).counts() and @position() == start + done
@@ -150,7 +150,7 @@ pub fn Cursor.add_next(edit self, edit totals: Totals) {
       totals.at(j) == (old totals).at(j) + if j < done { @counts()[start + j] } else { 0 }
     }
 
-    size = min(batch_size, totals.size() - done)
+    size = min(counts_per_unpack, totals.size() - done)
     @read_next(edit batch[..size])
     totals.add(done, batch[..size])
     done += size

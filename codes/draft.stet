@@ -7,11 +7,11 @@ import ./level { Level, are_linked, block_size }
 import ./tally { Tally, max_counts }
 
 // Counts are tallied and then written this many at a time, so that they stay in the fastest cache.
-const batch_size = 1024
+const counts_in_cache = 1024
 
 // To change a layout, this many counts are read back at a time, which is a few blocks for each
 // core.
-const stretch_size = 8 * block_size
+const counts_per_rewrite = 8 * block_size
 
 // The cores are given at most this many counts at a time, since each block's rest and tally are
 // held until they've all finished.
@@ -69,11 +69,11 @@ pub fn Draft.add(edit self, counts: [u64]) {
   claim @first.values == old @first.values + counts and @first.is_lossless()
   claim @first.layout.cell_bits >= old @first.layout.cell_bits
 
-  for start in 0..counts.size by batch_size {
+  for start in 0..counts.size by counts_in_cache {
     invariant @first.values == old @first.values + counts[..start] and @first.is_lossless()
     invariant @rest == @first.rest() and @tally.values == @first.values
 
-    batch = counts[start..].first_items(batch_size)
+    batch = counts[start..].first_items(counts_in_cache)
     @tally.add(batch)
     if not @first.layout.continues() and @tally.longest() > @first.layout.width {
       @first.add_continuation_bits()
@@ -92,10 +92,10 @@ pub fn Draft.change_layout(edit self, layout: Layout) {
   if layout == @first.layout { return }
 
   var changed = Draft.new(layout, @first.size)
-  var counts = List.filled(min(stretch_size, @first.size), u64(0))
-  for start in 0..@first.size by stretch_size {
+  var counts = List.filled(min(counts_per_rewrite, @first.size), u64(0))
+  for start in 0..@first.size by counts_per_rewrite {
     invariant changed.first.layout == layout and changed.first.size == start
-    invariant counts.size == min(stretch_size, @first.size)
+    invariant counts.size == min(counts_per_rewrite, @first.size)
     invariant if @first.is_lossless() { changed.first.values == @first.values[..start] }
 
     counts.truncate(@first.size - start)
@@ -110,7 +110,7 @@ fn Draft.read_back_on_cores(self, start: Size, edit counts: [u64]) {
   require start + counts.size <= @first.size
   claim if @first.is_lossless() { counts == @first.values[start..start + counts.size] }
 
-  counts.parallel_chunks(batch_size, (offset, edit batch) => {
+  counts.parallel_chunks(counts_in_cache, (offset, edit batch) => {
     invariant if @first.is_lossless() {
       every k in 0..min(offset, counts.size) { counts[k] == @first.values[start + k] }
     }
@@ -122,14 +122,14 @@ fn Draft.read_back_on_cores(self, start: Size, edit counts: [u64]) {
 // Fills in the counts from a position on. It doesn't branch on the cells, since many may continue
 // in a layout that has stopped suiting them.
 simd fn Draft.read_back(self, start: Size, edit counts: [u64]) {
-  require counts.size <= batch_size, start + counts.size <= @first.size
+  require counts.size <= counts_in_cache, start + counts.size <= @first.size
   spec layout = @first.layout
   spec values = @first.values
   claim if @first.is_lossless() {
     every k in 0..counts.size { counts[k] == values[start + k] }
   }
 
-  var slots = [u16(0); batch_size], continuing: Size = 0
+  var slots = [u16(0); counts_in_cache], continuing: Size = 0
   for slot in 0..counts.size {
     invariant continuing <= slot and continuing == @rank_from(start, slot)
     invariant every k in 0..slot { counts[k] == values[start + k] & layout.largest }

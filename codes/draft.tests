@@ -14,7 +14,7 @@ test "a draft in a new layout is the one that would have been written in it" (
 }
 
 test "a layout is changed a stretch at a time" {
-  counts = List.filled_by(stretch_size + 2000, i => u64(if i % 77 == 0 { i } else { i % 5 }))
+  counts = List.filled_by(counts_per_rewrite + 2000, i => u64(if i % 77 == 0 { i } else { i % 5 }))
   var draft = Draft.of(counts, Layout.new(2, true))
   draft.change_layout(Layout.new(3, true))
   expect draft == Draft.of(counts, Layout.new(3, true))

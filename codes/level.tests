@@ -133,7 +133,7 @@ test "a level that gains continuation bits is the one that would have been writt
 
 test "continuation bits are added a stretch at a time" {
   (size, width) =
-    each((block_size - 1, 56), (stretch_size, 0), (stretch_size + block_size + 100, 3))
+    each((block_size - 1, 56), (cells_per_spread, 0), (cells_per_spread + block_size + 100, 3))
   var rng = random.new(size)
   expect_plain_bits_added(List.filled_by(size, _ => rng.next() % u64(2).pow(width)), width)
 }

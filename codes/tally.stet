@@ -8,14 +8,14 @@ import random
 import ./bits { all_fit, low_mask, one_more_is_counted }
 
 // A tally is the first to read its values, so it starts to load each this many values early.
-const lookahead = 512
+const values_ahead = 512
 
 // A sample has at most this many stretches, each of this many values in a row.
 const max_stretches = 4096
-const stretch_size = 64
+const values_per_stretch = 64
 
 // A core is given this many values at a time.
-const part_size = 1 << 18
+const values_per_core = 1 << 18
 
 // More counts than memory can hold. A list has at most 2^48 items, so a level has at most eight
 // times as many cells, and a Builder may then be given one more list.
@@ -67,7 +67,9 @@ pub fn Tally.of(values: [u64]) -> Tally {
 // Tallies stretches from all over the list.
 pub fn Tally.of_sample(values: [u64]) -> Tally {
   var tally = Tally.new()
-  for start in sample_starts(values.size) { tally.add(values[start..].first_items(stretch_size)) }
+  for start in sample_starts(values.size) {
+    tally.add(values[start..].first_items(values_per_stretch))
+  }
 
   tally
 }
@@ -75,14 +77,14 @@ pub fn Tally.of_sample(values: [u64]) -> Tally {
 // Cuts a list into equal parts, and returns where a random one of each part's stretches starts. At
 // even steps, a sample could see the same few channels of every spectrum.
 fn sample_starts(size: Size) -> List<Size> {
-  claim result.size <= size.ceil_div(stretch_size) and every start in result { start < size }
+  claim result.size <= size.ceil_div(values_per_stretch) and every start in result { start < size }
 
-  stretches_in_part = 1 + (size / max_stretches).ceil_div(stretch_size)
+  stretches_in_part = 1 + (size / max_stretches).ceil_div(values_per_stretch)
   var starts = List<Size>(), rng = random.new(1)
-  for part_start in 0..size by stretches_in_part * stretch_size {
-    invariant starts.size * stretch_size <= part_start
+  for part_start in 0..size by stretches_in_part * values_per_stretch {
+    invariant starts.size * values_per_stretch <= part_start
 
-    start = part_start + Int(rng.next() % u64(stretches_in_part)) * stretch_size
+    start = part_start + Int(rng.next() % u64(stretches_in_part)) * values_per_stretch
     if start < size { starts.push(start) }  // The last part may be cut short.
   }
 
@@ -105,7 +107,7 @@ pub simd fn Tally.add(edit self, values: [u64]) {
       @by_length[length] == was[length] + large_with_length(values[..at], length)
     }
 
-    for line in 0..8 { values.prefetch(at + lookahead + 8 * line) }
+    for line in 0..8 { values.prefetch(at + values_ahead + 8 * line) }
     group = values[at..at + 64]
     large = count_small(group, edit within)
     count_large(group, large, edit @by_length)
@@ -134,22 +136,22 @@ pub fn Tally.add_on_cores(edit self, values: [u64]) {
   proved require @size + values.size <= max_counts
   claim @values == old @values + values
 
-  var parts = List.filled(values.size / part_size, Tally.new())
+  var parts = List.filled(values.size / values_per_core, Tally.new())
   parallel.each_index(parts.size, k => {
     invariant every j in 0..k {
-      parts[j].values == values[j * part_size..(j + 1) * part_size]
+      parts[j].values == values[j * values_per_core..(j + 1) * values_per_core]
     }
 
-    parts[k] = Tally.of(values.chunk(k, part_size))
+    parts[k] = Tally.of(values.chunk(k, values_per_core))
   })
 
   for k, part in parts {
-    invariant @values == old @values + values[..k * part_size]
+    invariant @values == old @values + values[..k * values_per_core]
 
     @merge(part)
   }
 
-  @add(values[parts.size * part_size..])
+  @add(values[parts.size * values_per_core..])
 }
 
 // Counts a group's values that are below 255, and returns a mask of the others.

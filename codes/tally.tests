@@ -26,7 +26,7 @@ test "whole groups of 64 values, of every length and on both sides of 255" {
 }
 
 test "tallying on all cores gives the same tally" {
-  values = List.filled_by(each(0, 100, part_size, 2 * part_size + 100), i => u64(i))
+  values = List.filled_by(each(0, 100, values_per_core, 2 * values_per_core + 100), i => u64(i))
   var tally = Tally.of([1 << 40])
   tally.add_on_cores(values)
   expect tally == Tally.of([u64(1) << 40] + values)
@@ -49,9 +49,9 @@ test "a sample sees each part of a spectrum as often, however long the spectra a
 
   // The hardest spectra are those that are as long as the sample's own steps.
   first_step = starts[1] - starts[0]
-  mean_step = (size / starts.size).round_up(stretch_size)
+  mean_step = (size / starts.size).round_up(values_per_stretch)
   for channels in [first_step, mean_step, 4096, 16_384, Int(extra_channels), size] {
     // A band has to be several stretches wide, since only their starts are counted.
-    if channels >= 64 * stretch_size { expect_fair_sample(starts, channels) }
+    if channels >= 64 * values_per_stretch { expect_fair_sample(starts, channels) }
   }
 }

@@ -4,7 +4,7 @@
 part of level
 
 // Continuation bits are added to this many cells at a time, whose copy takes under 2 MB.
-const stretch_size = 4 * block_size
+const cells_per_spread = 4 * block_size
 
 // Gives each cell of a last level a continuation bit, which is clear. It grows the bytes and
 // spreads the cells out within them, from the end back, so that it only holds one stretch of them
@@ -19,10 +19,10 @@ pub fn Level.add_continuation_bits(edit self) {
   var end = @size, narrow_end = @bytes.size
   @bytes.grow_to(wide.bytes_for(@size), 0)
   var wide_end = @bytes.size
-  for stretch in reverse 0..@size / stretch_size + 1 {
-    invariant end == min(stretch * stretch_size, @size)
+  for stretch in reverse 0..@size / cells_per_spread + 1 {
+    invariant end == min(stretch * cells_per_spread, @size)
       and 0 <= narrow_end <= wide_end <= @bytes.size
-    invariant if stretch * stretch_size <= @size {
+    invariant if stretch * cells_per_spread <= @size {
       8 * wide_end == end * wide.cell_bits
     } else {
       wide_end == @bytes.size
@@ -32,7 +32,7 @@ pub fn Level.add_continuation_bits(edit self) {
     invariant narrow.encodes(@bytes[..narrow_end], @values[..end])
       and wide.encodes(@bytes[wide_end..], @values[end..])
 
-    start = stretch * stretch_size
+    start = stretch * cells_per_spread
     (narrow_start, wide_start) = (start / 8 * narrow.cell_bits, start / 8 * wide.cell_bits)
     proof coding.encoding_splits(narrow, @bytes[..narrow_end], narrow_start, @values[..end], start)
     cells = Level.of_cells(

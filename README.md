@@ -67,7 +67,7 @@ Nothing is trimmed or padded to fit, and a call that fails gives no partial answ
 `net_areas` fails wherever `areas` does, with the same error. Its side bands have to fit too, so a region that's too near either end of a spectrum has no net area. That's also a `RegionDoesNotFit`, with the `region` that was asked for and the first `spectrum` that a band doesn't fit.
 
 ## How it works
-The counts are stored as directly addressable codes. Each is split into chunks, lowest first, with one chunk in each level that it reaches. A continuation bit says whether another follows, and the rank of that bit is its place in the next level. The top of gammacounts.stet has a worked example. A chunk and its bit are stored side by side (codes/layout.stet), so a small count takes one load. The rank directory adds a quarter of a bit to each continuation bit (codes/level.stet).
+The counts are stored as directly addressable codes. Each is split into chunks, lowest first, with one chunk in each level that it reaches. A continuation bit says whether another follows, and the rank of that bit is its place in the next level. The top of gammacounts.stet has a worked example. A chunk and its bit are stored side by side (codes/coding.stet), so a small count takes one load. The rank directory adds a quarter of a bit to each continuation bit (codes/level.stet).
 
 The widths are chosen for each run, to be quick to read first and small second (codes/widths.stet). The first level is written in a width that's guessed from a random sample, or from the spectra so far, and is written again if the guess was wrong (codes/draft.stet). A Builder leaves out its continuation bits until a count needs one, and then makes room for them in place.
 

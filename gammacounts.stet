@@ -23,7 +23,7 @@ import parallel
 import ./codes/bits { all_chunks, bits_between, fit_in_more, next_chunk }
 import ./codes/cursor { Cursor }
 import ./codes/draft { Draft }
-import ./codes/layout as coding { Layout, can_hold, max_levels }
+import ./codes/coding { Layout, can_hold, max_levels }
 import ./codes/level { Level, are_linked, block_size }
 import ./codes/offsets { Offsets, cut, cut_one_more }
 import ./codes/tally { Tally, tallies_agree }

@@ -1,5 +1,5 @@
 import random
-import ./codes/layout { Width }
+import ./codes/coding { Width }
 import ./codes/widths { best_widths, layouts_for }
 
 // Packs with widths of the test's choosing, to reach layouts that pack wouldn't pick.

@@ -5,7 +5,7 @@
 // each count through the levels is several times slower where it's hard to predict which continue.
 
 import masks
-import ./layout as coding { group_size }
+import ./coding { group_size }
 import ./level { Level, are_linked }
 import ./totals { Totals }
 

@@ -2,7 +2,7 @@
 // If its width turns out to be right, as it nearly always does, the counts are only read once.
 
 import ./bits { all_fit, fit_in_more }
-import ./layout as coding { Layout, can_hold }
+import ./coding { Layout, can_hold }
 import ./level { Level, are_linked, block_size }
 import ./tally { Tally, max_counts }
 

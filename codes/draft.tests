@@ -1,4 +1,4 @@
-import ./layout { Width, max_width }
+import ./coding { Width, max_width }
 
 test "a draft in a new layout is the one that would have been written in it" (
   counts: List<u64>,

@@ -16,13 +16,14 @@ part level/appending, level/spreading, proofs/directory
 import masks
 import parallel
 import ./bits
-import ./layout as coding { Layout, group_size, load_bits, max_width }
+import ./coding { Layout, group_size, load_bits, max_width }
 import ./tally { Tally, max_counts }
 
 const block_groups = 1024
 pub const block_size = block_groups * group_size
 
-// A cell can start 7 bits into a byte, which leaves this many bits of a two-byte load.
+// A cell can start 7 bits into a byte, which leaves this many bits of a two-byte load. A cell that
+// fits in them is called narrow.
 const narrow_bits = 9
 
 // read_cells takes this many cells from one load if they fit, since that fills a vector.
@@ -94,18 +95,18 @@ pub inline fn Level.rank(self, position: Size) -> Size {
   var bit = group * group_size * @layout.cell_bits
   end = position * @layout.cell_bits
   spec var counted = group * group_size
-  spec span_cells = @layout.span / @layout.cell_bits
-  prove span_cells * @layout.cell_bits == @layout.span
-  while bit + @layout.span < end {
+  spec stride_cells = @layout.stride / @layout.cell_bits
+  prove stride_cells * @layout.cell_bits == @layout.stride
+  while bit + @layout.stride < end {
     invariant 0 <= counted <= position and bit == counted * @layout.cell_bits
     invariant rank == @layout.rank_in(@values, counted)
     invariant Level.load.calls.size <= counted - group * group_size
 
     word = @load(bit)
-    proof coding.marks_are_counted(@layout, @bytes, @values, word, counted, span_cells)
+    proof coding.marks_are_counted(@layout, @bytes, @values, word, counted, stride_cells)
     rank += (word & @layout.marks).count_ones()
-    bit += @layout.span
-    spec counted += span_cells
+    bit += @layout.stride
+    spec counted += stride_cells
   }
 
   word = @load(bit)
@@ -142,7 +143,7 @@ pub inline fn Level.count_continuing(self, start: Size, end: Size) -> Size {
   claim result == @layout.rank_in(@values, end) - @layout.rank_in(@values, start)
   claim result <= end - start
 
-  step = @layout.span / @layout.cell_bits
+  step = @layout.stride / @layout.cell_bits
   var continuing: Size = 0, counted = start
   while counted + step < end {
     invariant start <= counted <= end and continuing <= counted - start
@@ -157,7 +158,7 @@ pub inline fn Level.count_continuing(self, start: Size, end: Size) -> Size {
 
 inline fn Level.count_in_load(self, start: Size, cells: Size) -> Int {
   proved require @layout.continues(), start + cells <= @size
-  proved require cells * @layout.cell_bits <= @layout.span
+  proved require cells * @layout.cell_bits <= @layout.stride
   claim result == @layout.rank_in(@values, start + cells) - @layout.rank_in(@values, start)
   claim 0 <= result <= cells
 

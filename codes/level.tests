@@ -1,5 +1,5 @@
 import random
-import ./layout { Width }
+import ./coding { Width }
 
 fn level_of(values: [u64], layout: Layout, piece_size: Int) -> (Level, List<u64>) {
   var level = Level.new(layout, values.size), rest = List<u64>()

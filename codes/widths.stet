@@ -1,6 +1,6 @@
 // Chooses each level's chunk width to suit the counts, by dynamic programming over their lengths.
 
-import ./layout { Layout, Width, can_hold, max_levels, max_width }
+import ./coding { Layout, Width, can_hold, max_levels, max_width }
 import ./tally { Amount, Tally, max_counts }
 
 // Costs are in quarters of a bit, since a continuation bit and its share of the rank directory take
@@ -166,15 +166,15 @@ spec fn are_affordable(choices: [Choice]) -> Bool {
 }
 
 // Tries each width for a level of `size` chunks that starts `shift` bits into its counts.
-fn cheapest(later: [Choice], shift: Size, size: Amount, narrowest: Width) -> Choice {
+fn cheapest(later: [Choice], shift: Size, size: Amount, least_width: Width) -> Choice {
   require shift <= later.size <= 64
   proved require are_affordable(later)
   claim 0 <= result.cost <= level_cost + max_counts * 64 * bit_cost
-  claim result.width >= min(narrowest, later.size - shift)
+  claim result.width >= min(least_width, later.size - shift)
 
   last = last_width(later.size - shift)
   var best = Choice { cost: level_cost + size * last * bit_cost, width: last }
-  for width in reverse narrowest..min(max_width + 1, later.size - shift) {
+  for width in reverse least_width..min(max_width + 1, later.size - shift) {
     cost = level_cost + size * (width * bit_cost + continuation_cost) + later[shift + width].cost
     if cost < best.cost { best = Choice { cost, width } }
   }
@@ -182,7 +182,7 @@ fn cheapest(later: [Choice], shift: Size, size: Amount, narrowest: Width) -> Cho
   best
 }
 
-// Returns the narrowest last level that holds this many bits.
+// Returns the smallest last level that holds this many bits.
 fn last_width(bits: Size) -> Width {
   if bits <= max_width { bits } else { 64 }
 }

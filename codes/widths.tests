@@ -110,11 +110,11 @@ test "all of a list is safe to draft if no other first width could take less" {
 }
 
 test "near a tie, only as much is drafted as the other width would take, worked by hand" {
-  // One count in 32 is long. A narrow level takes 25.25 bits a count, and 4 more to work on those.
-  wide = tally_of([(1 << 23, 31_000), (1 << 31, 1000)])
-  expect best_widths(wide) == [32] and safe_share(wide) == 29.25 / 32.0
+  // One count in 32 is long. A level of 24 takes 25.25 bits a count, and 4 more to work on those.
+  one_level = tally_of([(1 << 23, 31_000), (1 << 31, 1000)])
+  expect best_widths(one_level) == [32] and safe_share(one_level) == 29.25 / 32.0
 
-  // The work on the counts that continue would alone take more than the wide level.
-  narrow = tally_of([(0, 97_600), (3, 2400)])
-  expect best_widths(narrow) == [0, 2] and safe_share(narrow) == 0.0
+  // The work on the counts that continue would alone take more than a level of 2 bits.
+  two_levels = tally_of([(0, 97_600), (3, 2400)])
+  expect best_widths(two_levels) == [0, 2] and safe_share(two_levels) == 0.0
 }

@@ -15,47 +15,47 @@ pub fn Level.add_continuation_bits(edit self) {
   claim @values == old @values and @layout.width == old @layout.width and @layout.continues()
   claim @rest() == (old self).rest()
 
-  (narrow, wide) = (@layout, Layout.new(@layout.width, true))
-  var end = @size, narrow_end = @bytes.size
-  @bytes.grow_to(wide.bytes_for(@size), 0)
-  var wide_end = @bytes.size
+  (bare, marked) = (@layout, Layout.new(@layout.width, true))
+  var end = @size, bare_end = @bytes.size
+  @bytes.grow_to(marked.bytes_for(@size), 0)
+  var marked_end = @bytes.size
   for stretch in reverse 0..@size / cells_per_spread + 1 {
     invariant end == min(stretch * cells_per_spread, @size)
-      and 0 <= narrow_end <= wide_end <= @bytes.size
+      and 0 <= bare_end <= marked_end <= @bytes.size
     invariant if stretch * cells_per_spread <= @size {
-      8 * wide_end == end * wide.cell_bits
+      8 * marked_end == end * marked.cell_bits
     } else {
-      wide_end == @bytes.size
+      marked_end == @bytes.size
     }
 
-    // The cells before the end are still narrow, and those from there on are wide.
-    invariant narrow.encodes(@bytes[..narrow_end], @values[..end])
-      and wide.encodes(@bytes[wide_end..], @values[end..])
+    // The cells before the end are still bare, and those from there on have their bits.
+    invariant bare.encodes(@bytes[..bare_end], @values[..end])
+      and marked.encodes(@bytes[marked_end..], @values[end..])
 
     start = stretch * cells_per_spread
-    (narrow_start, wide_start) = (start / 8 * narrow.cell_bits, start / 8 * wide.cell_bits)
-    proof coding.encoding_splits(narrow, @bytes[..narrow_end], narrow_start, @values[..end], start)
+    (bare_start, marked_start) = (start / 8 * bare.cell_bits, start / 8 * marked.cell_bits)
+    proof coding.encoding_splits(bare, @bytes[..bare_end], bare_start, @values[..end], start)
     cells = Level.of_cells(
-      narrow,
+      bare,
       end - start,
-      @bytes[narrow_start..narrow_end],
+      @bytes[bare_start..bare_end],
       proof_only(@values[start..end]),
     )
-    cells.write_on_cores(wide, edit @bytes[wide_start..wide_end])
+    cells.write_on_cores(marked, edit @bytes[marked_start..marked_end])
     proof coding.encodings_join(
-      wide,
-      @bytes[wide_start..],
-      wide_end - wide_start,
+      marked,
+      @bytes[marked_start..],
+      marked_end - marked_start,
       @values[start..],
       end - start,
     )
-    (end, narrow_end, wide_end) = (start, narrow_start, wide_start)
+    (end, bare_end, marked_end) = (start, bare_start, marked_start)
   }
 
-  @layout = wide
+  @layout = marked
   @group_ranks = List.filled(@size / group_size + 1, u16(0))
   @block_ranks = List<Size>.filled(@size / block_size + 1, 0)
-  proof ranks_are_zero(wide, @group_ranks, @block_ranks, @values)
+  proof ranks_are_zero(marked, @group_ranks, @block_ranks, @values)
 }
 
 // Returns a last level that has a copy of some cells.

@@ -1,6 +1,6 @@
 // How the values that go on are related to what's left of them.
 
-part of layout
+part of coding
 
 pub proof fn rank_of_join(layout: Layout, front: [u64], back: [u64], position: Int) {
   claim layout.rank_in(front + back, position)
@@ -115,8 +115,8 @@ pub proof fn marks_are_counted(
   require 0 <= from,
     0 <= cells,
     from + cells <= values.size,
-    cells * layout.cell_bits <= layout.span
-  require bits.has_bits_at(word, bytes, from * layout.cell_bits, layout.span)
+    cells * layout.cell_bits <= layout.stride
+  require bits.has_bits_at(word, bytes, from * layout.cell_bits, layout.stride)
   claim (word & layout.marks & low_mask(cells * layout.cell_bits)).count_ones()
     == layout.rank_in(values, from + cells) - layout.rank_in(values, from)
 

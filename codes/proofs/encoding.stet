@@ -1,6 +1,6 @@
 // How the encoding of a list is related to its cells, and to the encodings of its parts.
 
-part of layout
+part of coding
 
 // A cell fits in its bits, has its value's chunk, and is above any chunk if the value goes on.
 pub proof fn cell_parts(layout: Layout, value: u64) {

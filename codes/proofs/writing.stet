@@ -1,6 +1,6 @@
 // Why Layout.write's two ways of writing both give the encoding.
 
-part of layout
+part of coding
 
 // Says that the bytes will encode the values once this word has been stored.
 spec fn Layout.is_pending(self, bytes: [u8], offset: Int, word: u64, values: [u64]) -> Bool {

@@ -26,15 +26,15 @@ pub type Layout {
   pub readonly cell_bits: Int where 0 <= it <= 64,
   pub readonly largest: u64,  // The largest chunk, which is also the mask for one.
   pub readonly cell_mask: u64,
-  pub readonly span: Int where 0 < it <= load_bits,  // The bits of the whole cells in one load.
-  pub readonly marks: u64,                           // The continuation bits among those.
+  pub readonly stride: Int where 0 < it <= load_bits,  // The bits of the whole cells in one load.
+  pub readonly marks: u64,                             // The continuation bits among those.
 }
   claim @cell_bits == @width or (@cell_bits == @width + 1 and @width <= max_width)
   claim @largest == low_mask(@width) and @cell_mask == low_mask(@cell_bits)
-  claim @marks & low_mask(@span) == @marks
+  claim @marks & low_mask(@stride) == @marks
   claim if @cell_bits > @width {
-    @span % @cell_bits == 0
-      and every k in 0..@span { has_bit(@marks, k) == (k % @cell_bits == @width) }
+    @stride % @cell_bits == 0
+      and every k in 0..@stride { has_bit(@marks, k) == (k % @cell_bits == @width) }
   }
 
 // Says that a value has another chunk after the one in this level.
@@ -97,11 +97,11 @@ pub fn Layout.new(width: Width, continues: Bool) -> Layout {
   require width <= max_width or not continues
 
   cell_bits = width + Int(continues)
-  var span = load_bits, marks = u64(0)
+  var stride = load_bits, marks = u64(0)
   if continues {
-    span -= load_bits % cell_bits
-    for cell in 0..span / cell_bits {
-      invariant marks & low_mask(span) == marks
+    stride -= load_bits % cell_bits
+    for cell in 0..stride / cell_bits {
+      invariant marks & low_mask(stride) == marks
       invariant every k in 0..64 {
         has_bit(marks, k) == (k / cell_bits < cell and k % cell_bits == width)
       }
@@ -110,7 +110,14 @@ pub fn Layout.new(width: Width, continues: Bool) -> Layout {
     }
   }
 
-  Layout { width, cell_bits, largest: low_bits(width), cell_mask: low_bits(cell_bits), span, marks }
+  Layout {
+    width,
+    cell_bits,
+    largest: low_bits(width),
+    cell_mask: low_bits(cell_bits),
+    stride,
+    marks,
+  }
 }
 
 // Returns a layout that loses nothing, however long the counts that are still to come.
@@ -144,7 +151,7 @@ pub inline fn Layout.write(
       and position % 8 == 0
       and start + 64 <= bytes.size {
     proof if was_valid { slice_encodes(self, bytes, start, start + 64, earlier, []) }
-    continuing = @write_narrow_group(values, edit bytes[start..start + 64])
+    continuing = @write_byte_cells(values, edit bytes[start..start + 64])
     proof if was_valid {
       slice_was_extended(self, old bytes, bytes, start, start + 64, earlier, [], values)
     }
@@ -164,7 +171,7 @@ pub spec fn Layout.is_mask_of(self, mask: u64, values: [u64]) -> Bool {
 
 // Makes a vector of cells with one in each byte, and then closes the gaps within each word of it.
 // Those words are stored whole, so it may also write zeros after the last cell.
-inline fn Layout.write_narrow_group(self, values: [u64], edit bytes: [u8]) -> u64 {
+inline fn Layout.write_byte_cells(self, values: [u64], edit bytes: [u8]) -> u64 {
   require values.size == group_size, bytes.size == 64, @cell_bits <= 8
   proved require @cell_bits > 0
   spec was_valid = @encodes(old bytes, [])

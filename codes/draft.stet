@@ -10,11 +10,11 @@ import ./tally { Tally, max_counts }
 const counts_in_cache = 1024
 
 // To change a layout, this many counts are read back at a time, which is a few blocks for each
-// core.
+// core. They're part of README.md's 8 MB (allowance.stet).
 const counts_per_rewrite = 8 * block_size
 
 // The cores are given at most this many counts at a time, since each block's rest and tally are
-// held until they've all finished.
+// held until they've all finished. Those tallies are part of the 8 MB too.
 const round_size = 1024 * block_size
 
 pub type Draft {

@@ -15,6 +15,7 @@ part level/appending, level/spreading, proofs/directory
 
 import masks
 import parallel
+import ./allowance
 import ./bits
 import ./coding { Layout, group_size, load_bits, max_width }
 import ./tally { Tally, max_counts }

@@ -1,5 +1,7 @@
 // A rising list of places in a run, which takes no room for as long as they're evenly spaced.
 
+import ./allowance
+
 // The first offsets are 0, step, 2 * step and so on. From the first that isn't, each is listed.
 pub type Offsets { step: Size, evenly_spaced: EvenCount, listed: List<Size> }
   claim is_rising(@plain())
@@ -75,11 +77,11 @@ pub fn Offsets.push(edit self, offset: Size) {
   }
 }
 
-// Frees the room that's left over from growing. A long list keeps its own, as a Level's bytes do.
+// Frees the room that's left over from growing, unless the copy would overspend README.md's 8 MB.
 pub fn Offsets.trim(edit self) {
   claim @plain() == (old self).plain()
 
-  if 8 * @listed.size < 1 << 20 { @listed.shrink_to_fit() }
+  if 8 * @listed.size < allowance.offsets_trim_limit { @listed.shrink_to_fit() }
 }
 
 pub fn Offsets.size_in_bytes(self) -> Int { 16 + 8 * @listed.size }

@@ -19,10 +19,9 @@ pub fn Level.new(layout: Layout, capacity: Size) -> Level {
   Level { layout, size: 0, bytes, group_ranks, block_ranks, values: proof_only([]) }
 }
 
-// Frees the room that's left over from growing. A large list keeps its own, since pages that were
-// never written take no memory, and shrinking it would hold two copies for a while.
+// Frees the room that's left over from growing, unless the copy would overspend README.md's 8 MB.
 pub fn Level.trim(edit self) {
-  if @bytes.size < 2 << 20 { @bytes.shrink_to_fit() }
+  if @bytes.size < allowance.level_trim_limit { @bytes.shrink_to_fit() }
   @group_ranks.shrink_to_fit()
   @block_ranks.shrink_to_fit()
 }

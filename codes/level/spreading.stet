@@ -3,7 +3,8 @@
 
 part of level
 
-// Continuation bits are added to this many cells at a time, whose copy takes under 2 MB.
+// Continuation bits are added to this many cells at a time. Their copy is part of README.md's 8 MB
+// (allowance.stet).
 const cells_per_spread = 4 * block_size
 
 // Gives each cell of a last level a continuation bit, which is clear. It grows the bytes and

@@ -10,7 +10,7 @@ const continuation_cost = 5
 const byte_cost = 8 * bit_cost
 
 // A level's own record, padding and allocations take about 200 bytes.
-const level_cost = 200 * byte_cost
+const level_overhead = 200 * byte_cost
 
 // A count that goes on to another level costs its reader a rank query, a mispredicted branch and
 // two more cache misses, which take some twenty times as long as a read that doesn't. So each is
@@ -61,11 +61,11 @@ pub fn best_widths(tally: Tally) -> List<Width> {
 
   // A short run takes less room in one level than a second level's own record would.
   only = last_width(tally.longest())
-  if tally.size * only * bit_cost <= level_cost { return [only] }
+  if tally.size * cell_cost(only, continues: false) <= level_overhead { return [only] }
 
   longer = List.filled_by(tally.longest(), bits => tally.longer_than(bits))
   compact = cheapest_widths(tally.size, longer, compact_charge)
-  budget = memory_cost(tally, compact) * 3 / 2
+  budget = half_again(memory_cost(tally, compact))
   var charge = quick_charge
   while charge > compact_charge {
     quick = cheapest_widths(tally.size, longer, charge)
@@ -85,7 +85,7 @@ pub fn safe_share(sample: Tally) -> F64 {
   // The best widths take at most half as much again as these, whose later levels may be up to a
   // quarter larger than the sample suggests.
   memory = memory_cost(sample, widths)
-  budget = (memory + (memory - cells) / 4) / 2 * 3
+  budget = half_again(memory + (memory - cells) / 4)
   var least = cells + working
   for bits in 0..=sample.longest() {
     (other_cells, other_working) = first_level_costs(sample, last_width(bits))
@@ -101,11 +101,18 @@ fn first_level_costs(tally: Tally, width: Width) -> (Int, Int) {
   claim 0 <= result.0 <= 1000 * max_counts and 0 <= result.1 <= 1000 * max_counts
 
   continuing = tally.longer_than(width)
-  (tally.size * cell_cost(width, continuing), continuing * working_cost)
+  (tally.size * cell_cost(width, continues: continuing > 0), continuing * working_cost)
 }
 
-fn cell_cost(width: Width, continuing: Size) -> Int {
-  width * bit_cost + if continuing > 0 { continuation_cost } else { 0 }
+// Returns the most that quick widths may cost, given what the compact ones do.
+inline fn half_again(cost: Int) -> Int { cost + cost / 2 }
+
+fn level_cost(size: Amount, width: Width, continues: Bool) -> Int {
+  level_overhead + size * cell_cost(width, continues)
+}
+
+fn cell_cost(width: Width, continues: Bool) -> Int {
+  width * bit_cost + if continues { continuation_cost } else { 0 }
 }
 
 // Only the last level can go past 64 bits. These limits are what keeps a cost from overflowing.
@@ -113,16 +120,18 @@ pub spec fn are_few(widths: [Width]) -> Bool { widths.size <= max_levels and wid
 
 fn memory_cost(tally: Tally, widths: [Width]) -> Int {
   proved require are_few(widths)
-  claim 0 <= result <= max_levels * level_cost + 1000 * max_counts
+  claim 0 <= result <= max_levels * level_overhead + 1000 * max_counts
 
   var cost = 0, size = tally.size, shift = 0
   for k, width in widths {
     invariant shift == widths[..k].sum() and 0 <= size <= max_counts
-    invariant 0 <= cost <= k * level_cost + max_counts * (shift * bit_cost + k * continuation_cost)
+    invariant 0
+      <= cost
+      <= k * level_overhead + max_counts * (shift * bit_cost + k * continuation_cost)
 
     shift += width
     continuing = tally.longer_than(shift)
-    cost += level_cost + size * cell_cost(width, continuing)
+    cost += level_cost(size, width, continues: continuing > 0)
     size = continuing
   }
 
@@ -161,7 +170,7 @@ fn cheapest_widths(size: Amount, longer: [Size], charge: Int) -> List<Width> {
 
 spec fn are_affordable(choices: [Choice]) -> Bool {
   every k in 0..choices.size {
-    0 <= choices[k].cost <= level_cost + max_counts * (64 * bit_cost + quick_charge * byte_cost)
+    0 <= choices[k].cost <= level_overhead + max_counts * (64 * bit_cost + quick_charge * byte_cost)
   }
 }
 
@@ -169,13 +178,13 @@ spec fn are_affordable(choices: [Choice]) -> Bool {
 fn cheapest(later: [Choice], shift: Size, size: Amount, least_width: Width) -> Choice {
   require shift <= later.size <= 64
   proved require are_affordable(later)
-  claim 0 <= result.cost <= level_cost + max_counts * 64 * bit_cost
+  claim 0 <= result.cost <= level_overhead + max_counts * 64 * bit_cost
   claim result.width >= min(least_width, later.size - shift)
 
   last = last_width(later.size - shift)
-  var best = Choice { cost: level_cost + size * last * bit_cost, width: last }
+  var best = Choice { cost: level_cost(size, last, continues: false), width: last }
   for width in reverse least_width..min(max_width + 1, later.size - shift) {
-    cost = level_cost + size * (width * bit_cost + continuation_cost) + later[shift + width].cost
+    cost = level_cost(size, width, continues: true) + later[shift + width].cost
     if cost < best.cost { best = Choice { cost, width } }
   }
 

@@ -287,13 +287,8 @@ pub fn Counts.net_areas(self, region: Region, span: Span) -> List<i128>
 
   @check_region_over(span, region)
   if span.start == span.end { return [] }
+  @check_bands_over(span, region)
   outer = region.with_bands()
-  for spectrum in span.start..span.end {
-    invariant every k in span.start..spectrum { @has_bands(k, region) }
-
-    length = @length_of(spectrum)
-    if outer.start < 0 or outer.end > length { fail RegionDoesNotFit { region, spectrum, length } }
-  }
 
   var cursor = Cursor.new(@first, @later), net_areas = List.filled(span.end - span.start, i128(0))
   for k in 0..net_areas.size {
@@ -382,6 +377,28 @@ fn Counts.check_region_over(self, span: Span, region: Region) {
     invariant every k in span.start..spectrum { @has_region(k, region) }
 
     @check_region(spectrum, region)
+  }
+}
+
+// The region itself has to fit already, since an error of areas comes before any band's.
+fn Counts.check_bands_over(self, span: Span, region: Region) {
+  proved require @has_span(span), span.start < span.end
+  proved require every k in span.start..span.end { @has_region(k, region) }
+  claim succeeds == every k in span.start..span.end { @has_bands(k, region) }
+  claim if fails error {
+    error.region == region
+      and span.start <= error.spectrum < span.end
+      and error.length == @spectra()[error.spectrum].size
+      and not @has_bands(error.spectrum, region)
+      and every k in span.start..error.spectrum { @has_bands(k, region) }
+  }
+
+  outer = region.with_bands()
+  for spectrum in span.start..span.end {
+    invariant every k in span.start..spectrum { @has_bands(k, region) }
+
+    length = @length_of(spectrum)
+    if outer.start < 0 or outer.end > length { fail RegionDoesNotFit { region, spectrum, length } }
   }
 }
 

@@ -1,4 +1,7 @@
 // Chooses each level's chunk width to suit the counts, by dynamic programming over their lengths.
+// widths/safe_share.stet uses the same costs to keep pack's peak memory down while it's guessing.
+
+part widths/safe_share
 
 import ./coding { Layout, Width, can_hold, max_levels, max_width }
 import ./tally { Amount, Tally, max_counts }
@@ -17,9 +20,6 @@ const level_overhead = 200 * byte_cost
 // charged as if it were some bytes. These are the most and the least that it's charged.
 const quick_charge = 32
 const compact_charge = 1
-
-// While pack works, it needs this much for each count that continues from the first level.
-const working_cost = 16 * byte_cost
 
 // The cheapest way to store what's left of some counts, and the width of its first level.
 type Choice { cost: Int, width: Width }
@@ -74,34 +74,6 @@ pub fn best_widths(tally: Tally) -> List<Width> {
   }
 
   compact
-}
-
-// Near a tie, a sample can't tell which first width is best. This returns the share of its list
-// that can be written in the sample's own, for no more memory than packing takes in any other.
-pub fn safe_share(sample: Tally) -> F64 {
-  widths = best_widths(sample)
-  (cells, working) = first_level_costs(sample, widths[0])
-
-  // The best widths take at most half as much again as these, whose later levels may be up to a
-  // quarter larger than the sample suggests.
-  memory = memory_cost(sample, widths)
-  budget = half_again(memory + (memory - cells) / 4)
-  var least = cells + working
-  for bits in 0..=sample.longest() {
-    (other_cells, other_working) = first_level_costs(sample, last_width(bits))
-    if other_cells <= budget { least = min(least, other_cells + other_working) }
-  }
-
-  // The counts that continue may all be in the part that's written.
-  if least == cells + working { 1.0 } else { F64(max(least - working, 0)) / F64(cells) }
-}
-
-// Returns the cost of a first level's cells, and that of working on the counts that continue.
-fn first_level_costs(tally: Tally, width: Width) -> (Int, Int) {
-  claim 0 <= result.0 <= 1000 * max_counts and 0 <= result.1 <= 1000 * max_counts
-
-  continuing = tally.longer_than(width)
-  (tally.size * cell_cost(width, continues: continuing > 0), continuing * working_cost)
 }
 
 // Returns the most that quick widths may cost, given what the compact ones do.

@@ -13,11 +13,10 @@ fn main() {
   Console.print("{run.size.with_commas()} counts in {run.size_in_bytes().with_commas()} bytes")
   Console.print("chunk widths: {run.chunk_widths()}")
 
-  // Channels are numbered across the whole run.
-  last_spectrum = (spectra_in_run - 1) * spectra.channels
-  Console.print("background at 300 keV: {run.get(last_spectrum + 300)}")
+  last = run.spectrum_count() - 1
+  Console.print("background at 300 keV: {run.get_in(last, 300)}")
   for peak in spectra.peaks {
-    Console.print("{peak.source} at {peak.channel} keV: {run.get(last_spectrum + peak.channel)}")
+    Console.print("{peak.source} at {peak.channel} keV: {run.get_in(last, peak.channel)}")
   }
 
   _ = run.get(run.size) catch e { Console.print("{e}") }

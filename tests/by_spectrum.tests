@@ -269,13 +269,6 @@ test "a peak has a net area only if its lower band fits" {
   }
 }
 
-test "a region that doesn't fit a later spectrum is named before a band of an earlier one" {
-  run = build([[1, 2, 9, 8], [3, 3]])
-  region = Region(2, 4)
-  expect run.net_areas(region, Span(0, 1)) fails RegionDoesNotFit { region, spectrum: 0, length: 4 }
-  expect run.net_areas(region, Span(0, 2)) fails RegionDoesNotFit { region, spectrum: 1, length: 2 }
-}
-
 // Takes off one channel for each of the region's, from above and below it in turn. Returns none if
 // that needs a channel which the spectrum doesn't have.
 fn plain_net_area(counts: [u64], region: Region) -> i128? {

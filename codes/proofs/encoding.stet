@@ -120,11 +120,6 @@ pub proof fn later_cell_reads_back(
   cell_reads_back(layout, bytes, values, position + later, word >> shift, layout.cell_bits)
 }
 
-pub proof fn zeros_encode_nothing(layout: Layout, bytes: [u8]) {
-  require every k in 0..bytes.size { bytes[k] == 0 }
-  claim layout.encodes(bytes, [])
-}
-
 // Where a cell starts at a byte, the bytes on each side encode the values on that side.
 pub proof fn encoding_splits(layout: Layout, bytes: [u8], at: Int, values: [u64], position: Int) {
   require layout.encodes(bytes, values), 0 <= position <= values.size

@@ -395,6 +395,7 @@ fn Counts.check_bands_over(self, span: Span, region: Region) {
 
   outer = region.with_bands()
   for spectrum in span.start..span.end {
+    // The bands fit each earlier spectrum, so an error names the first that they don't.
     invariant every k in span.start..spectrum { @has_bands(k, region) }
 
     length = @length_of(spectrum)
